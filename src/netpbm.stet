@@ -1,0 +1,68 @@
+// Reads and writes binary PGM and PPM files, with 8 bits a sample.
+must not panic
+
+import ./picture { Color, Picture, Shape }
+
+pub table Problem | message: LogLine {
+  wrong_format    | "it isn't a binary PGM or PPM picture"
+  bad_header      | "its header is damaged"
+  wrong_depth     | "its samples have to run from 0 to 255"
+  bad_size        | "a picture has 1 to 65,535 pixels a side, and at most 268,435,456 in all"
+  cut_short       | "it ends before its last pixel"
+  extra_data      | "there's more data after its last pixel"
+}
+
+const digits = ascii_set("0123456789")
+
+pub fn decode(file: [u8]) -> Picture fails Problem {
+  color: Color = match file {
+    ['P', '5', ..] => :gray
+    ['P', '6', ..] => :rgb
+    else => fail :wrong_format
+  }
+
+  (width, after_width) = read_number(file[2..])
+  (height, after_height) = read_number(after_width)
+  (white, rest) = read_number(after_height)
+  shape = Shape.checked(width, height, color) else fail :bad_size
+  if white != 255 { fail :wrong_depth }
+
+  // Just one blank ends the header, since the first sample may look like another.
+  if rest.is_empty() or not rest[0].is_space() { fail :bad_header }
+  samples = rest[1..]
+  if samples.size < shape.sample_count() { fail :cut_short }
+  if samples.size > shape.sample_count() { fail :extra_data }
+  Picture { shape, samples }
+}
+
+// Skips blanks and comments, and returns the next number and the bytes after it.
+fn read_number(bytes: [u8]) -> (Int, [u8]) fails Problem {
+  start = blank_size(bytes)
+  end = bytes.skip(start, digits)
+  if start == 0 { fail :bad_header }
+  number = bytes[start..end].to_int() else fail :bad_header
+  (number, bytes[end..])
+}
+
+fn blank_size(bytes: [u8]) -> Size {
+  claim result <= bytes.size
+
+  var is_comment = false
+  for at, byte in bytes {
+    if byte == '#' { is_comment = true }
+    if byte is '\n' | '\r' { is_comment = false }
+    if not is_comment and not byte.is_space() { return at }
+  }
+
+  bytes.size
+}
+
+// Returns what goes before the samples in a file.
+pub fn header(shape: Shape) -> Text {
+  magic = match shape.color {
+    :gray => "P5"
+    :rgb => "P6"
+  }
+
+  "{magic}\n{shape.width} {shape.height}\n255\n"
+}
