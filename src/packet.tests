@@ -1,0 +1,36 @@
+const sample = Packet {
+  label: Label { id: 0x0102_0304, allowance: Allowance { count: 300, size: 33 }, first_need: 7 },
+  number: 258,
+  payload: List.filled_by(17, at => u8(at)),
+}
+
+fn with_checksum(body: [u8]) -> List<u8> { concat([body, crc.crc32c(0, body).be_bytes()]) }
+
+test "the format, worked by hand" {
+  bytes = with_checksum(concat(["P1", [1, 2, 3, 4, 1, 44, 0, 7, 1, 2], sample.payload]))
+  expect sample.encode() == bytes
+  expect decode(bytes) == sample
+}
+
+test "a packet with any byte changed is refused" {
+  for at in 0..33 {
+    for change in 1..=255 {
+      var bytes = sample.encode()
+      bytes[at] ^= u8(change)
+      expect decode(bytes) is none
+    }
+  }
+}
+
+test "so is one that's cut short or padded" {
+  for size in 0..33 { expect decode(sample.encode()[..size]) is none }
+  expect decode(sample.encode() + [0]) is none
+}
+
+test "so is an impossible header, even with the right checksum" {
+  // Another version, a first layer that needs no packets or too many, and a number past the last.
+  (at, value) = each((1, 50), (9, 0), (8, 2), (11, 44))
+  var body = copy sample.encode()[..29]
+  body[at] = u8(value)
+  expect decode(with_checksum(body)) is none
+}
