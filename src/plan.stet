@@ -1,0 +1,70 @@
+// How a transmission's packets are divided among its layers.
+//
+// Picture the payloads side by side as columns, cut into rows of two bytes. A layer takes some rows
+// of every packet. It fills `need` of the columns with its own bytes and the others with repair
+// data, so any `need` packets recover it. The layers' own bytes, in order, are the message: a
+// manifest, and then the picture's stream.
+import ./packet { Allowance, Count }
+
+pub const row_bytes = 2
+
+// The manifest's sizes, which manifest.stet explains.
+pub const max_layers = 24
+pub const manifest_header_size = 6
+pub const manifest_entry_size = 10
+
+pub fn manifest_size(layer_count: Size) -> Int {
+  manifest_header_size + manifest_entry_size * layer_count
+}
+
+pub fn rows_in(allowance: Allowance) -> Size { allowance.payload_size() / row_bytes }
+
+pub type Rows = Int where 1 <= it <= 65_535
+
+pub data Layer { need: Count, rows: Rows }
+
+pub fn Layer.message_bytes(self) -> Size { row_bytes * @rows * @need }
+pub fn Layer.repair_bytes(self, count: Count) -> Int { row_bytes * @rows * (count - @need) }
+
+// Whoever gets the first layer has to learn where the others are.
+pub fn holds_manifest(layers: [Layer]) -> Bool {
+  layers.size > 0 and layers[0].message_bytes() >= manifest_size(layers.size)
+}
+
+// Returns how many bytes of the picture's stream there are up to the end of each layer.
+pub fn stream_sizes(layers: [Layer]) -> List<Int> {
+  var sizes = List<Int>(), size = -manifest_size(layers.size)
+  for layer in layers {
+    size += layer.message_bytes()
+    sizes.push(size)
+  }
+
+  sizes
+}
+
+pub type Plan { pub readonly allowance: Allowance, pub readonly layers: List<Layer> }
+  claim 1 <= @layers.size <= max_layers and holds_manifest(@layers)
+
+  // An earlier layer needs fewer packets than a later one, and none needs more than are sent.
+  claim every later in 0..@layers.size {
+    every earlier in 0..later { @layers[earlier].need < @layers[later].need }
+  }
+  claim every layer in @layers { layer.need <= @allowance.count }
+
+  // The layers fit in a packet.
+  claim packet.overhead + 2 * @layers.sum(layer => layer.rows) <= @allowance.size
+
+// Returns none if the layers break a rule. Both the planner's proposals and the manifests that are
+// received come through here.
+pub fn Plan.checked(allowance: Allowance, layers: [Layer]) -> Plan? {
+  claim if result is some(plan) { plan.allowance == allowance and plan.layers == layers }
+
+  if layers.size > max_layers or not holds_manifest(layers) { return none }
+  for at in 1..layers.size {
+    if layers[at - 1].need >= layers[at].need { return none }
+  }
+
+  if layers.any(layer => layer.need > allowance.count) { return none }
+  if layers.sum(layer => layer.rows) > rows_in(allowance) { return none }
+  Plan { allowance, layers }
+}
