@@ -12,19 +12,29 @@ pub const max_shards = 1 << 16
 // Each thread takes this many bytes of every shard at a time.
 const strip_size = 2 * lane_count
 
-// Overwrites the shards that aren't known. A position comes out right if at least its own k shards
-// are known, so different positions may have different k.
-pub fn fill_missing(edit shards: [u8], is_known: [Bool]) {
-  require 1 <= is_known.size <= max_shards, is_known.has(true)
-  require shards.size % (2 * is_known.size) == 0
+// This many strips are solved at once, which bounds the memory for solving them.
+const batch_size = 32 * strip_size
 
-  shard_size = shards.size / is_known.size
+// Overwrites the bytes `from..to` of each shard that isn't known. A position comes out right if at
+// least its own k shards are known, so different positions may have different k.
+pub fn fill_missing(edit shards: [u8], is_known: [Bool], from: Size, to: Size) {
+  require 1 <= is_known.size <= max_shards, is_known.has(true)
+  require from % 2 == 0, to % 2 == 0, from <= to <= shards.size / is_known.size
+
   solver = Solver.new(is_known)
-  strips = parallel.filled_by(shard_size.ceil_div(strip_size), strip => {
+  for start in from..to by batch_size {
+    fill_batch(edit shards, is_known, solver, start, min(start + batch_size, to))
+  }
+}
+
+fn fill_batch(edit shards: [u8], is_known: [Bool], solver: Solver, from: Size, to: Size) {
+  shard_size = shards.size / is_known.size
+  strips = parallel.filled_by((to - from).ceil_div(strip_size), strip => {
     var values = List.filled(solver.scales.size, field.zeros)
-    for number in 0..is_known.size {
-      if is_known[number] {
-        values[number] = to_lanes(shards.chunk(number, shard_size).chunk_up_to(strip, strip_size))
+    for number, known in is_known {
+      bytes = shards.chunk(number, shard_size)[from..to]
+      if known {
+        values[number] = to_lanes(bytes.chunk_up_to(strip, strip_size))
       }
     }
 
@@ -32,10 +42,11 @@ pub fn fill_missing(edit shards: [u8], is_known: [Bool]) {
     values
   })
 
-  for number in 0..is_known.size {
-    if is_known[number] { continue }
+  for number, known in is_known {
+    if known { continue }
+    edit bytes = shards.chunk(number, shard_size)[from..to]
     for strip, values in strips {
-      store(values[number], edit shards.chunk(number, shard_size).chunk_up_to(strip, strip_size))
+      store(values[number], edit bytes.chunk_up_to(strip, strip_size))
     }
   }
 }

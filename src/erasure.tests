@@ -23,7 +23,7 @@ fn encoded(count: Int, need: Int, shard_size: Int, seed: u8) -> List<u8> {
   var rng = random.new(seed)
   original = List.filled_by(count * shard_size, _ => u8(rng.below(256)))
   var shards = copy original
-  fill_missing(edit shards, List.filled_by(count, number => number < need))
+  fill_missing(edit shards, List.filled_by(count, number => number < need), 0, shard_size)
   expect shards[..need * shard_size] == original[..need * shard_size]
   shards
 }
@@ -36,7 +36,7 @@ fn recovered(shards: [u8], is_known: [Bool]) -> List<u8> {
     }
   }
 
-  fill_missing(edit damaged, is_known)
+  fill_missing(edit damaged, is_known, 0, shards.size / is_known.size)
   damaged
 }
 
@@ -50,7 +50,7 @@ test "missing shards get the values of Lagrange's polynomial" (values: Values) {
   }
 
   if known.is_empty() { return }
-  fill_missing(edit shards, values.map(value => value is not none))
+  fill_missing(edit shards, values.map(value => value is not none), 0, 2)
   for number in 0..values.size {
     expect shards.le16(2 * number) == lagrange(known, u16(number))
   }
@@ -81,4 +81,14 @@ test "the largest set is recovered from its last shards" {
   shards = encoded(max_shards, 40_000, 2, 1)
   expect recovered(shards, List.filled_by(max_shards, number => number >= max_shards - 40_000))
     == shards
+}
+
+test "only the bytes that were asked for are filled, across batches" {
+  size = 2 * batch_size + 10
+  original = List.filled_by(size, at => u8(at % 251 + 1))
+  var shards = original + List.filled(size, u8(0))
+  fill_missing(edit shards, [true, false], 2, size - 4)
+
+  // A polynomial of degree 0 is the same everywhere.
+  expect shards == concat([original, [0, 0], original[2..size - 4], [0, 0, 0, 0]])
 }
