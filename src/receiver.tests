@@ -1,0 +1,116 @@
+import random
+import ./loss { Odds }
+import ./packet { Allowance }
+import ./picture { squared_error }
+import ./samples { Sample, painted }
+import ./sender
+
+type Few = Int where 1 <= it <= 14
+type SmallSize = Int where 32 <= it <= 120
+type WholePercent = Int where 0 <= it <= 99
+
+fn sent(original: Picture, count: Int, size: Int, percent: Int) -> (Manifest, List<Packet>) {
+  transmission = sender.prepare(original, Allowance { count, size }, Odds.new(count, F64(percent)))
+  (transmission.manifest, transmission.packets().filter_map(bytes => packet.decode(bytes)))
+}
+
+fn received(packets: [Packet], id: u32? = none) -> Reception {
+  var inbox = Inbox.new()
+  for each in packets { inbox.add(each) }
+  inbox.choose(id).reconstruct()
+}
+
+fn picture_from(packets: [Packet]) -> Picture? {
+  reception = received(packets) catch e {
+    expect e is :no_packets | :too_few(_, _)
+    return none
+  }
+
+  reception.picture
+}
+
+test "each number of arrivals gives one picture, as promised and no worse than the last" (
+  sample: Sample,
+  count: Few,
+  size: SmallSize,
+  percent: WholePercent,
+  seed: u8,
+) {
+  original = sample.picture()
+  (described, packets) = sent(original, count, size, percent)
+  var rng = random.new(seed), last_error: Int? = none
+  for arrivals in 0..=count {
+    var shuffled = copy packets
+    rng.shuffle(edit shuffled)
+    with_repeats = shuffled[..arrivals] + shuffled[..arrivals / 2]
+    drawn = picture_from(with_repeats)
+    expect drawn == picture_from(packets[..arrivals])
+
+    error = drawn.map(each => squared_error(each, original))
+    expect error == described.shown_layer(arrivals).map(layer => Int(described.errors[layer]))
+    if last_error is some(before) { expect error is some(now) and now <= before }
+    last_error = error
+  }
+
+  expect last_error is not none
+}
+
+test "every subset of eight packets gives the picture for its size" {
+  set_time_limit(120s)
+  (described, packets) = sent(painted(48, 32, :rgb, :scene), 8, 240, 30)
+  expect described.plan.layers.size >= 3
+  pictures = List.filled_by(9, arrivals => picture_from(packets[..arrivals]))
+  for subset in 0..256 {
+    arrived = packets.filter(each => (subset >> each.number) & 1 == 1)
+    expect picture_from(arrived) == pictures[arrived.size]
+  }
+}
+
+test "a generous allowance gives the photograph exactly, and its manifest" {
+  original = painted(12, 9, :rgb, :noise)
+  (described, packets) = sent(original, 10, 200, 10)
+  expect received(packets[3..]) == Reception { manifest: described, picture: original }
+}
+
+// Each of these needs all four of its packets.
+fn noise_packets(seed: u8) -> List<Packet> {
+  sent(painted(16, 16, :gray, :noise, seed), 4, 64, 0).1
+}
+
+test "too few packets are reported, and repeats don't count" {
+  packets = noise_packets(1)
+  expect received([]) fails :no_packets
+  expect received(packets[1..] + packets[1..]) fails :too_few(3, 4)
+}
+
+test "another photograph's packets never get in" {
+  (ours, theirs) = (noise_packets(1), noise_packets(2))
+  expect received(theirs[1..] + ours) == received(ours)
+  expect received(theirs[..1] + ours[1..]) fails :too_few(3, 4)
+}
+
+test "two photographs have to be told apart by id" {
+  (ours, theirs) = (noise_packets(1), noise_packets(2))
+  ids = [ours[0].label.id, theirs[0].label.id]
+  expect received(ours + theirs) fails :several(listed) and listed == ids.sorted()
+  expect received(ours + theirs, ids[1]) == received(theirs)
+  expect received(ours, ids[1]) fails :no_packets
+}
+
+test "packets that contradict each other are both left out, in any order" {
+  packets = noise_packets(1)
+  forged = Packet { ..packets[0], payload: packets[1].payload }
+  expect received(each(packets + [forged], [forged] + packets + packets)) fails :too_few(3, 4)
+}
+
+test "intact packets with an impossible manifest are refused" {
+  packets = noise_packets(1)
+  blank = packets.map(each => Packet { ..each, payload: List.filled(48, u8(0)) })
+  expect received(blank) fails :bad_manifest
+
+  // The manifest is sound, but it isn't the one that the label describes.
+  (described, _) = sent(painted(16, 16, :gray, :noise), 4, 64, 0)
+  label = Label { ..packets[0].label, first_need: 1 }
+  payload = described.encode() + List.filled(32, u8(0))
+  expect received([Packet { label, number: 0, payload }]) fails :bad_manifest
+}
