@@ -1,0 +1,42 @@
+import ./packet { Allowance }
+import ./picture { Shape }
+import ./plan { Layer, Plan }
+
+// The third layer was measured to be worse than the second.
+fn sample() -> Manifest {
+  layers = [(2, 50), (5, 100), (6, 10), (10, 340)].map(((need, rows)) => Layer { need, rows })
+  Manifest {
+    shape: Shape { width: 20, height: 5, color: :gray },
+    plan: Plan.checked(Allowance { count: 10, size: 1016 }, layers) else panic("it fits"),
+    errors: [65_025, 100, 101, 0],
+  }
+}
+
+test "the title" {
+  expect title(0xbeef, sample()) == "Photograph 0000beef: 20 x 5, gray, in 10 packets of 1016 bytes"
+}
+
+test "the receiver's table" {
+  expect with_arrivals(sample(), 4) == """
+    Arrivals  Layer  Picture bytes  Repair bytes     Quality  Arrived
+         0-1                                      no picture
+         2-4      1            154           800    20.00 dB        4
+           5      2          1,000         1,000    48.13 dB
+         6-9      3            120            80    48.13 dB
+          10      4          6,800             0       exact
+
+    """
+}
+
+test "the sender's table has the odds" {
+  // All ten arrive with a chance of 18/20 * 19/21 * … * 27/29, which is 342/812.
+  lines = with_odds(sample(), Odds.new(10, 10.0)).lines().map(line => copy line)
+  expect lines[0].ends_with("Quality  This or better") and lines[1].ends_with("no picture")
+  expect lines[2].ends_with(" 99.99%") and lines[5].ends_with(" 42.11%")
+}
+
+test percentage {
+  1.0      => "100.00%"
+  0.999999 => "99.99%"
+  0.0      => "0.00%"
+}
