@@ -5,14 +5,18 @@ import system
 import ./forecast
 import ./loss { Odds, Percent }
 import ./netpbm
-import ./packet { Allowance, Count, PacketSize }
+import ./packet { Allowance, Count, Packet, PacketSize }
 import ./picture { Picture }
+import ./receiver { Inbox }
 import ./sender { Transmission }
 
 // Sends a photograph in a fixed allowance of packets, protecting its rough form most strongly.
 type Command =
-  | plan(photo: cli.FileOrDash, Link)               // show what each number of arrivals would yield
+  | plan(photo: cli.FileOrDash, Link)  // show what each number of arrivals would yield
   | send(photo: cli.FileOrDash, Link, Destination)  // write the packets to an empty folder
+  | receive(packets: Sources, Output)  // build the best picture from packet files or folders
+
+type Sources = List<cli.File> where it.size > 0
 
 data Link {
   packets: Count,           // how many packets may be sent
@@ -24,7 +28,15 @@ data Destination {
   out: cli.File,  // a new or empty folder for the packets
 }
 
+data Output {
+  out: cli.File,  // where to save the picture, as PGM or PPM
+  id: Id?,        // which photograph to build, if several arrived
+}
+
+type Id = Text where it.size == 8 and it.parse_digits(16) is not none, "has to be 8 hex digits"
+
 Command is cli.Cli
+Output is cli.Cli { out as "-o --out PICTURE", id as "--id HEX" }
 Destination is cli.Cli { out as "-o --out FOLDER" }
 
 Link is cli.Cli {
@@ -32,7 +44,7 @@ Link is cli.Cli {
 }
 
 // The ways that a run can fail. Each one holds the message for the user.
-type Failure = bad_input(Text) | write_failed(Text)
+type Failure = no_picture(Text) | bad_input(Text) | write_failed(Text)
 
 fn read_photo(photo: cli.FileOrDash) -> Picture {
   bytes = io.reader_or_stdin(photo.path()).read_all() catch e { fail Failure.bad_input("{e}") }
@@ -40,13 +52,13 @@ fn read_photo(photo: cli.FileOrDash) -> Picture {
 }
 
 // Without a folder, this only prints the table.
-fn send(photo: cli.FileOrDash, link: Link, folder: cli.File?) {
+fn send(photo: cli.FileOrDash, link: Link, folder: Path?) {
   odds = Odds.new(link.packets, link.loss)
   transmission =
     sender.prepare(read_photo(photo), Allowance { count: link.packets, size: link.size }, odds)
   if folder is some(named) {
-    write_packets(transmission, named) catch io.Error(e) {
-      fail Failure.write_failed("the packets weren't all written: {e}")
+    write_packets(transmission, named) catch e {
+      fail Failure.write_failed("couldn't write the packets: {e}")
     }
   }
 
@@ -56,28 +68,105 @@ fn send(photo: cli.FileOrDash, link: Link, folder: cli.File?) {
 
 // Whatever is in the folder will be sent, so anything that's already there would break the
 // allowance.
-fn write_packets(transmission: Transmission, folder: cli.File) {
+fn write_packets(transmission: Transmission, folder: Path) {
   claim io.save.calls.size <= transmission.label.allowance.count
   claim before io.save(_, bytes, _) { bytes.size == transmission.label.allowance.size }
 
-  path = folder.path()
-  io.make_folders(path)
-  _lock = io.lock("{path}/")
-  if not io.list_names(path).is_empty() {
-    fail Failure.bad_input("{folder.text()}: the folder isn't empty")
-  }
+  io.make_folders(folder)
+  _lock = io.lock("{folder}/")
+  if not io.list_names(folder).is_empty() { fail io.error(folder, :not_empty) }
 
   for number, bytes in transmission.packets() {
-    io.save("{path}/{number.zero_pad(5)}.pkt", bytes, durable: false)
+    io.save("{folder}/{number.zero_pad(5)}.pkt", bytes, durable: false)
   }
 
-  io.sync_tree(path)
+  io.sync_tree(folder)
+}
+
+// Lists the files that were named, and those directly inside the folders that were.
+fn packet_files(sources: [cli.File]) -> List<Path> {
+  var files = List<Path>()
+  for source in sources {
+    path = source.path()
+    stat = io.stat(path) else fail io.error(path, :missing)
+    if stat.kind != :folder {
+      files.push(path)
+      continue
+    }
+
+    for entry in io.list(path) {
+      if entry.stat.kind is :file | :link { files.push("{path}/{entry.name}") }
+    }
+  }
+
+  files
+}
+
+// Returns none for a damaged packet. One that can't be read is as good as lost, and shouldn't cost
+// the editor the whole picture.
+fn read_packet(file: Path) -> Packet? {
+  bytes = io.read(file, max_bytes: packet.max_size) catch e {
+    if e.reason != :too_large { Log.line("onepass: counted as damaged: {e}") }
+    return none
+  }
+
+  packet.decode(bytes)
+}
+
+// Returns the intact packets, and how many files weren't.
+fn read_packets(files: [Path], out: cli.File) -> (Inbox, Int) {
+  var inbox = Inbox.new(), damaged = 0
+  for file in files {
+    intact = read_packet(file) else {
+      damaged += 1
+      continue
+    }
+
+    // A packet can't be sent again, so it's never overwritten.
+    if io.is_same_file(file, out.path()) {
+      fail Failure.bad_input("{out.text()}: --out is one of the packets")
+    }
+
+    inbox.add(intact)
+  }
+
+  (inbox, damaged)
+}
+
+fn receive(sources: [cli.File], output: Output) {
+  files = packet_files(sources) catch e { fail Failure.bad_input("{e}") }
+  (inbox, damaged) = read_packets(files, output.out) catch io.Error(e) {
+    fail Failure.bad_input("{e}")
+  }
+
+  id = output.id.map(digits => u32(digits.parse_digits(16) else panic("an Id is hex digits")))
+  arrivals = inbox.choose(id) catch e { fail Failure.no_picture(e.message()) }
+  reception = arrivals.reconstruct() catch e { fail Failure.no_picture(e.message()) }
+  save_picture(reception.picture, output.out.path()) catch e {
+    fail Failure.write_failed("couldn't save the picture: {e}")
+  }
+
+  (described, used) = (reception.manifest, arrivals.count())
+  Console.print(forecast.title(arrivals.label.id, described))
+  Console.print(forecast.with_arrivals(described, used).trim_end())
+  unused = "{damaged} damaged, {files.size - damaged - used} repeated or stray"
+  Console.print(
+    "Saved from {used.with_noun("packet", "packets")} ({unused}): {forecast.quality(described, used)}"
+  )
+}
+
+fn save_picture(drawn: Picture, path: Path) {
+  io.save_with(path, add => {
+    add(netpbm.header(drawn.shape))
+    add(drawn.samples)
+  })
 }
 
 fn run(command: Command) {
   match command {
     :plan(photo, link) => send(photo, link, none)
-    :send(photo, link, destination) => send(photo, link, destination.out)
+    :send(photo, link, destination) => send(photo, link, destination.out.path())
+    :receive(sources, output) => receive(sources, output)
   }
 }
 
@@ -90,6 +179,7 @@ fn main() -> u8 {
   command = cli.read<Command>("onepass") catch e { return cli.report(e) }
   run(command) catch failure {
     return match failure {
+      :no_picture(message) => report_error(1, message)
       :bad_input(message) => report_error(2, message)
       :write_failed(message) => report_error(3, message)
     }

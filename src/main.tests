@@ -1,6 +1,6 @@
 // These tests run the real main on a simulated machine.
 import server/scenarios {
-  CommandResult, check_concurrent, read_file_bytes, run_command, write_file,
+  CommandResult, check_all_or_nothing, check_concurrent, read_file_bytes, run_command, write_file,
 }
 import ./samples { painted }
 
@@ -43,7 +43,8 @@ test "the photograph can come from standard input" with scenarios {
 test "send leaves a folder that's in use alone" with scenarios {
   with_tool(() => {
     write_file("out/00000.pkt", "old")
-    expect run_command("send sun.ppm -o out {link}") == refusal(2, "out: the folder isn't empty")
+    expect run_command("send sun.ppm -o out {link}")
+      == refusal(3, "couldn't write the packets: \"out\": the folder isn't empty")
     expect read_file_bytes("out/00000.pkt") == "old".bytes
     expect run_command("send sun.ppm -o static.pgm {link}").exit_code == 3
   })
@@ -83,5 +84,107 @@ test "so is an option that's missing or out of range" with scenarios {
       result = run_command("plan sun.ppm {options}")
       expect result.exit_code == 2 and result.stdout == "" and result.stderr.contains(name)
     }
+  })
+}
+
+fn packet_at(path: Str) -> List<u8> { read_file_bytes(path) else panic("the packet was sent") }
+
+test "a photograph comes back exactly, past damaged and repeated packets" with scenarios {
+  with_tool(() => {
+    sent = run_command("send static.pgm -o out -n 4 -s 128 -l 10").stdout
+    write_file("out/00000.pkt", packet_at("out/00000.pkt").reversed())
+    write_file("out/again", packet_at("out/00001.pkt"))
+    write_file("out/huge", List.filled(70_000, u8(0)))
+    write_file("out/below/ignored", "")
+    report = """
+      {sent.lines()[0]}
+      Arrivals  Layer  Picture bytes  Repair bytes     Quality  Arrived
+             0                                      no picture
+           1-4      1             96           336       exact        3
+      Saved from 3 packets (2 damaged, 1 repeated or stray): exact
+
+      """
+    expect run_command("receive out -o got.pgm") == CommandResult { stdout: report }
+    expect read_file_bytes("got.pgm") == read_file_bytes("static.pgm")
+  })
+}
+
+test "each number of packets gives the quality in the sender's table" with scenarios {
+  original = painted(48, 32, :rgb, :scene)
+  with_tool(() => {
+    sent = run_command("send sun.ppm -o out -n 8 -s 140 -l 10").stdout
+    var files = "", checked = 0
+    for line in sent.lines()[2..] {
+      words = line.words().list()
+      (first, last) = words[0].cut('-')
+      for count in max(first.to_int() else 0, 1)..=((last else first).to_int() else 0) {
+        files += " out/0000{8 - count}.pkt"
+        result = run_command("receive{files} -o got.ppm")
+        checked += 1
+        if line.ends_with("no picture") {
+          expect result.exit_code == 1 and read_file_bytes("got.ppm") is none
+          continue
+        }
+
+        drawn = netpbm.decode(read_file_bytes("got.ppm") else [])
+        error = List
+          .filled_by(4608, at => Int(drawn.samples[at]) - Int(original.samples[at]))
+          .sum(gap => gap * gap)
+        expect words[4] == (10.0 * (65_025.0 * 4608.0 / F64(error)).log10()).to_fixed(2)
+        expect result.stdout.ends_with(": {words[4]} dB\n")
+      }
+    }
+
+    expect checked == 8
+  })
+}
+
+test "without enough packets, nothing is saved" with scenarios {
+  with_tool(() => {
+    _ = run_command("send sun.ppm -o out -n 3 -s 64 -l 0")
+    expect run_command("receive out/00001.pkt -o got")
+      == refusal(1, "the roughest picture needs 3 packets, and only 1 arrived")
+    expect run_command("receive sun.ppm -o got")
+      == refusal(1, "no intact packet of the photograph arrived")
+    expect run_command("receive out x -o got") == refusal(2, "\"x\": no such file or folder")
+    expect read_file_bytes("got") is none
+  })
+}
+
+test "--id chooses between two photographs" with scenarios {
+  with_tool(() => {
+    ids = [run_command("send sun.ppm -o a {link}"), run_command("send static.pgm -o b {link}")].map(
+      result => copy result.stdout[11..19]
+    )
+    expect run_command("receive a b -o got") == refusal(
+      1,
+      "several photographs arrived, so choose one with --id: {ids.sorted().join(", ")}",
+    )
+    expect run_command("receive a b -o got --id {ids[1]}").stdout
+      .ends_with("(0 damaged, 8 repeated or stray): exact\n")
+    expect read_file_bytes("got") == read_file_bytes("static.pgm")
+    expect run_command("receive a b -o got --id 1234567g").exit_code == 2
+  })
+}
+
+test "the picture never overwrites a packet" with scenarios {
+  with_tool(() => {
+    _ = run_command("send static.pgm -o out {link}")
+    expect run_command("receive out -o out/00002.pkt")
+      == refusal(2, "out/00002.pkt: --out is one of the packets")
+    expect run_command("receive out -o out").exit_code == 3
+
+    // But it may be saved beside them, again and again.
+    for _ in 0..2 {
+      expect run_command("receive out -o out/got.pgm").exit_code == 0
+    }
+  })
+}
+
+test "whatever fails, the saved picture is the old one or the new one" with scenarios {
+  with_tool(() => {
+    _ = run_command("send static.pgm -o out -n 2 -s 128 -l 10")
+    write_file("got.pgm", "an earlier picture")
+    check_all_or_nothing("receive out -o got.pgm")
   })
 }

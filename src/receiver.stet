@@ -43,6 +43,17 @@ pub type Problem =
   | several(ids: List<u32>)
   | bad_manifest
 
+pub fn Problem.message(self) -> Text {
+  match self {
+    :no_packets => "no intact packet of the photograph arrived"
+    :too_few(arrived, needed) =>
+      "the roughest picture needs {needed} packets, and only {arrived} arrived"
+    :several(ids) =>
+      "several photographs arrived, so choose one with --id: {ids.map(id => id.hex(8)).join(", ")}"
+    :bad_manifest => "the packets are intact, but they don't describe a picture"
+  }
+}
+
 // Picks the transmission to draw, from those with this id if there is one. Stray packets are passed
 // over. But it doesn't guess between two photographs, since the wrong one might be published.
 pub fn Inbox.choose(self, id: u32?) -> read Arrivals fails Problem {

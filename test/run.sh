@@ -2,8 +2,15 @@
 # Tries the built program, $PROGRAM, on real files. It runs in an empty folder.
 set -eu
 
-{ printf 'P5 64 48 255\n'; seq 1 2000 | head -c 3072; } > photo.pgm
+{ printf 'P5\n64 48\n255\n'; seq 1 2000 | head -c 3072; } > photo.pgm
 "$PROGRAM" send photo.pgm --out packets --packets 20 --size 400 --loss 10 > sent
 grep -q 'exact' sent
 [ "$(ls packets | wc -l)" -eq 20 ]
 [ "$(cat packets/* | wc -c)" -eq 8000 ]
+
+# Lose a quarter of the packets, and cut another short.
+rm packets/0000[0-4].pkt
+printf 'P1' > packets/00009.pkt
+"$PROGRAM" receive packets --out received.pgm > report
+grep -qF 'Saved from 14 packets (1 damaged, 0 repeated or stray): exact' report
+cmp photo.pgm received.pgm
