@@ -45,6 +45,9 @@ pub trait Party {
   // Returns a coefficient's magnitude and whether it's negative, or zero for the receiver.
   look_up(self, band: Band, place: Int) -> (u32, Bool)
 
+  // Says that `look_up` may soon be asked for this place.
+  prefetch(self, place: Int)
+
   // Called when a coefficient has been found or refined.
   note(edit self, progress: Progress, magnitude: u32)
 }
@@ -106,6 +109,7 @@ fn Walk.code_plane_count<P: Party>(self, grids: [Grid], edit party: P) -> Int fa
 fn Walk.revisit<P: Party>(edit self, grids: [Grid], number: Int, edit party: P) fails OutOfBytes {
   var squares = replace(edit @waiting[number], []), kept = 0
   for at in 0..squares.size {
+    if squares.get(at + lookahead) is some(coming) { @prefetch(grids, number, coming, party) }
     node = squares[at]
     if @code_square(grids[number], node, 0, edit party) {
       @open(grids, number, node, edit party)
@@ -117,6 +121,19 @@ fn Walk.revisit<P: Party>(edit self, grids: [Grid], number: Int, edit party: P) 
 
   squares.truncate(kept)
   @waiting[number] = squares
+}
+
+// In a large picture the walk mostly waits for memory, so it asks this many squares ahead.
+const lookahead = 6
+
+// Starts loading what's needed to try a square, and to open it as far as its first coefficient.
+inline fn Walk.prefetch<P: Party>(self, grids: [Grid], number: Int, node: Node, party: P) {
+  grid = grids[number]
+  for level in 0..=grid.depth {
+    @forest.prefetch(grids[number - level], Node { x: node.x << level, y: node.y << level })
+  }
+
+  party.prefetch(grid.band.start + ((Int(node.y) * grid.band.stride + Int(node.x)) << grid.depth))
 }
 
 // Codes whether a square holds a coefficient that reaches this plane.

@@ -36,13 +36,13 @@ pub fn Filter.along(self, edit row: [F32]) {
   }
 }
 
-fn lift_odd(edit odd: [F32], even: [F32], factor: F32) {
+simd fn lift_odd(edit odd: [F32], even: [F32], factor: F32) {
   inner = even.size - 1
   lift(edit odd[..inner], even[..inner], even[1..], factor)
   if odd.size > inner { odd[inner] += factor * (even[inner] + even[inner]) }
 }
 
-fn lift_even(edit even: [F32], odd: [F32], factor: F32) {
+simd fn lift_even(edit even: [F32], odd: [F32], factor: F32) {
   last = odd.size - 1
   even[0] += factor * (odd[0] + odd[0])
   lift(edit even[1..odd.size], odd[..last], odd[1..], factor)

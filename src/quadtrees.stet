@@ -153,6 +153,14 @@ pub inline fn Forest.mark_found(edit self, grid: Grid, node: Node, is_negative: 
   @cells[grid.view.cell(node)] |= if is_negative { found_flag | negative_flag } else { found_flag }
 }
 
+// Starts loading the cells that `surroundings` reads, which are far apart in a large picture.
+pub inline fn Forest.prefetch(self, grid: Grid, node: Node) {
+  (at, stride) = (grid.view.cell(node), grid.view.stride)
+  for row in -1..=2 { @cells.prefetch(at + row * stride) }
+  @cells.prefetch(grid.parent.cell(node))
+  @cells.prefetch(grid.cousin.cell(node))
+}
+
 const busiest = 9
 pub const surroundings_count = (busiest + 1) * 2 * 2
 

@@ -114,6 +114,8 @@ Writer is Party {
     (magnitude_of(@values[place], units_of(band)), @values[place] < 0.0)
   }
 
+  fn prefetch(self, place: Int) { @values.prefetch(place) }
+
   inline fn note(edit self, progress: Progress, magnitude: u32) {
     actual = F64(magnitude) + 0.5
     before = actual - bit_planes.estimate(magnitude, Int(progress.plane) + 1)
@@ -131,5 +133,6 @@ Reader is Party {
   }
 
   fn look_up(self, _band: Band, _place: Int) -> (u32, Bool) { (0, false) }
+  fn prefetch(self, _place: Int) {}
   fn note(edit self, _progress: Progress, _magnitude: u32) {}
 }
