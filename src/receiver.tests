@@ -114,3 +114,22 @@ test "intact packets with an impossible manifest are refused" {
   payload = described.encode() + List.filled(32, u8(0))
   expect received([Packet { label, number: 0, payload }]) fails :bad_manifest
 }
+
+test "a layer that was measured to be worse isn't drawn" {
+  allowance = Allowance { count: 8, size: 240 }
+  honest = sender.prepare(painted(48, 32, :rgb, :scene), allowance, Odds.new(8, 30.0))
+  var described = copy honest.manifest
+  described.errors[1] = described.errors[0] + 1
+  start = described.encode()
+  altered = sender.Transmission {
+    ..honest,
+    manifest: described,
+    message: concat([start, honest.message[start.size..]]),
+  }
+
+  packets = altered.packets().filter_map(bytes => packet.decode(bytes))
+  [first, second, third, ..] = described.plan.layers.map(
+    layer => picture_from(packets[..layer.need])
+  ) else panic("there are three layers")
+  expect second == first and third != first
+}

@@ -1,3 +1,4 @@
+import crc
 import ./picture { Color, squared_error }
 import ./samples { Sample, SmallSide, painted }
 
@@ -57,4 +58,15 @@ test "any bytes give some picture" (
 ) {
   shape = Shape { width, height, color }
   expect decode(shape, bytes).shape == shape
+}
+
+// The sender and the receiver may be different releases, and a round trip can't see that both
+// changed. If this fails, the packets need a new version.
+test "the stream's format hasn't changed" {
+  checks = painted(40, 30, :rgb, :checks)
+  var mixed = painted(40, 30, :rgb, :scene)
+  mixed.samples[..600].copy_from(checks.samples[..600])
+  bytes = encode(mixed, 1000).bytes
+  expect crc.crc32c(0, bytes) == 498_667_361
+  expect crc.crc32c(0, decode(mixed.shape, bytes).samples) == 2_182_444_158
 }
