@@ -1,0 +1,14 @@
+#!/usr/bin/env python3
+# Runs the built program, $PROGRAM, on the largest picture and on the largest allowance. Start it in
+# an empty folder. It needs about 9 GB of memory and 5 GB of disk.
+import os
+import sys
+
+sys.path.insert(0, os.path.join(os.path.dirname(os.path.abspath(__file__)), "..", "test"))
+from trials import paint, trial
+
+paint("largest.ppm", 16384, 16384)
+trial("largest.ppm", packets=10000, size=1400)
+
+paint("small.ppm", 640, 480)
+trial("small.ppm", packets=65535, size=65535)

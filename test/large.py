@@ -1,0 +1,13 @@
+#!/usr/bin/env python3
+# Runs the built program, $PROGRAM, on a 24-megapixel photograph, and at the limit of each option.
+from trials import paint, trial
+
+paint("camera.ppm", 6000, 4000)
+trial("camera.ppm", packets=500, size=1200)
+
+paint("small.ppm", 640, 480)
+trial("small.ppm", packets=65535, size=32)
+trial("small.ppm", packets=30, size=65535)
+
+paint("wide.ppm", 65535, 3)
+trial("wide.ppm", packets=100, size=333)
