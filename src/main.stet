@@ -53,6 +53,10 @@ fn read_photo(photo: cli.FileOrDash) -> Picture {
 
 // Without a folder, this only prints the table.
 fn send(photo: cli.FileOrDash, link: Link, folder: Path?) {
+  // No more packets are written than the user allowed, and each has the size that they gave.
+  claim io.save.calls.size <= link.packets
+  claim before io.save(_, bytes, _) { bytes.size == link.size }
+
   odds = Odds.new(link.packets, link.loss)
   transmission =
     sender.prepare(read_photo(photo), Allowance { count: link.packets, size: link.size }, odds)

@@ -45,7 +45,7 @@ pub fn squared_error(a: Picture, b: Picture) -> Int {
     .sum()
 }
 
-simd fn block_error(a: [u8], b: [u8]) -> Int {
+simd fn block_error(a: [u8], b: [u8]) -> u32 {
   require a.size == b.size, a.size <= block_size
 
   var total: u32 = 0

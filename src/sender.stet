@@ -11,9 +11,10 @@ import ./stream
 
 // The message is the manifest, and then as much of the picture's stream as the layers hold.
 pub data Transmission { label: Label, manifest: Manifest, message: List<u8> }
+  where label.allowance == manifest.plan.allowance
 
 pub fn prepare(original: Picture, allowance: Allowance, odds: Odds) -> Transmission {
-  claim result.label.allowance == allowance and result.manifest.plan.allowance == allowance
+  claim result.label.allowance == allowance
 
   coded = stream.encode(original, allowance.count * allowance.payload_size())
   chosen = planner.choose(allowance, odds, coded.gains)

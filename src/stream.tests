@@ -9,7 +9,7 @@ test "a whole stream gives the picture, whatever follows it" (sample: Sample, pa
   expect decode(original.shape, encode(original, plenty).bytes + padding) == original
 }
 
-test "so it does for the longest picture, whose coefficients are the largest" {
+test "so it does for long pictures, which have the most levels" {
   (width, height) = each((65_535, 1), (2, 4000))
   original = painted(width, height, :rgb, :white)
   expect decode(original.shape, encode(original, plenty).bytes) == original
