@@ -188,3 +188,12 @@ test "whatever fails, the saved picture is the old one or the new one" with scen
     check_all_or_nothing("receive out -o got.pgm")
   })
 }
+
+test "an intact packet that describes no picture is refused" with scenarios {
+  label = packet.Label { id: 1, allowance: Allowance { count: 1, size: 32 }, first_need: 1 }
+  with_tool(() => {
+    write_file("odd.pkt", Packet { label, number: 0, payload: List.filled(16, u8(0)) }.encode())
+    expect run_command("receive odd.pkt -o got")
+      == refusal(1, "the packets are intact, but they don't describe a picture")
+  })
+}

@@ -14,3 +14,11 @@ printf 'P1' > packets/00009.pkt
 "$PROGRAM" receive packets --out received.pgm > report
 grep -qF 'Saved from 14 packets (1 damaged, 0 repeated or stray): exact' report
 cmp photo.pgm received.pgm
+
+# A file that can't be read is reported, a named pipe is passed over, and the picture still comes.
+ln -s nowhere packets/broken.pkt
+mkfifo packets/pipe
+"$PROGRAM" receive packets --out again.pgm > report 2> warnings
+grep -q 'counted as damaged.*broken.pkt' warnings
+grep -qF 'Saved from 14 packets (2 damaged, 0 repeated or stray): exact' report
+cmp photo.pgm again.pgm
