@@ -12,3 +12,15 @@
 4. I never send more packets than my allowance, and each has exactly the size that I asked for.
 5. The table tells the truth: each number of arrivals gives exactly the quality that it shows.
 6. A damaged packet, or one from another photograph, never gets into my picture.
+
+## Other rules
+- `send` refuses a folder that isn't empty, since old packets would go out with the new. If it fails partway, the packets that it wrote stay, and the folder has to be emptied before another try.
+- The whole allowance is always used. Room that the picture doesn't need goes to repair data, and what's left after that is zeros, which the table counts as picture bytes.
+- There are at most 24 layers. One that's measured to be no better than an earlier one keeps the earlier picture, and its row repeats the quality.
+- The first layer starts with 6 bytes, and 10 for each layer, that describe the picture. An allowance with no room for more gives a flat gray picture.
+- With too few packets for the first layer, nothing is saved and there's no table, since the table travels in that layer.
+- Sending the same photograph with the same options gives the same packets, so two such passes can be received together.
+- Another photograph's packets are ignored unless they're enough for a picture of their own. Then `receive` saves nothing until `--id` chooses.
+- If two packets have right checksums and the same number but differ, neither counts.
+- A packet file that can't be read is reported and counted as damaged. Folders inside a folder are passed over.
+- `receive` replaces the file at `--out`, unless that's one of the intact packets that it was given.
