@@ -3,11 +3,12 @@
 from trials import paint, trial
 
 paint("camera.ppm", 6000, 4000)
-trial("camera.ppm", packets=500, size=1200)
+assert trial("camera.ppm", packets=500, size=1200) == 3
 
 paint("small.ppm", 640, 480)
-trial("small.ppm", packets=65535, size=32)
+assert trial("small.ppm", packets=200, size=300, every_layer=True) > 3
+assert trial("small.ppm", packets=65535, size=32) == 3
 trial("small.ppm", packets=30, size=65535)
 
 paint("wide.ppm", 65535, 3)
-trial("wide.ppm", packets=100, size=333)
+trial("wide.ppm", packets=100, size=333, every_layer=True)

@@ -1,4 +1,5 @@
-# Helpers for the scripts that run the built program on large inputs.
+# Helpers for the scripts that run the built program on large inputs. They measure the saved
+# pictures themselves, since every quality that the program prints comes from the same manifest.
 import filecmp
 import math
 import os
@@ -30,29 +31,82 @@ def run(*arguments):
     return output.splitlines()
 
 
+def read_picture(path):
+    """Returns the header and the samples of a file from `paint` or from the program."""
+    with open(path, "rb") as file:
+        return [file.readline() for _ in range(3)], file.read()
+
+
+def squared_error(a, b):
+    """Works in blocks that are small enough for a float's distance to square back exactly."""
+    block = 1 << 16
+    assert len(a) == len(b)
+    return sum(
+        round(math.dist(a[at : at + block], b[at : at + block]) ** 2)
+        for at in range(0, len(a), block)
+    )
+
+
+def quality_of(error, sample_count):
+    return "exact" if error == 0 else f"{10 * math.log10(255**2 * sample_count / error):.2f} dB"
+
+
+def promised_errors(names):
+    """Reads each layer's squared error from the packets, as src/manifest.stet lays it out."""
+    with open(f"sent/{names[0]}", "rb") as file:
+        first_need = int.from_bytes(file.read(12)[8:10], "big")
+    payloads = []
+    for name in names[: min(first_need, 123)]:  # The longest manifest has 123 pairs of bytes.
+        with open(f"sent/{name}", "rb") as file:
+            payloads.append(file.read()[12:-4])
+    message = b"".join(each[at : at + 2] for at in range(0, 246, 2) for each in payloads)
+    return [int.from_bytes(message[10 * at + 10 : 10 * at + 16], "big") for at in range(message[5])]
+
+
 def receive_some(names, count, picture):
     """Receives a random choice of the packets, and returns the quality that's reported."""
     os.mkdir("arrived")
     for name in random.Random(picture).sample(names, count):
         os.link(f"sent/{name}", f"arrived/{name}")
-    report = run("receive", "arrived", "--out", picture)
-    shutil.rmtree("arrived")
-    return report[-1].split(": ")[1].split()[0]
+    try:
+        return run("receive", "arrived", "--out", picture)[-1].split(": ")[1]
+    finally:
+        shutil.rmtree("arrived")
 
 
-def trial(photo, packets, size):
-    """Sends a photograph, and checks the first and last layers of its table."""
+def trial(photo, packets, size, every_layer=False):
+    """Sends a photograph, and measures the saved pictures against its table.
+
+    It tries the first, middle and last layers, or every one, and returns how many it tried.
+    """
     table = run("send", photo, "--out", "sent", "--packets", packets, "--size", size, "--loss", 10)
     names = sorted(os.listdir("sent"))
     assert len(names) == packets
     assert all(os.path.getsize(f"sent/{name}") == size for name in names)
 
-    for row in (table[3].split(), table[-1].split()):
-        arrivals, quality = row[0].split("-"), row[4]
+    header, original = read_picture(photo)
+    rows, errors = [line.split() for line in table[3:]], promised_errors(names)
+    assert len(rows) == len(errors)
+    layers = range(len(rows)) if every_layer else sorted({0, len(rows) // 2, len(rows) - 1})
+    for layer in layers:
+        arrivals, quality = rows[layer][0].split("-"), " ".join(rows[layer][4:-1])
         assert receive_some(names, int(arrivals[0]), "fewest.ppm") == quality
         assert receive_some(names, int(arrivals[-1]), "most.ppm") == quality
         filecmp.clear_cache()
         assert filecmp.cmp("fewest.ppm", "most.ppm", shallow=False)
-        assert filecmp.cmp(photo, "most.ppm", shallow=False) == (quality == "exact")
+
+        saved_header, saved = read_picture("fewest.ppm")
+        error = squared_error(original, saved)
+        assert saved_header == header
+        assert error == min(errors[: layer + 1]), (layer, error, errors)
+        assert quality_of(error, len(original)) == quality, (layer, error, quality)
+
+    # One packet short of the first layer, there's no picture.
+    try:
+        receive_some(names, int(rows[0][0].split("-")[0]) - 1, "none.ppm")
+        raise AssertionError("too few packets gave a picture")
+    except subprocess.CalledProcessError as refusal:
+        assert refusal.returncode == 1 and not os.path.exists("none.ppm")
 
     shutil.rmtree("sent")
+    return len(layers)
