@@ -44,6 +44,20 @@ neither encrypted nor signed.
 On four cores, a 24-megapixel color picture takes 0.8 s to send in 500 packets and 0.2 s to receive,
 in under 600 MB. For 2,000 packets that's 1.7 s and 0.6 s.
 
+## When one more packet can hurt
+One more packet from the same `send` never makes the picture worse, and nor does a repeat or a packet
+with a wrong checksum. The rule stops at these:
+- **A packet with a right checksum, a number that has already arrived, and another payload.** There's no
+  telling which of the two is real, so that number no longer counts. The picture is the one for one
+  arrival fewer, and if there were just enough for the first layer, there's none.
+- **The same, with a number that hasn't arrived.** It's believed, and can spoil the picture or make it
+  unreadable. The table's quality is then wrong too.
+- **The packet that gives a second photograph enough for a picture.** `receive` then saves nothing until
+  `--id` chooses. If the two have the same id, it can't choose, and you have to separate the files.
+
+The first two, and a shared id, take a forger or an accident of about one in four billion: damage that
+keeps the checksum right, or two photographs whose 32-bit ids are equal.
+
 ## How it works
 | Step | In src/ |
 |-|-|

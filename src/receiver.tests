@@ -103,6 +103,37 @@ test "packets that contradict each other are both left out, in any order" {
   expect received(each(packets + [forged], [forged] + packets + packets)) fails :too_few(3, 4)
 }
 
+// The next three tests mark where "one more packet never hurts" stops. See NOTES.md.
+test "a packet that contradicts another costs one arrival, and no more" {
+  (described, packets) = sent(painted(48, 32, :rgb, :scene), 8, 240, 30)
+  forged = Packet { ..packets[0], payload: packets[0].payload.map(byte => ~byte) }
+  for arrivals in 1..=8 {
+    expect picture_from(packets[..arrivals] + [forged, forged])
+      == picture_from(packets[1..arrivals])
+  }
+
+  just_enough = packets[..described.plan.layers[0].need]
+  expect picture_from(just_enough) is not none and picture_from(just_enough + [forged]) is none
+}
+
+test "a forged packet with a new number is believed" {
+  (_, packets) = sent(painted(48, 32, :rgb, :scene), 8, 240, 30)
+  forged = Packet { ..packets[7], payload: packets[7].payload.map(byte => ~byte) }
+  expect received(packets[1..7]) succeeds
+  expect received(packets[1..7] + [forged]) fails :bad_manifest
+}
+
+test "the packet that completes a second photograph holds back the first, until an id chooses" {
+  (ours, theirs) = (noise_packets(1), noise_packets(2))
+  expect received(ours + theirs[..3]) == received(ours)
+  expect received(ours + theirs) fails :several(_)
+  expect received(ours + theirs, ours[0].label.id) == received(ours)
+
+  // An id can't choose between two labels that share it.
+  twins = theirs.map(each => Packet { ..each, label: Label { ..ours[0].label, first_need: 3 } })
+  expect received(ours + twins, ours[0].label.id) fails :several(_)
+}
+
 test "intact packets with an impossible manifest are refused" {
   packets = noise_packets(1)
   blank = packets.map(each => Packet { ..each, payload: List.filled(48, u8(0)) })
