@@ -51,8 +51,33 @@ pub proof fn more_packets_never_hurt(manifest: Manifest, fewer: Int, more: Int) 
   }
 }
 
+// Says that the message starts with this manifest, in the format above.
+pub spec fn Manifest.starts(self, message: [u8]) -> Bool {
+  message.size >= 6 + 10 * @errors.size
+    and has_header(message, self)
+    and every at in 0..@errors.size { has_entry(message, at, @plan.layers[at], @errors[at]) }
+}
+
+spec fn has_header(message: [u8], manifest: Manifest) -> Bool {
+  message.size >= 6
+    and big_endian(message[0..2]) == manifest.shape.width
+    and big_endian(message[2..4]) == manifest.shape.height
+    and message[4] == manifest.shape.color.channels
+    and message[5] == manifest.errors.size
+}
+
+spec fn has_entry(message: [u8], at: Int, layer: Layer, error: Int) -> Bool {
+  start = 6 + 10 * at
+  0 <= at
+    and start + 10 <= message.size
+    and big_endian(message[start..start + 2]) == layer.need
+    and big_endian(message[start + 2..start + 4]) == layer.rows
+    and big_endian(message[start + 4..start + 10]) == error
+}
+
 pub fn Manifest.encode(self) -> List<u8> {
   claim result.size == plan.manifest_size(@plan.layers.size)
+  claim @starts(result)
 
   var bytes = List<u8>()
   bytes.put_be16(u16(@shape.width))
@@ -60,6 +85,9 @@ pub fn Manifest.encode(self) -> List<u8> {
   bytes.push(u8(@shape.color.channels))
   bytes.push(u8(@plan.layers.size))
   for at, layer in @plan.layers {
+    invariant bytes.size == 6 + 10 * at and has_header(bytes, self)
+    invariant every done in 0..at { has_entry(bytes, done, @plan.layers[done], @errors[done]) }
+
     bytes.put_be16(u16(layer.need))
     bytes.put_be16(u16(layer.rows))
     bytes.extend(u64(@errors[at]).be_bytes()[2..])
@@ -71,22 +99,55 @@ pub fn Manifest.encode(self) -> List<u8> {
 // Reads the manifest that a message starts with. Returns none if it isn't one that could be sent.
 pub fn decode(allowance: Allowance, message: [u8]) -> Manifest? {
   claim never panics
+  claim every sent: Manifest {
+    if sent.plan.allowance == allowance and sent.starts(message) { result == sent }
+  }
 
   var input = cursor.new(message)
   read(allowance, edit input) catch _ { none }  // The message ended too soon.
 }
 
 fn read(allowance: Allowance, edit input: cursor.Cursor) -> Manifest? {
+  claim every sent: Manifest {
+    if sent.plan.allowance == allowance and sent.starts(old input.rest) {
+      succeeds and result == sent
+    }
+  }
+
   (width, height, channels) = (input.be16(), input.be16(), input.u8())
   color = try Color.all.first_where(each => each.channels == channels)
   shape = try Shape.checked(width, height, color)
   var layers = List<Layer>(), errors = List<SquaredError>()
-  for _ in 0..input.u8() {
-    need = try Count.of(Int(input.be16()))
-    rows = try Rows.of(Int(input.be16()))
-    layers.push(Layer { need, rows })
-    errors.push(try SquaredError.of(input.be_uint(6)))
+  count = input.u8()
+  for at in 0..Int(count) {
+    invariant layers.size == at and errors.size == at
+    invariant 6 + 10 * at <= old input.rest.size and input.rest == (old input.rest)[6 + 10 * at..]
+    invariant every sent: Manifest {
+      if sent.starts(old input.rest) {
+        count == sent.errors.size
+          and layers == sent.plan.layers[..at]
+          and errors == sent.errors[..at]
+      }
+    }
+
+    (need, rows, error) = (Int(input.be16()), Int(input.be16()), input.be_uint(6))
+    prove every sent: Manifest {
+      if sent.starts(old input.rest) {
+        has_entry(old input.rest, at, sent.plan.layers[at], sent.errors[at])
+          and need == sent.plan.layers[at].need
+          and rows == sent.plan.layers[at].rows
+          and error == sent.errors[at]
+      }
+    }
+
+    layers.push(Layer { need: try Count.of(need), rows: try Rows.of(rows) })
+    errors.push(try SquaredError.of(error))
   }
 
   Manifest { shape, plan: try Plan.checked(allowance, layers), errors }
+}
+
+// A manifest reads back as it was written, whatever follows it.
+pub proof fn reads_back(sent: Manifest, message: [u8]) {
+  claim if message.starts_with(sent.encode()) { decode(sent.plan.allowance, message) == sent }
 }

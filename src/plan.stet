@@ -54,9 +54,19 @@ pub type Plan { pub readonly allowance: Allowance, pub readonly layers: List<Lay
   // The layers fit in a packet.
   claim packet.overhead + 2 * @layers.sum(layer => layer.rows) <= @allowance.size
 
+// Plan's rules, for layers that aren't in one yet.
+pub spec fn is_valid(allowance: Allowance, layers: [Layer]) -> Bool {
+  1 <= layers.size <= max_layers
+    and layers[0].message_bytes() >= manifest_size(layers.size)
+    and every at in 1..layers.size { layers[at - 1].need < layers[at].need }
+    and every layer in layers { layer.need <= allowance.count }
+    and layers.sum(layer => layer.rows) <= rows_in(allowance)
+}
+
 // Returns none if the layers break a rule. Both the planner's proposals and the manifests that are
 // received come through here.
 pub fn Plan.checked(allowance: Allowance, layers: [Layer]) -> Plan? {
+  claim (result is not none) == is_valid(allowance, layers)
   claim if result is some(plan) { plan.allowance == allowance and plan.layers == layers }
 
   if layers.size > max_layers or not holds_manifest(layers) { return none }
