@@ -14,6 +14,8 @@ const trial_packets = 20.0
 pub type Odds { fewer_than: List<F64> }
 
 pub fn Odds.new(count: Count, loss: Percent) -> Odds {
+  claim result.covers(count)
+
   weights = arrival_weights(count, loss)
   total = weights.sum()
   var fewer_than: List<F64> = [0.0], sum = 0.0
@@ -25,12 +27,17 @@ pub fn Odds.new(count: Count, loss: Percent) -> Odds {
   Odds { fewer_than }
 }
 
+// Says that these are the odds for a transmission of this many packets.
+pub spec fn Odds.covers(self, count: Int) -> Bool { @fewer_than.size == count + 2 }
+
 pub fn Odds.of_fewer_than(self, arrivals: Int) -> F64 { @fewer_than[arrivals] }
 pub fn Odds.of_at_least(self, arrivals: Int) -> F64 { 1.0 - @fewer_than[arrivals] }
 
 // Returns a multiple of the chance of each number of arrivals, from 0 to `count`. Each is worked
 // out from the next, in logarithms, since they can differ by more than a float's range.
 fn arrival_weights(count: Count, loss: Percent) -> List<F64> {
+  claim result.size == count + 1
+
   lost_trials = trial_packets * loss / 100.0
   kept_trials = trial_packets * (100.0 - loss) / 100.0
   var logarithms = List.filled(count + 1, 0.0)

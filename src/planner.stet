@@ -11,25 +11,41 @@ import ./plan { Layer, Plan }
 // `gains[n]` is how much the stream's first n bytes improve the picture. The last is for all of it.
 pub fn choose(allowance: Allowance, odds: Odds, gains: [F64]) -> Plan {
   require gains.size > 0
+  proved require odds.covers(allowance.count)
 
+  // There's only one chance to send, so no gains or odds, even NaNs, may leave it without a plan.
+  claim never panics
   claim result.allowance == allowance
+  claim result.layers.sum(layer => layer.rows) == plan.rows_in(allowance)
 
   rows = plan.rows_in(allowance)
   all_needs = List.filled_by(allowance.count, at => at + 1)
   equal_need = all_needs.min_by(need => expected_shortfall([Layer { need, rows }], odds, gains))
     else panic("there's at least one packet")
 
+  prove every need in all_needs { 1 <= need <= allowance.count }
+
   // Past this need, a row is expected to deliver fewer bytes, and less surely too.
   fullest_need = all_needs.max_by(need => F64(need) * odds.of_at_least(need))
     else panic("there's at least one packet")
 
   var ladder = Ladder.new(equal_need, max(equal_need, fullest_need), rows)
-  while ladder.improve(rows, odds, gains) {}
+  while ladder.improve(allowance, odds, gains) {
+    invariant ladder.is_valid(allowance)
+  }
+
   Plan.checked(allowance, ladder.layers()) else panic("the search only moves between valid plans")
 }
 
 // Returns how much of the whole stream's gain the receiver can expect to miss.
 fn expected_shortfall(layers: [Layer], odds: Odds, gains: [F64]) -> F64 {
+  proved require gains.size > 0 and layers.size <= plan.max_layers and plan.holds_manifest(layers)
+  proved require any count: Count {
+    odds.covers(count) and every layer in layers { layer.need <= count }
+  }
+
+  claim never panics
+
   var shortfall = 0.0, gain_so_far = 0.0
   for at, size in plan.stream_sizes(layers) {
     gain = gains[min(size, gains.size - 1)]
@@ -40,31 +56,80 @@ fn expected_shortfall(layers: [Layer], odds: Odds, gains: [F64]) -> F64 {
   shortfall + (gains[gains.size - 1] - gain_so_far)
 }
 
-data Rung { need: Count, rows: Size }
+type RungRows = Int where 0 <= it <= 65_535
+data Rung { need: Count, rows: RungRows }
+
 type Ladder { rungs: List<Rung> }
+  claim @rungs.size <= plan.max_layers
+  claim every later in 0..@rungs.size {
+    every earlier in 0..later { @rungs[earlier].need < @rungs[later].need }
+  }
+
+// Says that the rungs share out all of a packet's rows.
+spec fn Ladder.fills(self, allowance: Allowance) -> Bool {
+  @rungs.sum(rung => rung.rows) == plan.rows_in(allowance)
+    and every rung in @rungs { rung.need <= allowance.count }
+}
+
+spec fn Ladder.is_valid(self, allowance: Allowance) -> Bool {
+  @fills(allowance) and plan.holds_manifest(@layers())
+}
 
 // Spaces the rungs evenly from 1 to `top`, with one at `start`, which gets all the rows.
 fn Ladder.new(start: Count, top: Count, rows: Size) -> Ladder {
-  spacing = top.ceil_div(plan.max_layers)
-  var rungs = List<Rung>()
-  for need in (start - 1) % spacing + 1..=top by spacing {
-    rungs.push(Rung { need, rows: if need == start { rows } else { 0 } })
-  }
+  proved require start <= top and 8 <= rows <= 65_535
+  claim never panics
+  claim every rung in result.rungs { rung.need <= top }
+  claim result.rungs.sum(rung => rung.rows) == rows
+  claim result.layers() == [Layer { need: start, rows }]
 
+  spacing = top.ceil_div(plan.max_layers)
+  (below, above) = ((start - 1) / spacing, (top - start) / spacing)
+  prove (below + above) * spacing < top <= plan.max_layers * spacing
+  var rungs =
+    List.filled_by(below + 1 + above, at => Rung { need: start + (at - below) * spacing, rows: 0 })
+  prove rungs.sum(rung => rung.rows) == 0
+  rungs[below].rows = rows
+  proof one_rung(rungs, below)
   Ladder { rungs }
 }
 
+proof fn one_rung(rungs: [Rung], at: Int) {
+  require 0 <= at < rungs.size,
+    every other in 0..rungs.size { (rungs[other].rows > 0) == (other == at) }
+  claim rungs.filter(rung => rung.rows > 0) == [rungs[at]]
+}
+
 fn Ladder.layers(self) -> List<Layer> {
+  claim never panics
+  claim result.size <= @rungs.size
+  claim result.sum(layer => layer.rows) == @rungs.sum(rung => rung.rows)
+  claim every layer in result {
+    any rung in @rungs { rung.need == layer.need }
+  }
+
+  claim every at in 1..result.size { result[at - 1].need < result[at].need }
+
   @rungs.filter(rung => rung.rows > 0).map(rung => Layer { need: rung.need, rows: rung.rows })
 }
 
 // Makes every move that helps, large ones first, and returns whether there was any.
-fn Ladder.improve(edit self, rows: Size, odds: Odds, gains: [F64]) -> Bool {
+fn Ladder.improve(edit self, allowance: Allowance, odds: Odds, gains: [F64]) -> Bool {
+  proved require @is_valid(allowance) and odds.covers(allowance.count) and gains.size > 0
+  claim never panics
+  claim @is_valid(allowance)
+
   start = expected_shortfall(@layers(), odds, gains)
-  var best = start, step = rows
+  var best = start, step = plan.rows_in(allowance)
   while step > 0 {
+    invariant @is_valid(allowance)
+
     for from in 0..@rungs.size {
+      invariant @is_valid(allowance) and @rungs.size == old @rungs.size
+
       for to in 0..@rungs.size {
+        invariant @is_valid(allowance) and @rungs.size == old @rungs.size
+
         moved = min(step, @rungs[from].rows)
         if moved == 0 or from == to { continue }
 
@@ -87,6 +152,11 @@ fn Ladder.improve(edit self, rows: Size, odds: Odds, gains: [F64]) -> Bool {
 }
 
 fn Ladder.move(edit self, rows: Size, from: Int, to: Int) {
+  proved require 0 <= from < @rungs.size and 0 <= to < @rungs.size and from != to
+  proved require rows <= @rungs[from].rows and @rungs.sum(rung => rung.rows) <= 65_535
+  claim never panics
+
+  prove @rungs.without(from).sum(rung => rung.rows) >= @rungs[to].rows
   @rungs[from].rows -= rows
   @rungs[to].rows += rows
 }

@@ -93,3 +93,15 @@ test "more loss buys more repair data" {
 test "room that a short stream doesn't need goes to repair data" {
   expect layers_for(each(0.0, 10.0), 400) == [Layer { need: 1, rows: 250 }]
 }
+
+// That it doesn't panic is proved, but not that it ends.
+test "the search ends, for any estimate and any floats as gains" (
+  count: Few,
+  size: SmallSize,
+  percent: loss.Percent,
+  steps: List<F64>,
+) {
+  odd = each(0.0, F64.infinity(), -F64.infinity(), F64.infinity() * 0.0)
+  gains = (steps + [odd] + steps).flat_map(gain => List.filled(20, gain))
+  expect choose(Allowance { count, size }, Odds.new(count, percent), gains).layers.size > 0
+}

@@ -14,6 +14,7 @@ pub data Transmission { label: Label, manifest: Manifest, message: List<u8> }
   where label.allowance == manifest.plan.allowance
 
 pub fn prepare(original: Picture, allowance: Allowance, odds: Odds) -> Transmission {
+  proved require odds.covers(allowance.count)
   claim result.label.allowance == allowance
 
   coded = stream.encode(original, allowance.count * allowance.payload_size())
