@@ -1,4 +1,7 @@
 // Sorts whatever arrived, and builds the best picture that it allows.
+part proofs/receiver
+
+import ./counting { arrival_count }
 import ./manifest { Manifest }
 import ./packet { Label, Packet }
 import ./payloads { Payloads }
@@ -13,11 +16,51 @@ pub type Arrivals {
   payloads: Map<Int, List<u8>> = Map(),
   disputed: Set<Int> = Set(),
 }
+  claim every number, payload in @payloads {
+    0 <= number < @label.allowance.count and payload.size == @label.allowance.payload_size()
+  }
+  claim every number in @disputed { not @payloads.has(number) }
+  claim @payloads.size == range_list(0, @label.allowance.count).count(each => @payloads.has(each))
+
+// Says that these are the packets that count, of those with this label.
+pub spec fn Arrivals.are_from(self, packets: [Packet]) -> Bool {
+  every number: Int {
+    @payloads.has(number) == counting.counts(packets, @label, number)
+      and @disputed.has(number) == counting.is_disputed(packets, @label, number)
+  }
+    and every packet in packets {
+      if packet.label == @label and @payloads.get(packet.number) is some(held) {
+        held == packet.payload
+      }
+    }
+}
 
 pub fn Arrivals.count(self) -> Size { @payloads.size }
 fn Arrivals.is_enough(self) -> Bool { @count() >= @label.first_need }
 
+// Says that these are the arrivals after one more packet with their label.
+spec fn Arrivals.follows(self, before: Arrivals, number: Int, payload: [u8]) -> Bool {
+  is_disputed =
+    before.disputed.has(number) or (before.payloads.get(number) is some(held) and held != payload)
+  @label == before.label
+    and @disputed.has(number) == is_disputed
+    and if is_disputed {
+      not @payloads.has(number)
+    } else {
+      @payloads.get(number) is some(now) and now == payload
+    }
+    and every other: Int {
+      other == number
+        or (@payloads.get(other) == before.payloads.get(other)
+          and @disputed.has(other) == before.disputed.has(other))
+    }
+}
+
 fn Arrivals.add(edit self, number: Int, take payload: List<u8>) {
+  proved require 0 <= number < @label.allowance.count
+    and payload.size == @label.allowance.payload_size()
+  claim @follows(old self, number, old payload)
+
   if @disputed.has(number) { return }
 
   if not @payloads.has(number) {
@@ -26,15 +69,49 @@ fn Arrivals.add(edit self, number: Int, take payload: List<u8>) {
     _ = @payloads.swap_remove(number)
     @disputed.add(number)
   }
+
+  proof counting.count_differs_at(
+    @label.allowance.count,
+    number,
+    each => (old @payloads).has(each),
+    each => @payloads.has(each),
+  )
 }
 
-pub type Inbox { transmissions: Map<Label, Arrivals> = Map() }
+// `given` is every packet that was added.
+pub type Inbox {
+  transmissions: Map<Label, Arrivals> = Map(),
+  pub readonly given: ProofOnly<List<Packet>> = proof_only([]),
+}
+  claim every label, arrivals in @transmissions {
+    arrivals.label == label and arrivals.are_from(@given)
+  }
+  claim every packet in @given { @transmissions.has(packet.label) }
 
-pub fn Inbox.new() -> Inbox { Inbox {} }
+pub fn Inbox.new() -> Inbox {
+  claim result.given.size == 0
+
+  Inbox {}
+}
 
 pub fn Inbox.add(edit self, take intact: Packet) {
+  claim @given == old @given + [old intact]
+
+  spec earlier = @given
+  spec extra = intact
+  prove every label, arrivals in @transmissions {
+    if label != extra.label { arrivals.are_from(earlier + [extra]) }
+  } by {
+    stray_packet(arrivals, earlier, extra)
+  }
+
+  @given = proof_only(@given + [intact])
   Packet { label, number, payload } = take intact
-  @transmissions.get_or_insert(label, Arrivals { label }).add(number, payload)
+  edit arrivals = @transmissions.get_or_insert(label, Arrivals { label })
+  spec before = arrivals
+  prove before.are_from(earlier)
+  arrivals.add(number, payload)
+  proof own_packet(before, arrivals, earlier, extra)
 }
 
 pub type Problem =
@@ -54,16 +131,56 @@ pub fn Problem.message(self) -> Text {
   }
 }
 
+// Says that the editor may want this photograph, and that its first layer's packets are there.
+pub spec fn is_usable(packets: [Packet], label: Label, id: u32?) -> Bool {
+  (id is none or id == label.id) and arrival_count(packets, label) >= label.first_need
+}
+
 // Picks the transmission to draw, from those with this id if there is one. Stray packets are passed
 // over. But it doesn't guess between two photographs, since the wrong one might be published.
 pub fn Inbox.choose(self, id: u32?) -> read Arrivals fails Problem {
+  // It has just the packets that were given with its label, and counts each number once.
+  claim if succeeds {
+    result.are_from(@given) and result.count() == arrival_count(@given, result.label)
+  }
+
+  // It succeeds exactly when one photograph could be drawn.
+  claim if succeeds {
+    every label: Label { is_usable(@given, label, id) == (label == result.label) }
+  }
+
+  claim if fails {
+    every label: Label {
+      if is_usable(@given, label, id) {
+        fails :several(_) and any other: Label { other != label and is_usable(@given, other, id) }
+      }
+    }
+  }
+
+  prove every label: Label {
+    arrival_count(@given, label)
+      == if @transmissions.get(label) is some(arrivals) { arrivals.count() } else { 0 }
+  } by {
+    count_is_right(self, label)
+  }
+
   var usable = List<Label>(), fullest: Label? = none, most = 0
   for label, arrivals in @transmissions {
+    invariant every each: Label {
+      usable.has(each) == (is_usable(@given, each, id) and not _rest.has(each))
+    }
+
+    invariant usable.all_distinct(each => each)
+
     if id is some(wanted) and label.id != wanted { continue }
     if arrivals.is_enough() { usable.push(label) }
     if arrivals.count() > most { (fullest, most) = (label, arrivals.count()) }
   }
 
+  prove usable.size < 2
+    or (usable[0] != usable[1]
+      and is_usable(@given, usable[0], id)
+      and is_usable(@given, usable[1], id))
   match usable {
     [label] => @transmissions.get(label) else panic("the label is one of the keys")
     [] => fail if fullest is some(label) { :too_few(most, label.first_need) } else { :no_packets }
