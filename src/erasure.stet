@@ -21,13 +21,31 @@ pub fn fill_missing(edit shards: [u8], is_known: [Bool], from: Size, to: Size) {
   require 1 <= is_known.size <= max_shards, is_known.has(true)
   require from % 2 == 0, to % 2 == 0, from <= to <= shards.size / is_known.size
 
+  // That it fills in the right values is only tested.
+  claim only_fills(old shards, shards, is_known, from, to)
+
   solver = Solver.new(is_known)
   for start in from..to by batch_size {
+    invariant only_fills(old shards, shards, is_known, from, to)
+
     fill_batch(edit shards, is_known, solver, start, min(start + batch_size, to))
   }
 }
 
+// Says that the known shards are as they were, and so are the others outside `from..to`.
+pub spec fn only_fills(before: [u8], after: [u8], is_known: [Bool], from: Int, to: Int) -> Bool {
+  shard_size = before.size / max(is_known.size, 1)
+  after.size == before.size and every place in 0..before.size {
+    after[place] == before[place]
+      or (shard_size > 0
+        and is_known.get(place / shard_size) == false
+        and from <= place % shard_size < to)
+  }
+}
+
 fn fill_batch(edit shards: [u8], is_known: [Bool], solver: Solver, from: Size, to: Size) {
+  claim only_fills(old shards, shards, is_known, from, to)
+
   shard_size = shards.size / is_known.size
   strips = parallel.filled_by((to - from).ceil_div(strip_size), strip => {
     var values = List.filled(solver.scales.size, field.zeros)
@@ -43,7 +61,15 @@ fn fill_batch(edit shards: [u8], is_known: [Bool], solver: Solver, from: Size, t
   })
 
   for number, known in is_known {
+    invariant only_fills(old shards, shards, is_known, from, to)
+
     if known { continue }
+    prove every place in number * shard_size + from..number * shard_size + to {
+      if to <= shard_size {
+        place / shard_size == number and from <= place % shard_size < to
+      }
+    }
+
     edit bytes = shards.chunk(number, shard_size)[from..to]
     for strip, values in strips {
       store(values[number], edit bytes.chunk_up_to(strip, strip_size))

@@ -3,12 +3,14 @@
 //
 // A layer's bytes go across its first `need` packets a row at a time. So the start of the message
 // can be read without knowing how many rows the first layer has.
+part proofs/payloads
+
 import ./erasure
-import ./packet { Allowance }
-import ./plan { Layer, Plan, row_bytes }
+import ./packet { Allowance, Count }
+import ./plan { Layer, Plan, bytes_before, row_bytes, rows_before }
 
 // Each packet's rows, one packet after another.
-pub type Payloads { allowance: Allowance, bytes: List<u8> }
+pub type Payloads { pub readonly allowance: Allowance, bytes: List<u8> }
 
 fn width_of(allowance: Allowance) -> Size { row_bytes * plan.rows_in(allowance) }
 
@@ -16,34 +18,125 @@ fn blank_bytes(allowance: Allowance) -> List<u8> {
   List.filled(allowance.count * width_of(allowance), u8(0))
 }
 
-// Visits where each of a layer's bytes is in the payloads, in the message's order.
-inline fn each_place(allowance: Allowance, first_row: Size, layer: Layer, visit: fn(Int)) {
-  width = width_of(allowance)
-  for row in first_row..first_row + layer.rows {
-    for number in 0..layer.need {
-      for byte in 0..row_bytes { visit(number * width + row_bytes * row + byte) }
-    }
+// Where byte `at` of a layer's part of the message is in the payloads.
+spec fn place_of(width: Int, first_row: Int, need: Count, at: Int) -> Int {
+  opaque
+
+  at / 2 % need * width + 2 * (first_row + at / 2 / need) + at % 2
+}
+
+// Says that a layer's first `size` bytes are those of the message from `start` on, or zeros past
+// its end.
+spec fn has_part(
+  bytes: [u8],
+  width: Int,
+  first_row: Int,
+  need: Count,
+  size: Int,
+  message: [u8],
+  start: Int,
+) -> Bool {
+  every at in 0..size {
+    bytes.get(place_of(width, first_row, need, at)) == padded(message, start + at)
   }
+}
+
+pub spec fn padded(message: [u8], at: Int) -> u8 { message.get(at) else 0 }
+
+// Says that the first `count` of these layers hold their parts of the message.
+pub spec fn Payloads.carries(self, layers: [Layer], count: Int, message: [u8]) -> Bool {
+  0 <= count <= layers.size
+    and every at in 0..count { has_layer(@bytes, width_of(@allowance), layers, at, message) }
+}
+
+spec fn has_layer(bytes: [u8], width: Int, layers: [Layer], at: Int, message: [u8]) -> Bool {
+  0 <= at < layers.size
+    and has_part(
+      bytes,
+      width,
+      rows_before(layers, at),
+      layers[at].need,
+      layers[at].message_bytes(),
+      message,
+      bytes_before(layers, at),
+    )
 }
 
 // A message that's shorter than the plan's layers is followed by zeros.
 pub fn Payloads.spread(chosen: Plan, message: [u8]) -> Payloads {
   require message.size <= chosen.layers.sum(layer => layer.message_bytes())
 
-  allowance = chosen.allowance
-  var bytes = blank_bytes(allowance), row = 0, position = 0
-  for layer in chosen.layers {
-    each_place(allowance, row, layer, place => {
-      if position < message.size { bytes[place] = message[position] }
-      position += 1
-    })
+  claim result.allowance == chosen.allowance
+  claim result.carries(chosen.layers, chosen.layers.size, message)
 
+  (allowance, width) = (chosen.allowance, width_of(chosen.allowance))
+  var bytes = blank_bytes(allowance), row = 0, position = 0
+  for at, layer in chosen.layers {
+    invariant row == rows_before(chosen.layers, at) and position == bytes_before(chosen.layers, at)
+    invariant bytes.size == allowance.count * width
+    invariant every done in 0..at { has_layer(bytes, width, chosen.layers, done, message) }
+
+    prove row + layer.rows <= plan.rows_in(allowance)
+    spec earlier = bytes
+    write_layer(edit bytes, width, row, layer, message, position)
+    spec written = bytes
     is_message = List.filled_by(allowance.count, number => number < layer.need)
     erasure.fill_missing(edit bytes, is_message, row_bytes * row, row_bytes * (row + layer.rows))
+    prove bytes.size / is_message.size == width
+    prove every done in 0..at { has_layer(bytes, width, chosen.layers, done, message) } by {
+      prove rows_before(chosen.layers, done) + chosen.layers[done].rows <= row
+      layer_is_kept(earlier, bytes, width, chosen.layers, done, message)
+    }
+
+    prove has_layer(bytes, width, chosen.layers, at, message) by {
+      layer_is_kept(written, bytes, width, chosen.layers, at, message)
+    }
+
     row += layer.rows
+    position += layer.message_bytes()
   }
 
   Payloads { allowance, bytes }
+}
+
+fn write_layer(
+  edit bytes: [u8],
+  width: Size,
+  first_row: Size,
+  layer: Layer,
+  message: [u8],
+  start: Size,
+) {
+  proved require 2 * (first_row + layer.rows) <= width
+  claim has_part(bytes, width, first_row, layer.need, layer.message_bytes(), message, start)
+  claim same_above(old bytes, bytes, width, first_row)
+
+  for row in 0..layer.rows {
+    invariant has_part(bytes, width, first_row, layer.need, 2 * row * layer.need, message, start)
+    invariant same_above(old bytes, bytes, width, first_row)
+
+    for at in 0..row_bytes * layer.need {
+      invariant has_part(
+        bytes,
+        width,
+        first_row,
+        layer.need,
+        2 * row * layer.need + at,
+        message,
+        start,
+      )
+      invariant same_above(old bytes, bytes, width, first_row)
+
+      place = place_in_row(width, first_row + row, at)
+      proof place_is_new(width, first_row, layer, row, at)
+      bytes[place] = message.get(start + row_bytes * row * layer.need + at) else 0
+    }
+  }
+}
+
+// Returns where a row's byte `at` is. A row takes two bytes of each packet in turn.
+inline fn place_in_row(width: Size, row: Size, at: Size) -> Int {
+  at / row_bytes * width + row_bytes * row + at % row_bytes
 }
 
 // A packet of an odd size has a spare byte, which is zero.
@@ -70,11 +163,88 @@ pub fn Payloads.repaired(allowance: Allowance, arrived: Map<Int, List<u8>>) -> P
 pub fn Payloads.gather(self, layers: [Layer]) -> List<u8> {
   require layers.sum(layer => layer.rows) <= plan.rows_in(@allowance)
 
+  claim result.size == bytes_before(layers, layers.size) and @carries(layers, layers.size, result)
+
+  width = width_of(@allowance)
   var message = List<u8>(), row = 0
-  for layer in layers {
-    each_place(@allowance, row, layer, place => message.push(@bytes[place]))
+  for at, layer in layers {
+    invariant row == rows_before(layers, at) and message.size == bytes_before(layers, at)
+    invariant every done in 0..at { has_layer(@bytes, width, layers, done, message) }
+
+    spec earlier = message
+    read_layer(@bytes, width, row, layer, edit message)
+    prove every done in 0..at { has_layer(@bytes, width, layers, done, message) } by {
+      prove has_layer(@bytes, width, layers, done, earlier)
+      prove 0 <= bytes_before(layers, done)
+        and bytes_before(layers, done) + layers[done].message_bytes() <= earlier.size
+    }
+
     row += layer.rows
   }
 
   message
+}
+
+fn read_layer(bytes: [u8], width: Size, first_row: Size, layer: Layer, edit message: List<u8>) {
+  claim message.size == old message.size + layer.message_bytes()
+    and (old message).is_prefix_of(message)
+  claim has_part(
+    bytes,
+    width,
+    first_row,
+    layer.need,
+    layer.message_bytes(),
+    message,
+    old message.size,
+  )
+
+  for row in 0..layer.rows {
+    invariant message.size == old message.size + 2 * row * layer.need
+      and (old message).is_prefix_of(message)
+    invariant has_part(
+      bytes,
+      width,
+      first_row,
+      layer.need,
+      2 * row * layer.need,
+      message,
+      old message.size,
+    )
+
+    for at in 0..row_bytes * layer.need {
+      invariant message.size == old message.size + 2 * row * layer.need + at
+        and (old message).is_prefix_of(message)
+      invariant has_part(
+        bytes,
+        width,
+        first_row,
+        layer.need,
+        2 * row * layer.need + at,
+        message,
+        old message.size,
+      )
+
+      proof place_by_row(width, first_row, layer.need, row, at)
+      message.push(bytes[place_in_row(width, first_row + row, at)])
+    }
+  }
+}
+
+// Gathering undoes spreading, for any number of the first layers.
+pub proof fn gather_undoes_spread(chosen: Plan, message: [u8], count: Int) {
+  require 0 <= count <= chosen.layers.size
+  require message.size <= chosen.layers.sum(layer => layer.message_bytes())
+
+  claim if Payloads.spread(chosen, message) returns spread {
+    if spread.gather(chosen.layers[..count]) returns gathered {
+      gathered.size == bytes_before(chosen.layers, count)
+        and every at, byte in gathered { byte == padded(message, at) }
+    }
+  }
+
+  if Payloads.spread(chosen, message) returns spread {
+    if spread.gather(chosen.layers[..count]) returns gathered {
+      only_one_message(spread, chosen.layers, count, message, gathered)
+    }
+  }
 }

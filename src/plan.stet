@@ -26,6 +26,19 @@ pub data Layer { need: Count, rows: Rows }
 pub fn Layer.message_bytes(self) -> Size { row_bytes * @rows * @need }
 pub fn Layer.repair_bytes(self, count: Count) -> Int { row_bytes * @rows * (count - @need) }
 
+// What the first `count` layers take of each packet, and what they hold of the message.
+pub spec fn rows_before(layers: [Layer], count: Int) -> Int {
+  require 0 <= count <= layers.size
+
+  layers[..count].sum(layer => layer.rows)
+}
+
+pub spec fn bytes_before(layers: [Layer], count: Int) -> Int {
+  require 0 <= count <= layers.size
+
+  layers[..count].sum(layer => layer.message_bytes())
+}
+
 // Whoever gets the first layer has to learn where the others are.
 pub fn holds_manifest(layers: [Layer]) -> Bool {
   layers.size > 0 and layers[0].message_bytes() >= manifest_size(layers.size)
