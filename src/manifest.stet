@@ -10,6 +10,7 @@
 //     6 bytes   the squared error of the picture that's drawn from the stream up to its end
 import cursor
 import ./packet { Allowance, Count }
+import ./payloads
 import ./picture { Color, Shape }
 import ./plan { Layer, Plan, Rows }
 
@@ -40,6 +41,14 @@ pub fn Manifest.shown_layer(self, arrivals: Int) -> Size? {
   }
 
   shown
+}
+
+// The picture's stream up to the end of a layer, in a message that starts with this manifest.
+pub spec fn Manifest.stream_up_to(self, layer: Size, message: [u8]) -> [u8] {
+  require layer < @plan.layers.size
+
+  range_list(plan.manifest_size(@plan.layers.size), plan.bytes_before(@plan.layers, layer + 1))
+    .map(at => payloads.padded(message, at))
 }
 
 // More packets never lose the picture, and never give one that was measured to be worse.

@@ -151,6 +151,8 @@ pub fn Payloads.payload(self, number: Size) -> List<u8> {
 pub fn Payloads.repaired(allowance: Allowance, arrived: Map<Int, List<u8>>) -> Payloads {
   require arrived.size > 0
 
+  claim result.allowance == allowance
+
   width = width_of(allowance)
   var bytes = blank_bytes(allowance)
   for number, payload in arrived { bytes.chunk(number, width).copy_from(payload[..width]) }

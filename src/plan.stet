@@ -46,6 +46,11 @@ pub fn holds_manifest(layers: [Layer]) -> Bool {
 
 // Returns how many bytes of the picture's stream there are up to the end of each layer.
 pub fn stream_sizes(layers: [Layer]) -> List<Int> {
+  claim result.size == layers.size
+  claim every at, size in result {
+    size == bytes_before(layers, at + 1) - manifest_size(layers.size)
+  }
+
   var sizes = List<Int>(), size = -manifest_size(layers.size)
   for layer in layers {
     size += layer.message_bytes()

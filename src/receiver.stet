@@ -190,23 +190,83 @@ pub fn Inbox.choose(self, id: u32?) -> read Arrivals fails Problem {
 
 pub data Reception { manifest: Manifest, picture: Picture }
 
+pub fn Arrivals.repaired(self) -> Payloads {
+  require @count() > 0
+
+  Payloads.repaired(@label.allowance, @payloads)
+}
+
+// Says that the payloads have this message, in each layer that this many packets should recover.
+pub spec fn recovers(
+  repaired: Payloads,
+  label: Label,
+  arrivals: Int,
+  sent: Manifest,
+  message: [u8],
+) -> Bool {
+  sent.starts(message)
+    and sent.plan.allowance == label.allowance
+    and sent.plan.layers[0].need == label.first_need
+    and every at, layer in sent.plan.layers {
+      layer.need > arrivals or repaired.carries(sent.plan.layers, at + 1, message)
+    }
+}
+
 pub fn Arrivals.reconstruct(self) -> Reception fails Problem {
   require @is_enough()
 
-  repaired = Payloads.repaired(@label.allowance, @payloads)
+  // It reads the manifest that was sent, and draws the layer that it shows for this many arrivals.
+  claim every sent: Manifest {
+    every message: List<u8> {
+      if recovers(@repaired(), @label, @count(), sent, message) {
+        succeeds
+          and result.manifest == sent
+          and sent.shown_layer(@count()) is some(layer)
+          and result.picture == stream.decode(sent.shape, sent.stream_up_to(layer, message))
+      }
+    }
+  }
+
+  repaired = @repaired()
   described = read_manifest(@label, repaired) else fail :bad_manifest
   shown = described.shown_layer(@count()) else panic("the first layer's packets have arrived")
-  message = repaired.gather(described.plan.layers[..shown + 1])
-  prefix = message[plan.manifest_size(described.plan.layers.size)..]
+  gathered = repaired.gather(described.plan.layers[..shown + 1])
+  prefix = gathered[plan.manifest_size(described.plan.layers.size)..]
+  prove every message: List<u8> {
+    if repaired.carries(described.plan.layers, shown + 1, message) {
+      prefix == described.stream_up_to(shown, message)
+    }
+  } by {
+    payloads.only_one_message(repaired, described.plan.layers, shown + 1, message, gathered)
+  }
+
   Reception { manifest: described, picture: stream.decode(described.shape, prefix) }
 }
 
 // This reads enough rows for the longest manifest. Any past the first layer are noise, but a valid
 // manifest ends before them.
 fn read_manifest(label: Label, repaired: Payloads) -> Manifest? {
+  proved require repaired.allowance == label.allowance
+  claim every sent: Manifest {
+    every message: List<u8> {
+      if recovers(repaired, label, label.first_need, sent, message) { result == sent }
+    }
+  }
+
   enough = plan.manifest_size(plan.max_layers).ceil_div(plan.row_bytes * label.first_need)
   start = Layer { need: label.first_need, rows: min(enough, plan.rows_in(label.allowance)) }
-  described = try manifest.decode(label.allowance, repaired.gather([start]))
+  gathered = repaired.gather([start])
+  prove start.message_bytes() >= plan.manifest_size(plan.max_layers)
+    or start.rows == plan.rows_in(label.allowance)
+  prove every sent: Manifest {
+    every message: List<u8> {
+      if recovers(repaired, label, label.first_need, sent, message) { sent.starts(gathered) }
+    }
+  } by {
+    manifest_is_gathered(repaired, start, gathered, sent, message)
+  }
+
+  described = try manifest.decode(label.allowance, gathered)
   if described.plan.layers[0].need != label.first_need { return none }
   described
 }

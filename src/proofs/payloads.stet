@@ -155,3 +155,24 @@ proof fn same_part(
     prove bytes.get(place_of(width, first_row, need, at - start)) == padded(a, at)
   }
 }
+
+// The start of the message can be read without knowing how many rows the first layer has.
+pub proof fn same_start(
+  payloads: Payloads,
+  real: [Layer],
+  guessed: [Layer],
+  sent: [u8],
+  gathered: [u8],
+  size: Int,
+) {
+  require payloads.carries(real, 1, sent), payloads.carries(guessed, 1, gathered)
+  require real[0].need == guessed[0].need,
+    size <= min(real[0].message_bytes(), guessed[0].message_bytes())
+
+  claim every at in 0..size { padded(gathered, at) == padded(sent, at) }
+
+  spec width = width_of(payloads.allowance)
+  prove has_layer(payloads.bytes, width, real, 0, sent)
+    and has_layer(payloads.bytes, width, guessed, 0, gathered)
+  same_part(payloads.bytes, width, 0, real[0].need, size, sent, gathered, 0)
+}

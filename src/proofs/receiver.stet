@@ -32,3 +32,25 @@ proof fn count_is_right(inbox: Inbox, label: Label) {
   claim arrival_count(inbox.given, label)
     == if inbox.transmissions.get(label) is some(arrivals) { arrivals.count() } else { 0 }
 }
+
+proof fn manifest_is_gathered(
+  repaired: Payloads,
+  start: Layer,
+  gathered: [u8],
+  sent: Manifest,
+  message: [u8],
+) {
+  require sent.starts(message), repaired.carries(sent.plan.layers, 1, message)
+  require start.need == sent.plan.layers[0].need
+  require start.message_bytes() >= plan.manifest_size(plan.max_layers)
+    or start.rows == plan.rows_in(sent.plan.allowance)
+  require gathered.size == start.message_bytes(), repaired.carries([start], 1, gathered)
+
+  claim sent.starts(gathered)
+
+  spec size = plan.manifest_size(sent.plan.layers.size)
+  prove sent.plan.layers[0].rows <= plan.rows_in(sent.plan.allowance)
+  prove size <= gathered.size
+  payloads.same_start(repaired, sent.plan.layers, [start], message, gathered, size)
+  prove gathered[..size] == message[..size]
+}
