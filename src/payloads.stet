@@ -161,6 +161,21 @@ pub fn Payloads.repaired(allowance: Allowance, arrived: Map<Int, List<u8>>) -> P
   Payloads { allowance, bytes }
 }
 
+// What `repaired` has to achieve: each layer that needs no more than `arrivals` packets is as it
+// was sent.
+pub spec fn Payloads.restores(self, sent: Payloads, chosen: Plan, arrivals: Int) -> Bool {
+  @allowance == sent.allowance and every at, layer in chosen.layers {
+    layer.need > arrivals
+      or same_in_layer(
+        sent.bytes,
+        @bytes,
+        width_of(@allowance),
+        rows_before(chosen.layers, at),
+        layer,
+      )
+  }
+}
+
 // Returns the part of the message that's in these layers, which have to be the first ones.
 pub fn Payloads.gather(self, layers: [Layer]) -> List<u8> {
   require layers.sum(layer => layer.rows) <= plan.rows_in(@allowance)

@@ -1,3 +1,5 @@
+import random
+
 const allowance = Allowance { count: 5, size: 16 + 2 * 24 + 1 }
 const layers = [Layer { need: 1, rows: 18 }, Layer { need: 3, rows: 4 }, Layer { need: 5, rows: 2 }]
 
@@ -25,5 +27,38 @@ test "any packets give back each layer that needs no more than that many" (messa
     recovered = layers.filter(layer => layer.need <= arrived.size)
     size = [36, 60, 80][recovered.size - 1]
     expect Payloads.repaired(allowance, arrived).gather(recovered) == message[..size]
+  }
+}
+
+type Few = Int where 1 <= it <= 70
+type SmallRows = Int where 1 <= it <= 40
+type Parts = List<(Few, SmallRows)> where it.size <= 5
+
+// This is `restores`, which the proofs in delivery.stet suppose, on whole payloads.
+test "for any plan, any packets restore each layer that needs no more than that many" (
+  count: Few,
+  parts: Parts,
+  is_odd: Bool,
+  seed: u8,
+) {
+  var planned = parts.map(((need, rows)) => Layer { need: 1 + (need - 1) % count, rows })
+  planned.insert(0, Layer { need: 1 + Int(seed) % count, rows: 33 })
+  planned.sort_by(layer => layer.need)
+  planned.dedup_by(layer => layer.need)
+  planned[0].rows = max(planned[0].rows, 33)  // This holds the manifest of six layers.
+
+  size = packet.overhead + 2 * planned.sum(layer => layer.rows) + Int(is_odd)
+  chosen = Plan.checked(Allowance { count, size }, planned) else panic("it fits")
+  var rng = random.new(seed), numbers = List.filled_by(count, number => number)
+  message = List.filled_by(planned.sum(layer => layer.message_bytes()), _ => u8(rng.below(256)))
+  sent = Payloads.spread(chosen, message)
+  for arrivals in planned.map(layer => layer.need) + [1 + rng.below(count)] {
+    rng.shuffle(edit numbers)
+    arrived = Map.of(numbers[..arrivals], number => (number, sent.payload(number)))
+    repaired = Payloads.repaired(chosen.allowance, arrived)
+    end = 2 * planned.filter(layer => layer.need <= arrivals).sum(layer => layer.rows)
+    for number in 0..count {
+      expect repaired.payload(number)[..end] == sent.payload(number)[..end]
+    }
   }
 }

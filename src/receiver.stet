@@ -215,12 +215,20 @@ pub spec fn recovers(
 pub fn Arrivals.reconstruct(self) -> Reception fails Problem {
   require @is_enough()
 
-  // It reads the manifest that was sent, and draws the layer that it shows for this many arrivals.
+  // It reads the manifest that was sent.
+  claim every sent: Manifest {
+    every message: List<u8> {
+      if recovers(@repaired(), @label, @count(), sent, message) {
+        succeeds and result.manifest == sent
+      }
+    }
+  }
+
+  // It draws the layer that the manifest shows for this many arrivals.
   claim every sent: Manifest {
     every message: List<u8> {
       if recovers(@repaired(), @label, @count(), sent, message) {
         succeeds
-          and result.manifest == sent
           and sent.shown_layer(@count()) is some(layer)
           and result.picture == stream.decode(sent.shape, sent.stream_up_to(layer, message))
       }

@@ -176,3 +176,28 @@ pub proof fn same_start(
     and has_layer(payloads.bytes, width, guessed, 0, gathered)
   same_part(payloads.bytes, width, 0, real[0].need, size, sent, gathered, 0)
 }
+
+pub proof fn restored_layers_carry(
+  repaired: Payloads,
+  sent: Payloads,
+  chosen: Plan,
+  arrivals: Int,
+  message: [u8],
+) {
+  require sent.allowance == chosen.allowance,
+    sent.carries(chosen.layers, chosen.layers.size, message)
+  require repaired.restores(sent, chosen, arrivals)
+
+  claim every at, layer in chosen.layers {
+    layer.need > arrivals or repaired.carries(chosen.layers, at + 1, message)
+  }
+
+  spec width = width_of(chosen.allowance)
+  prove every at in 0..chosen.layers.size {
+    if chosen.layers[at].need <= arrivals {
+      has_layer(repaired.bytes, width, chosen.layers, at, message)
+    }
+  } by {
+    layer_is_kept(sent.bytes, repaired.bytes, width, chosen.layers, at, message)
+  }
+}
