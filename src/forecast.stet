@@ -1,11 +1,18 @@
 // The table that shows the editor what each number of arrivals would yield.
 import unicode
 import ./loss { Odds }
-import ./manifest { Manifest }
+import ./manifest { Manifest, SquaredError }
+import ./picture { Shape }
 import ./plan
 
 // From `fewest` to `most` arrivals recover `layer`, which is none if they give no picture.
 data Span { fewest: Int, most: Int, layer: Size? }
+
+// No layer starts inside the span, so one quality is right for all of it.
+spec fn Span.is_unbroken(self, described: Manifest) -> Bool {
+  @fewest <= @most
+    and every layer in described.plan.layers { layer.need <= @fewest or layer.need > @most }
+}
 
 // Divides all the numbers of arrivals, from none to every packet, by the last layer that they
 // recover.
@@ -13,12 +20,7 @@ fn spans(described: Manifest) -> List<Span> {
   claim result[0].fewest == 0 and result[result.size - 1].most == described.plan.allowance.count
   claim every at in 1..result.size { result[at].fewest == result[at - 1].most + 1 }
 
-  // No layer starts inside a span, so one quality is right for all of it.
-  claim every span in result {
-    span.fewest <= span.most and every layer in described.plan.layers {
-      layer.need <= span.fewest or layer.need > span.most
-    }
-  }
+  claim every span in result { span.is_unbroken(described) }
 
   layers = described.plan.layers
   List.filled_by(layers.size + 1, at => Span {
@@ -41,33 +43,58 @@ pub fn title(id: u32, described: Manifest) -> Text {
 
 // Returns the picture's quality with this many arrivals.
 pub fn quality(described: Manifest, arrivals: Int) -> Text {
+  claim result == match described.shown_layer(arrivals) {
+    none => "no picture"
+    some(shown) => quality_of(described.shape, described.errors[shown])
+  }
+
   layer = described.shown_layer(arrivals) else return "no picture"
-  decibels = described.shape.decibels(described.errors[layer]) else return "exact"
+  quality_of(described.shape, described.errors[layer])
+}
+
+fn quality_of(shape: Shape, error: SquaredError) -> Text {
+  claim (result == "exact") == (error == 0)
+
+  decibels = shape.decibels(error) else return "exact"
   "{decibels.to_fixed(2)} dB"
+}
+
+// Returns a span's row of the table, without its last column.
+fn cells(described: Manifest, span: Span) -> List<Text> {
+  proved require span.is_unbroken(described)
+
+  // The quality is right for every number of arrivals that the row names.
+  claim result.size == 5
+  claim result[0]
+    == if span.fewest == span.most { "{span.fewest}" } else { "{span.fewest}-{span.most}" }
+  claim every arrivals in span.fewest..=span.most { result[4] == quality(described, arrivals) }
+
+  prove every arrivals in span.fewest..=span.most {
+    described.shown_layer(arrivals) == described.shown_layer(span.fewest)
+  }
+
+  var row: List<Text> = [
+    if span.fewest == span.most { "{span.fewest}" } else { "{span.fewest}-{span.most}" },
+  ]
+  if span.layer is some(layer) {
+    sizes = plan.stream_sizes(described.plan.layers)
+    added = sizes[layer] - if layer == 0 { 0 } else { sizes[layer - 1] }
+    repair = described.plan.layers[layer].repair_bytes(described.plan.allowance.count)
+    row.append(["{layer + 1}", added.with_commas(), repair.with_commas()])
+  } else {
+    row.append(["", "", ""])
+  }
+
+  row.push(quality(described, span.fewest))
+  row
 }
 
 // The caller adds the last column, which is the odds for the sender and a marker for the receiver.
 fn table_text(described: Manifest, last_heading: Str, last_cell: fn(Span) -> Text) -> Text {
-  sizes = plan.stream_sizes(described.plan.layers)
   var rows: List<List<Text>> = [
     ["Arrivals", "Layer", "Picture bytes", "Repair bytes", "Quality", last_heading],
   ]
-  for span in spans(described) {
-    var row: List<Text> = [
-      if span.fewest == span.most { "{span.fewest}" } else { "{span.fewest}-{span.most}" },
-    ]
-    if span.layer is some(layer) {
-      added = sizes[layer] - if layer == 0 { 0 } else { sizes[layer - 1] }
-      repair = described.plan.layers[layer].repair_bytes(described.plan.allowance.count)
-      row.append(["{layer + 1}", added.with_commas(), repair.with_commas()])
-    } else {
-      row.append(["", "", ""])
-    }
-
-    row.append([quality(described, span.fewest), last_cell(span)])
-    rows.push(row)
-  }
-
+  for span in spans(described) { rows.push(cells(described, span) + [last_cell(span)]) }
   unicode.format_table(rows, List.filled(6, unicode.Align.right))
 }
 

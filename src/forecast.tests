@@ -1,5 +1,4 @@
 import ./packet { Allowance }
-import ./picture { Shape }
 import ./plan { Layer, Plan }
 
 // The third layer was measured to be worse than the second.

@@ -33,6 +33,11 @@ pub fn Manifest.shown_layer(self, arrivals: Int) -> Size? {
       }
   }
 
+  // Of equally good layers, it's the earliest.
+  claim if result is some(shown) {
+    every earlier in 0..shown { @errors[earlier] > @errors[shown] }
+  }
+
   if arrivals < @plan.layers[0].need { return none }
 
   var shown: Size = 0
