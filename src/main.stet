@@ -46,6 +46,9 @@ Link is cli.Cli {
 // The ways that a run can fail. Each one holds the message for the user.
 type Failure = no_picture(Text) | bad_input(Text) | write_failed(Text)
 
+// Nothing else writes a file, so the claims on `send` and `receive` cover all that's written.
+claim never uses files except [files.read, write_packets, save_picture]
+
 fn read_photo(photo: cli.FileOrDash) -> Picture {
   bytes = io.reader_or_stdin(photo.path()).read_all() catch e { fail Failure.bad_input("{e}") }
   netpbm.decode(bytes) catch e { fail Failure.bad_input("{photo.text()}: {e.message}") }
@@ -56,6 +59,16 @@ fn send(photo: cli.FileOrDash, link: Link, folder: Path?) {
   // No more packets are written than the user allowed, and each has the size that they gave.
   claim io.save.calls.size <= link.packets
   claim before io.save(_, bytes, _) { bytes.size == link.size }
+  claim if succeeds and folder is not none { io.save.calls.size == link.packets }
+
+  // The table is that of the packets that were written.
+  claim before write_packets(written, _) {
+    last sender.prepare returned prepared and identical(written, prepared)
+  }
+
+  claim before forecast.with_odds(described, _) {
+    last sender.prepare returned prepared and described == prepared.manifest
+  }
 
   odds = Odds.new(link.packets, link.loss)
   transmission =
@@ -75,6 +88,7 @@ fn send(photo: cli.FileOrDash, link: Link, folder: Path?) {
 fn write_packets(transmission: Transmission, folder: Path) {
   claim io.save.calls.size <= transmission.label.allowance.count
   claim before io.save(_, bytes, _) { bytes.size == transmission.label.allowance.size }
+  claim if succeeds { io.save.calls.size == transmission.label.allowance.count }
 
   io.make_folders(folder)
   _lock = io.lock("{folder}/")
@@ -119,6 +133,17 @@ fn read_packet(file: Path) -> Packet? {
 
 // Returns the intact packets, and how many files weren't.
 fn read_packets(files: [Path], out: cli.File) -> (Inbox, Int) {
+  // Every intact packet that is read goes in, and the other files are counted as damaged.
+  claim if succeeds {
+    read_packet.calls.size == files.size and result.0.given.size + result.1 == files.size
+  }
+
+  claim if succeeds {
+    every read_packet(_) returned read {
+      if read is some(intact) { result.0.given.has(intact) }
+    }
+  }
+
   var inbox = Inbox.new(), damaged = 0
   for file in files {
     intact = read_packet(file) else {
@@ -138,6 +163,20 @@ fn read_packets(files: [Path], out: cli.File) -> (Inbox, Int) {
 }
 
 fn receive(sources: [cli.File], output: Output) {
+  // Only a packet that has passed its checksum can get into the picture.
+  claim before Inbox.add(_, intact) { last packet.decode returned decoded and decoded == intact }
+
+  // The picture that's saved and the table that's shown are for the arrivals that were chosen.
+  claim before save_picture(drawn, _) {
+    last receiver.Arrivals.reconstruct returned reception and drawn == reception.picture
+  }
+
+  claim before forecast.with_arrivals(described, count) {
+    last receiver.Arrivals.reconstruct(arrivals) returned reception
+      and described == reception.manifest
+      and count == arrivals.count()
+  }
+
   files = packet_files(sources) catch e { fail Failure.bad_input("{e}") }
   (inbox, damaged) = read_packets(files, output.out) catch io.Error(e) {
     fail Failure.bad_input("{e}")

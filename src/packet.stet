@@ -52,6 +52,9 @@ pub fn decode(bytes: [u8]) -> Packet? {
     bytes.be32(bytes.size - 4) == crc.crc32c(0, bytes[..bytes.size - 4])
   }
 
+  // It takes no other bytes than those that `encode` would write for the packet.
+  claim if result is some(packet) { packet.encode() == bytes }
+
   size = try PacketSize.of(bytes.size)
   end = size - checksum_size
   if bytes[0] != 'P' or bytes[1] != '1' { return none }
