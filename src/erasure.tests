@@ -76,6 +76,16 @@ test "so does a random subset, with shards of several strips" (a: u8, b: u8, see
   expect recovered(shards, is_known) == shards
 }
 
+// The transform's size is the next power of two, and each size has its own factors.
+test "so does a random subset, at both ends of each size of transform" {
+  set_time_limit(120s)
+  count = (1 << each(8..=14)) + each(0, 1)
+  shards = encoded(count, count * 2 / 3, 2, 1)
+  var is_known = List.filled_by(count, number => number < count * 2 / 3), rng = random.new(1)
+  rng.shuffle(edit is_known)
+  expect recovered(shards, is_known) == shards
+}
+
 test "the largest set is recovered from its last shards" {
   set_time_limit(120s)
   shards = encoded(max_shards, 40_000, 2, 1)

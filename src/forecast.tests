@@ -27,6 +27,14 @@ test "the receiver's table" {
     """
 }
 
+test "each number of arrivals marks its own row, and no other" {
+  for arrivals, row in [1, 1, 2, 2, 2, 3, 4, 4, 4, 4, 5] {
+    for at, line in with_arrivals(sample(), arrivals).lines() {
+      expect line.ends_with("  {arrivals}") == (at == row)
+    }
+  }
+}
+
 test "the sender's table has the odds" {
   // All ten arrive with a chance of 18/20 * 19/21 * … * 27/29, which is 342/812.
   lines = with_odds(sample(), Odds.new(10, 10.0)).lines().map(line => copy line)

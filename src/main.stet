@@ -90,6 +90,11 @@ fn write_packets(transmission: Transmission, folder: Path) {
   claim before io.save(_, bytes, _) { bytes.size == transmission.label.allowance.size }
   claim if succeeds { io.save.calls.size == transmission.label.allowance.count }
 
+  // The packets aren't synced one at a time, so they have to be at the end.
+  claim if succeeds {
+    after io.save(_, _, _) returned _ { io.sync_tree returned _ }
+  }
+
   io.make_folders(folder)
   _lock = io.lock("{folder}/")
   if not io.list_names(folder).is_empty() { fail io.error(folder, :not_empty) }

@@ -86,13 +86,14 @@ test "too few packets are reported, and repeats don't count" {
 test "another photograph's packets never get in" {
   (ours, theirs) = (noise_packets(1), noise_packets(2))
   expect received(theirs[1..] + ours) == received(ours)
-  expect received(theirs[..1] + ours[1..]) fails :too_few(3, 4)
+  expect received(each(theirs[..1] + ours[1..], ours[1..] + theirs[..1])) fails :too_few(3, 4)
 }
 
 test "two photographs have to be told apart by id" {
   (ours, theirs) = (noise_packets(1), noise_packets(2))
   ids = [ours[0].label.id, theirs[0].label.id]
-  expect received(ours + theirs) fails :several(listed) and listed == ids.sorted()
+  expect received(each(ours + theirs, theirs + ours)) fails :several(listed)
+    and listed == ids.sorted()
   expect received(ours + theirs, ids[1]) == received(theirs)
   expect received(ours, ids[1]) fails :no_packets
 }

@@ -23,6 +23,7 @@ pub spec fn Transmission.is_whole(self) -> Bool {
 pub fn prepare(original: Picture, allowance: Allowance, odds: Odds) -> Transmission {
   proved require odds.covers(allowance.count)
   claim result.label.allowance == allowance
+  claim result.label.id == id_of(allowance, result.message)
   claim result.is_whole() and result.manifest.shape == original.shape
 
   coded = stream.encode(original, allowance.count * allowance.payload_size())

@@ -40,3 +40,14 @@ test "another photograph or another allowance gets another id" {
   expect id_for(1, 64) == id_for(1, 64)
   expect id_for(1, 64) != id_for(2, 64) and id_for(1, 64) != id_for(1, 65)
 }
+
+test "the id depends on every byte of the message, and on the number of packets" {
+  allowance = Allowance { count: 4, size: 200 }
+  message = List.filled_by(700, at => u8.wrap(at))
+  expect id_of(Allowance { ..allowance, count: 5 }, message) != id_of(allowance, message)
+  for at in 0..message.size {
+    var changed = copy message
+    changed[at] ^= 1
+    expect id_of(allowance, changed) != id_of(allowance, message)
+  }
+}
