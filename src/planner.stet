@@ -15,6 +15,7 @@ pub fn choose(allowance: Allowance, odds: Odds, gains: [F64]) -> Plan {
 
   // There's only one chance to send, so no gains or odds, even NaNs, may leave it without a plan.
   claim never panics
+  claim terminates
   claim result.allowance == allowance
   claim result.layers.sum(layer => layer.rows) == plan.rows_in(allowance)
 
@@ -32,6 +33,7 @@ pub fn choose(allowance: Allowance, odds: Odds, gains: [F64]) -> Plan {
   var ladder = Ladder.new(equal_need, max(equal_need, fullest_need), rows)
   while ladder.improve(allowance, odds, gains) {
     invariant ladder.is_valid(allowance)
+    decreases rank(expected_shortfall(ladder.layers(), odds, gains))
   }
 
   Plan.checked(allowance, ladder.layers()) else panic("the search only moves between valid plans")
@@ -54,6 +56,16 @@ fn expected_shortfall(layers: [Layer], odds: Odds, gains: [F64]) -> F64 {
   }
 
   shortfall + (gains[gains.size - 1] - gain_so_far)
+}
+
+// Numbers the floats in order. There are only so many, so a search that always improves has to end.
+spec fn rank(value: F64) -> Int {
+  bits = Int(value.bits())
+  if bits < 1 << 63 { (1 << 63) + bits } else { (1 << 64) - 1 - bits }
+}
+
+proof fn rank_keeps_order(a: F64, b: F64) {
+  claim if a < b { rank(a) < rank(b) }
 }
 
 type RungRows = Int where 0 <= it <= 65_535
@@ -118,17 +130,24 @@ fn Ladder.improve(edit self, allowance: Allowance, odds: Odds, gains: [F64]) -> 
   proved require @is_valid(allowance) and odds.covers(allowance.count) and gains.size > 0
   claim never panics
   claim @is_valid(allowance)
+  claim if result {
+    rank(expected_shortfall(@layers(), odds, gains))
+      < rank(expected_shortfall((old self).layers(), odds, gains))
+  }
 
   start = expected_shortfall(@layers(), odds, gains)
   var best = start, step = plan.rows_in(allowance)
   while step > 0 {
     invariant @is_valid(allowance)
+    invariant identical(best, expected_shortfall(@layers(), odds, gains))
 
     for from in 0..@rungs.size {
       invariant @is_valid(allowance) and @rungs.size == old @rungs.size
+      invariant identical(best, expected_shortfall(@layers(), odds, gains))
 
       for to in 0..@rungs.size {
         invariant @is_valid(allowance) and @rungs.size == old @rungs.size
+        invariant identical(best, expected_shortfall(@layers(), odds, gains))
 
         moved = min(step, @rungs[from].rows)
         if moved == 0 or from == to { continue }
@@ -148,6 +167,7 @@ fn Ladder.improve(edit self, allowance: Allowance, odds: Odds, gains: [F64]) -> 
     step = step * 2 / 3
   }
 
+  proof rank_keeps_order(best, start)
   best < start
 }
 

@@ -94,7 +94,7 @@ test "room that a short stream doesn't need goes to repair data" {
   expect layers_for(each(0.0, 10.0), 400) == [Layer { need: 1, rows: 250 }]
 }
 
-// That it doesn't panic is proved, but not that it ends.
+// That it ends is proved, but not that it ends soon.
 test "the search ends, for any estimate and any floats as gains" (
   count: Few,
   size: SmallSize,
