@@ -49,33 +49,12 @@ pub proof fn one_more(packets: [Packet], extra: Packet, label: Label) {
           0
         }
 
-  prove every number in 0..label.allowance.count {
-    (label == extra.label and number == extra.number)
-      or counts(packets + [extra], label, number) == counts(packets, label, number)
-  } by {
-    after_one_more(packets, extra, label, number)
-  }
-
-  after_one_more(packets, extra, label, extra.number)
   count_differs_at(
     label.allowance.count,
     extra.number,
     number => counts(packets, label, number),
     number => counts(packets + [extra], label, number),
   )
-}
-
-// What one more packet does to one number.
-pub proof fn after_one_more(packets: [Packet], extra: Packet, label: Label, number: Int) {
-  spec is_its_own = extra.label == label and extra.number == number
-  claim has_number(packets + [extra], label, number)
-    == (has_number(packets, label, number) or is_its_own)
-  claim is_disputed(packets + [extra], label, number)
-    == (is_disputed(packets, label, number)
-      or (is_its_own and any packet in packets { contradicts(packet, extra) }))
-
-  prove (packets + [extra])[packets.size] == extra
-  prove every at in 0..packets.size { (packets + [extra])[at] == packets[at] }
 }
 
 // Two tests that only disagree at one number have counts that only differ by that one.

@@ -29,23 +29,6 @@ pub proof fn draws_what_the_table_shows(sent: Transmission, arrivals: Arrivals) 
       and repaired.restores(spread, described.plan, count) {
     payloads.restored_layers_carry(repaired, spread, described.plan, count, sent.message)
     prove receiver.recovers(repaired, arrivals.label, count, described, sent.message)
-    if arrivals.reconstruct() returns reception {
-      prove reception.manifest == described
-      prove described.shown_layer(count) is some(layer)
-        and reception.picture
-          == stream.decode(described.shape, described.stream_up_to(layer, sent.message))
-    }
-
-    if arrivals.reconstruct() fails _ {
-      prove receiver.recovers(
-        arrivals.repaired(),
-        arrivals.label,
-        arrivals.count(),
-        described,
-        sent.message,
-      )
-      prove false
-    }
   }
 }
 

@@ -26,8 +26,6 @@ pub fn fill_missing(edit shards: [u8], is_known: [Bool], from: Size, to: Size) {
 
   solver = Solver.new(is_known)
   for start in from..to by batch_size {
-    invariant only_fills(old shards, shards, is_known, from, to)
-
     fill_batch(edit shards, is_known, solver, start, min(start + batch_size, to))
   }
 }
@@ -61,14 +59,7 @@ fn fill_batch(edit shards: [u8], is_known: [Bool], solver: Solver, from: Size, t
   })
 
   for number, known in is_known {
-    invariant only_fills(old shards, shards, is_known, from, to)
-
     if known { continue }
-    prove every place in number * shard_size + from..number * shard_size + to {
-      if to <= shard_size {
-        place / shard_size == number and from <= place % shard_size < to
-      }
-    }
 
     edit bytes = shards.chunk(number, shard_size)[from..to]
     for strip, values in strips {

@@ -69,10 +69,6 @@ fn cells(described: Manifest, span: Span) -> List<Text> {
     == if span.fewest == span.most { "{span.fewest}" } else { "{span.fewest}-{span.most}" }
   claim every arrivals in span.fewest..=span.most { result[4] == quality(described, arrivals) }
 
-  prove every arrivals in span.fewest..=span.most {
-    described.shown_layer(arrivals) == described.shown_layer(span.fewest)
-  }
-
   var row: List<Text> = [
     if span.fewest == span.most { "{span.fewest}" } else { "{span.fewest}-{span.most}" },
   ]

@@ -134,7 +134,6 @@ fn read(allowance: Allowance, edit input: cursor.Cursor) -> Manifest? {
   var layers = List<Layer>(), errors = List<SquaredError>()
   count = input.u8()
   for at in 0..Int(count) {
-    invariant layers.size == at and errors.size == at
     invariant 6 + 10 * at <= old input.rest.size and input.rest == (old input.rest)[6 + 10 * at..]
     invariant every sent: Manifest {
       if sent.starts(old input.rest) {

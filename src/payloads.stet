@@ -73,10 +73,7 @@ pub fn Payloads.spread(chosen: Plan, message: [u8]) -> Payloads {
   var bytes = blank_bytes(allowance), row = 0, position = 0
   for at, layer in chosen.layers {
     invariant row == rows_before(chosen.layers, at) and position == bytes_before(chosen.layers, at)
-    invariant bytes.size == allowance.count * width
-    invariant every done in 0..at { has_layer(bytes, width, chosen.layers, done, message) }
 
-    prove row + layer.rows <= plan.rows_in(allowance)
     spec earlier = bytes
     write_layer(edit bytes, width, row, layer, message, position)
     spec written = bytes
@@ -112,9 +109,6 @@ fn write_layer(
   claim same_above(old bytes, bytes, width, first_row)
 
   for row in 0..layer.rows {
-    invariant has_part(bytes, width, first_row, layer.need, 2 * row * layer.need, message, start)
-    invariant same_above(old bytes, bytes, width, first_row)
-
     for at in 0..row_bytes * layer.need {
       invariant has_part(
         bytes,
@@ -125,10 +119,8 @@ fn write_layer(
         message,
         start,
       )
-      invariant same_above(old bytes, bytes, width, first_row)
 
       place = place_in_row(width, first_row + row, at)
-      proof place_is_new(width, first_row, layer, row, at)
       bytes[place] = message.get(start + row_bytes * row * layer.need + at) else 0
     }
   }
@@ -186,16 +178,8 @@ pub fn Payloads.gather(self, layers: [Layer]) -> List<u8> {
   var message = List<u8>(), row = 0
   for at, layer in layers {
     invariant row == rows_before(layers, at) and message.size == bytes_before(layers, at)
-    invariant every done in 0..at { has_layer(@bytes, width, layers, done, message) }
 
-    spec earlier = message
     read_layer(@bytes, width, row, layer, edit message)
-    prove every done in 0..at { has_layer(@bytes, width, layers, done, message) } by {
-      prove has_layer(@bytes, width, layers, done, earlier)
-      prove 0 <= bytes_before(layers, done)
-        and bytes_before(layers, done) + layers[done].message_bytes() <= earlier.size
-    }
-
     row += layer.rows
   }
 
@@ -218,19 +202,8 @@ fn read_layer(bytes: [u8], width: Size, first_row: Size, layer: Layer, edit mess
   for row in 0..layer.rows {
     invariant message.size == old message.size + 2 * row * layer.need
       and (old message).is_prefix_of(message)
-    invariant has_part(
-      bytes,
-      width,
-      first_row,
-      layer.need,
-      2 * row * layer.need,
-      message,
-      old message.size,
-    )
 
     for at in 0..row_bytes * layer.need {
-      invariant message.size == old message.size + 2 * row * layer.need + at
-        and (old message).is_prefix_of(message)
       invariant has_part(
         bytes,
         width,
@@ -241,7 +214,6 @@ fn read_layer(bytes: [u8], width: Size, first_row: Size, layer: Layer, edit mess
         old message.size,
       )
 
-      proof place_by_row(width, first_row, layer.need, row, at)
       message.push(bytes[place_in_row(width, first_row + row, at)])
     }
   }

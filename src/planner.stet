@@ -64,10 +64,6 @@ spec fn rank(value: F64) -> Int {
   if bits < 1 << 63 { (1 << 63) + bits } else { (1 << 64) - 1 - bits }
 }
 
-proof fn rank_keeps_order(a: F64, b: F64) {
-  claim if a < b { rank(a) < rank(b) }
-}
-
 type RungRows = Int where 0 <= it <= 65_535
 data Rung { need: Count, rows: RungRows }
 
@@ -97,10 +93,8 @@ fn Ladder.new(start: Count, top: Count, rows: Size) -> Ladder {
 
   spacing = top.ceil_div(plan.max_layers)
   (below, above) = ((start - 1) / spacing, (top - start) / spacing)
-  prove (below + above) * spacing < top <= plan.max_layers * spacing
   var rungs =
     List.filled_by(below + 1 + above, at => Rung { need: start + (at - below) * spacing, rows: 0 })
-  prove rungs.sum(rung => rung.rows) == 0
   rungs[below].rows = rows
   proof one_rung(rungs, below)
   Ladder { rungs }
@@ -142,9 +136,6 @@ fn Ladder.improve(edit self, allowance: Allowance, odds: Odds, gains: [F64]) -> 
     invariant identical(best, expected_shortfall(@layers(), odds, gains))
 
     for from in 0..@rungs.size {
-      invariant @is_valid(allowance) and @rungs.size == old @rungs.size
-      invariant identical(best, expected_shortfall(@layers(), odds, gains))
-
       for to in 0..@rungs.size {
         invariant @is_valid(allowance) and @rungs.size == old @rungs.size
         invariant identical(best, expected_shortfall(@layers(), odds, gains))
@@ -167,7 +158,6 @@ fn Ladder.improve(edit self, allowance: Allowance, odds: Odds, gains: [F64]) -> 
     step = step * 2 / 3
   }
 
-  proof rank_keeps_order(best, start)
   best < start
 }
 
@@ -176,7 +166,6 @@ fn Ladder.move(edit self, rows: Size, from: Int, to: Int) {
   proved require rows <= @rungs[from].rows and @rungs.sum(rung => rung.rows) <= 65_535
   claim never panics
 
-  prove @rungs.without(from).sum(rung => rung.rows) >= @rungs[to].rows
   @rungs[from].rows -= rows
   @rungs[to].rows += rows
 }

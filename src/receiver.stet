@@ -101,15 +101,12 @@ pub fn Inbox.add(edit self, take intact: Packet) {
   spec extra = intact
   prove every label, arrivals in @transmissions {
     if label != extra.label { arrivals.are_from(earlier + [extra]) }
-  } by {
-    stray_packet(arrivals, earlier, extra)
   }
 
   @given = proof_only(@given + [intact])
   Packet { label, number, payload } = take intact
   edit arrivals = @transmissions.get_or_insert(label, Arrivals { label })
   spec before = arrivals
-  prove before.are_from(earlier)
   arrivals.add(number, payload)
   proof own_packet(before, arrivals, earlier, extra)
 }
@@ -264,8 +261,6 @@ fn read_manifest(label: Label, repaired: Payloads) -> Manifest? {
   enough = plan.manifest_size(plan.max_layers).ceil_div(plan.row_bytes * label.first_need)
   start = Layer { need: label.first_need, rows: min(enough, plan.rows_in(label.allowance)) }
   gathered = repaired.gather([start])
-  prove start.message_bytes() >= plan.manifest_size(plan.max_layers)
-    or start.rows == plan.rows_in(label.allowance)
   prove every sent: Manifest {
     every message: List<u8> {
       if recovers(repaired, label, label.first_need, sent, message) { sent.starts(gathered) }

@@ -6,26 +6,6 @@ proof fn own_packet(before: Arrivals, after: Arrivals, packets: [Packet], extra:
     before.label == extra.label,
     after.follows(before, extra.number, extra.payload)
   claim after.are_from(packets + [extra])
-
-  prove every number: Int {
-    after.payloads.has(number) == counting.counts(packets + [extra], after.label, number)
-      and after.disputed.has(number) == counting.is_disputed(packets + [extra], after.label, number)
-  } by {
-    counting.after_one_more(packets, extra, after.label, number)
-  }
-}
-
-proof fn stray_packet(arrivals: Arrivals, packets: [Packet], extra: Packet) {
-  require arrivals.are_from(packets), arrivals.label != extra.label
-  claim arrivals.are_from(packets + [extra])
-
-  prove every number: Int {
-    arrivals.payloads.has(number) == counting.counts(packets + [extra], arrivals.label, number)
-      and arrivals.disputed.has(number)
-        == counting.is_disputed(packets + [extra], arrivals.label, number)
-  } by {
-    counting.after_one_more(packets, extra, arrivals.label, number)
-  }
 }
 
 proof fn count_is_right(inbox: Inbox, label: Label) {
@@ -49,8 +29,5 @@ proof fn manifest_is_gathered(
   claim sent.starts(gathered)
 
   spec size = plan.manifest_size(sent.plan.layers.size)
-  prove sent.plan.layers[0].rows <= plan.rows_in(sent.plan.allowance)
-  prove size <= gathered.size
-  payloads.same_start(repaired, sent.plan.layers, [start], message, gathered, size)
   prove gathered[..size] == message[..size]
 }
