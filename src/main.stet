@@ -172,6 +172,10 @@ fn receive(sources: [cli.File], output: Output) {
   claim before Inbox.add(_, intact) { last packet.decode returned decoded and decoded == intact }
 
   // The picture that's saved and the table that's shown are for the arrivals that were chosen.
+  claim before receiver.Arrivals.reconstruct(arrivals) {
+    last Inbox.choose returned chosen and identical(arrivals, chosen)
+  }
+
   claim before save_picture(drawn, _) {
     last receiver.Arrivals.reconstruct returned reception and drawn == reception.picture
   }
