@@ -12,7 +12,7 @@
 3. An earlier layer never needs more packets than a later one.
 4. I never send more packets than my allowance, and each has exactly the size that I asked for.
 5. The table tells the truth: each number of arrivals gives exactly the quality that it shows.
-6. A damaged packet, or one from another photograph, never gets into my picture.
+6. A damaged packet, or one from another photograph, never gets into my picture. This and rules 1 and 5 rest on a 32-bit checksum and id, which don't stop a forger.
 
 ## Other rules
 - `send` refuses a folder that isn't empty, since old packets would go out with the new. If it fails partway, the packets that it wrote stay, and the folder has to be emptied before another try.
@@ -23,5 +23,5 @@
 - Sending the same photograph with the same options gives the same packets, so two such passes can be received together.
 - Another photograph's packets are ignored unless they're enough for a picture of their own. Then `receive` saves nothing until `--id` chooses.
 - If two packets have right checksums and the same number but differ, neither counts.
-- A packet file that can't be read is reported and counted as damaged. Folders inside a folder are passed over.
+- A packet file that can't be read is reported and counted as damaged, and so is a link that leads out of a folder that was named. Folders inside a folder are passed over.
 - `receive` replaces the file at `--out`, unless that's one of the intact packets that it was given.

@@ -69,25 +69,51 @@ keeps the checksum right, or two photographs whose 32-bit ids are equal.
 | The receiver repairs what it can, and draws the layer that measured best | receiver |
 
 ## What's proved
-- `send` never writes more packets than you allowed, and each has the size that you gave. That it
-  writes them all is tested.
-- With more packets, the receiver never chooses a layer that was measured to be worse, and never
-  loses the picture. That it then draws the very picture that was measured is only tested.
-- The table's ranges cover every number of arrivals once, and no layer starts inside one.
-- An intact packet reads back as it was written, and one with a wrong checksum is refused.
-- Reading a picture file, a packet or the list of layers can't panic.
+Two parts have no proof that they're right: the repair code's algebra, and the picture coder. The
+proofs stop there, and say what follows if those work. Except where it says that something can't
+panic, this list is about runs that don't.
+
+- **The allowance.** `send` never writes more packets than you allowed, and each has the size that you
+  gave. If it succeeds, it has saved that many and synced them. The sender's packets are all intact,
+  and each has its own number. That each goes to a file of its own is only tested.
+- **The plan.** Each layer needs fewer packets than the next, and the layers fit in a packet. The
+  search always ends on such a plan, and can't panic. How soon it ends is only tested.
+- **The count.** Every packet that's read and has a right header and checksum is taken in, and no
+  other. A photograph's count is how many of its numbers arrived and weren't contradicted. Order,
+  repeats and other photographs' packets don't change it, and only a contradiction lowers it. Finding
+  and reading the files is only tested.
+- **The photograph.** It's built only from packets with its own id, allowance and first layer. One is
+  chosen exactly when it's the only one, of those that `--id` allows, that has enough packets. That
+  different photographs get different ids is only likely.
+- **The picture, if the repair code gives back the bytes that were sent.** The receiver then reads the
+  sender's own list of layers, and decodes exactly the sender's stream, up to the end of the layer for
+  that count. So equal counts give the same picture. This includes the proofs that the list reads back,
+  and that gathering a message undoes spreading it. Writing the picture's file is only tested.
+- **More packets.** A higher count never chooses a layer that was measured to be worse, or no layer.
+  That the measurements are right is only tested. "When one more packet can hurt" has the exceptions.
+- **The table.** Its ranges cover every number of arrivals once. For each number in a row, the quality
+  is worked out from the measured error of the layer that the receiver draws, and is `exact` only if
+  that's 0. The decibels, the other columns and the layout are only tested.
+- **Packets.** One reads back as it was written, and only the bytes that would be written for a packet
+  are accepted as one. Reading a picture file, a packet or the list of layers can't panic.
+
+src/counting.stet defines the count, and src/delivery.stet has the claims that span both ends.
 
 ## What's checked on every run
-Each layer needs fewer packets than the next, and the layers fit in a packet. It's proved that no plan
-that breaks this can be sent or received, but only tested that the search always finds one that keeps
-it. Indexes and arithmetic in the picture coder and the repair code are checked as they run.
+Indexes and arithmetic in the picture coder, the repair code and the code around them are checked as
+they run, so a slip there is a panic and not a stray read or write.
 
 ## What's only tested
-- The picture depends only on how many distinct intact packets arrive, and has exactly the error that
-  was measured. That's tried on every subset of eight packets, on generated pictures and allowances,
-  and through the built program with up to 65,535 packets.
-- Damaged packets, repeats and other photographs' packets stay out of the picture.
-- The repair code, the wavelet filter and the odds agree with plain versions.
+- The repair code gives back what was sent. That's tried on generated plans, on every subset of small
+  sets, at each size of its transform up to 65,536, and against Lagrange's formula. It's proved only
+  that it leaves alone the bytes that arrived and the rows that it wasn't asked for.
+- The picture that's drawn has exactly the error that the sender measured. That's tried at every count
+  for generated pictures and allowances, and at every byte of one stream.
+- The scripts in test/ run the built program with up to 65,535 packets and 24 megapixels. They measure
+  the saved pictures themselves, and expect the exact error in the packets and the quality in the
+  table. They try both ends of the first, middle and last rows, and of every row for two pictures.
+- The checksum catches any one changed byte, and the id depends on every byte of the message.
+- The wavelet filter and the odds agree with plain versions.
 - The plan's expected error, as estimated from the wavelet coefficients, is no more than that of any
   equal protection. It isn't always the least possible, but was within 1% where every plan was tried.
 
