@@ -181,6 +181,17 @@ test "the picture never overwrites a packet" with scenarios {
   })
 }
 
+// That's what the shell makes of `receive --out out/*`, when the picture's name is left out.
+test "nor one that it wasn't asked to read" with scenarios {
+  with_tool(() => {
+    _ = run_command("send static.pgm -o out -n 3 -s 128 -l 10")
+    sent = packet_at("out/00000.pkt")
+    result = run_command("receive --out out/00000.pkt out/00001.pkt out/00002.pkt")
+    expect packet_at("out/00000.pkt") == sent
+    expect result == refusal(2, "out/00000.pkt: --out is one of the packets")
+  })
+}
+
 test "whatever fails, the saved picture is the old one or the new one" with scenarios {
   with_tool(() => {
     _ = run_command("send static.pgm -o out -n 2 -s 128 -l 10")
