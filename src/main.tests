@@ -1,7 +1,10 @@
 // These tests run the real main on a simulated machine.
+import file_details
 import server/scenarios {
-  CommandResult, check_all_or_nothing, check_concurrent, read_file_bytes, run_command, write_file,
+  CommandResult, check_all_or_nothing, check_concurrent, main_host, read_file_bytes, remove_file,
+  run_command, write_file,
 }
+import unix { FileControl, FileInfo }
 import ./samples { painted }
 
 const link = "-n 8 -s 240 -l 30"
@@ -189,6 +192,39 @@ test "nor one that it wasn't asked to read" with scenarios {
     result = run_command("receive --out out/00000.pkt out/00001.pkt out/00002.pkt")
     expect packet_at("out/00000.pkt") == sent
     expect result == refusal(2, "out/00000.pkt: --out is one of the packets")
+  })
+}
+
+fn make_link(target: Path, at: Path) {
+  main_host().edit_disk(disk => {
+    with Fs, Disk, FileInfo, FileControl = edit disk { file_details.make_symlink(target, at) }
+  })
+}
+
+test "whatever is named, and whichever disk call fails, every packet is kept" with scenarios {
+  set_time_limit(120s)
+  sources = each("a", "a/00001.pkt", "a b")
+  out = each("a/00000.pkt", "./a/../a/00000.pkt", "link", "b/00000.pkt")
+  with_tool(() => {
+    _ = run_command("send static.pgm -o a -n 2 -s 128 -l 10")
+    _ = run_command("send static.pgm -o b -n 2 -s 32 -l 0")
+    make_link("a/00000.pkt", "link")
+    remove_file("b/00001.pkt")
+    paths = ["a/00000.pkt", "a/00001.pkt", "b/00000.pkt"]
+    sent = paths.map(path => packet_at(path))
+
+    // It stops at the first run that makes too few calls to meet its fault.
+    var failing = 0
+    loop {
+      main_host().edit_disk(disk => { disk.failing_calls = [failing] })
+      _ = run_command("receive {sources} -o {out}")
+      left = main_host().edit_disk(disk => replace(edit disk.failing_calls, []))
+      expect paths.map(path => packet_at(path)) == sent
+      if not left.is_empty() { break }
+      failing += 1
+    }
+
+    expect failing > 0
   })
 }
 
