@@ -24,4 +24,4 @@
 - Another photograph's packets are ignored unless they're enough for a picture of their own. Then `receive` saves nothing until `--id` chooses.
 - If two packets have right checksums and the same number but differ, neither counts.
 - A packet file that can't be read is reported and counted as damaged, and so is a link that leads out of a folder that was named. Folders inside a folder are passed over.
-- `receive` replaces the file at `--out`, unless that's one of the intact packets that it was given.
+- `receive` replaces the file at `--out`, unless that's an intact packet of any photograph, or can't be read to find out.

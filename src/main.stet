@@ -137,37 +137,31 @@ fn read_packet(file: Path) -> Packet? {
 }
 
 // Returns the intact packets, and how many files weren't.
-fn read_packets(files: [Path], out: cli.File) -> (Inbox, Int) {
+fn read_packets(files: [Path]) -> (Inbox, Int) {
   // Every intact packet that is read goes in, and the other files are counted as damaged.
-  claim if succeeds {
-    read_packet.calls.size == files.size and result.0.given.size + result.1 == files.size
-  }
-
-  claim if succeeds {
-    every read_packet(_) returned read {
-      if read is some(intact) { result.0.given.has(intact) }
-    }
+  claim read_packet.calls.size == files.size and result.0.given.size + result.1 == files.size
+  claim every read_packet(_) returned read {
+    if read is some(intact) { result.0.given.has(intact) }
   }
 
   var inbox = Inbox.new(), damaged = 0
   for file in files {
-    intact = read_packet(file) else {
-      damaged += 1
-      continue
-    }
-
-    // A packet can't be sent again, so it's never overwritten.
-    if io.is_same_file(file, out.path()) {
-      fail Failure.bad_input("{out.text()}: --out is one of the packets")
-    }
-
-    inbox.add(intact)
+    if read_packet(file) is some(intact) { inbox.add(intact) } else { damaged += 1 }
   }
 
   (inbox, damaged)
 }
 
+// This fails for a file that can't be read, since that may be a packet too.
+fn is_packet(path: Path) -> Bool {
+  stat = io.stat(path) else return false
+  stat.kind == :file and stat.size <= packet.max_size and packet.decode(io.read(path)) is not none
+}
+
 fn receive(sources: [cli.File], output: Output) {
+  // A packet can't be sent again, so it's never overwritten.
+  claim before save_picture(_, path) { is_packet(path) returned false }
+
   // Only a packet that has passed its checksum can get into the picture.
   claim before Inbox.add(_, intact) { last packet.decode returned decoded and decoded == intact }
 
@@ -187,16 +181,17 @@ fn receive(sources: [cli.File], output: Output) {
   }
 
   files = packet_files(sources) catch e { fail Failure.bad_input("{e}") }
-  (inbox, damaged) = read_packets(files, output.out) catch io.Error(e) {
-    fail Failure.bad_input("{e}")
+  out = output.out.path()
+  is_taken = is_packet(out) catch e { fail cant_save(e) }
+  if is_taken {
+    fail Failure.bad_input("{output.out.text()}: --out is one of the packets")
   }
 
+  (inbox, damaged) = read_packets(files)
   id = output.id.map(digits => u32(digits.parse_digits(16) else panic("an Id is hex digits")))
   arrivals = inbox.choose(id) catch e { fail Failure.no_picture(e.message()) }
   reception = arrivals.reconstruct() catch e { fail Failure.no_picture(e.message()) }
-  save_picture(reception.picture, output.out.path()) catch e {
-    fail Failure.write_failed("couldn't save the picture: {e}")
-  }
+  save_picture(reception.picture, out) catch e { fail cant_save(e) }
 
   (described, used) = (reception.manifest, arrivals.count())
   Console.print(forecast.title(arrivals.label.id, described))
@@ -206,6 +201,8 @@ fn receive(sources: [cli.File], output: Output) {
     "Saved from {used.with_noun("packet", "packets")} ({unused}): {forecast.quality(described, used)}"
   )
 }
+
+fn cant_save(cause: io.Error) -> Failure { :write_failed("couldn't save the picture: {cause}") }
 
 fn save_picture(drawn: Picture, path: Path) {
   io.save_with(path, add => {

@@ -176,6 +176,9 @@ test "the picture never overwrites a packet" with scenarios {
     expect run_command("receive out -o out/00002.pkt")
       == refusal(2, "out/00002.pkt: --out is one of the packets")
     expect run_command("receive out -o out").exit_code == 3
+    make_link("loop", "loop")
+    expect run_command("receive out -o loop")
+      == refusal(3, "couldn't save the picture: \"loop\": the path or the operation is invalid")
 
     // But it may be saved beside them, again and again.
     for _ in 0..2 {

@@ -22,3 +22,10 @@ mkfifo packets/pipe
 grep -q 'counted as damaged.*broken.pkt' warnings
 grep -qF 'Saved from 14 packets (2 damaged, 0 repeated or stray): exact' report
 cmp photo.pgm again.pgm
+
+# Not even the largest packet is replaced by the picture.
+"$PROGRAM" send photo.pgm --out large --packets 2 --size 65535 --loss 10 > sent
+cp large/00000.pkt kept
+"$PROGRAM" receive --out large/* 2> warnings && exit 1
+grep -qF -e '--out is one of the packets' warnings
+cmp kept large/00000.pkt
