@@ -22,6 +22,12 @@ fn with_tool(scene: fn()) {
   })
 }
 
+fn make_link(target: Path, at: Path) {
+  main_host().edit_disk(disk => {
+    with Fs, Disk, FileInfo, FileControl = edit disk { file_details.make_symlink(target, at) }
+  })
+}
+
 fn refusal(exit_code: u8, message: Str) -> CommandResult {
   CommandResult { exit_code, stderr: "onepass: {message}\n" }
 }
@@ -112,6 +118,18 @@ test "a photograph comes back exactly, past damaged and repeated packets" with s
   })
 }
 
+test "a packet that can't be looked up doesn't cost the picture" with scenarios {
+  sources = each("out", "out/00000.pkt out/00001.pkt out/00002.pkt")
+  with_tool(() => {
+    _ = run_command("send static.pgm -o out -n 3 -s 128 -l 10")
+    main_host().edit_disk(disk => { disk.denied = ["out/00001.pkt"] })
+    result = run_command("receive {sources} -o got.pgm")
+    expect result.stdout.ends_with("2 packets (1 damaged, 0 repeated or stray): exact\n")
+    expect result.stderr == "onepass: counted as damaged: \"out/00001.pkt\": access is denied\n"
+    expect read_file_bytes("got.pgm") == read_file_bytes("static.pgm")
+  })
+}
+
 test "each number of packets gives the quality in the sender's table" with scenarios {
   original = painted(48, 32, :rgb, :scene)
   with_tool(() => {
@@ -195,12 +213,6 @@ test "nor one that it wasn't asked to read" with scenarios {
     result = run_command("receive --out out/00000.pkt out/00001.pkt out/00002.pkt")
     expect packet_at("out/00000.pkt") == sent
     expect result == refusal(2, "out/00000.pkt: --out is one of the packets")
-  })
-}
-
-fn make_link(target: Path, at: Path) {
-  main_host().edit_disk(disk => {
-    with Fs, Disk, FileInfo, FileControl = edit disk { file_details.make_symlink(target, at) }
   })
 }
 
