@@ -22,9 +22,11 @@ fn with_tool(scene: fn()) {
   })
 }
 
-fn make_link(target: Path, at: Path) {
+fn make_link(target: Str, at: Str) {
   main_host().edit_disk(disk => {
-    with Fs, Disk, FileInfo, FileControl = edit disk { file_details.make_symlink(target, at) }
+    with Fs, Disk, FileInfo, FileControl = edit disk {
+      file_details.make_symlink(system.any_path(target), system.any_path(at))
+    }
   })
 }
 
@@ -127,6 +129,56 @@ test "a packet that can't be looked up doesn't cost the picture" with scenarios 
     expect result.stdout.ends_with("2 packets (1 damaged, 0 repeated or stray): exact\n")
     expect result.stderr == "onepass: counted as damaged: \"out/00001.pkt\": access is denied\n"
     expect read_file_bytes("got.pgm") == read_file_bytes("static.pgm")
+  })
+}
+
+table Fate    | is_intact: Bool | is_reported: Bool {
+  intact      | true            | false
+  linked      | true            | false
+  garbled     | false           | false
+  denied      | false           | true
+  broken_link | false           | true
+  looped_link | false           | true
+}
+
+// Puts what became of the packet out/NAME at in/NAME.
+fn arrive(name: Str, fate: Fate) {
+  bytes = packet_at("out/{name}")
+  write_file("in/kept/{name}", bytes)
+  match fate {
+    :intact => write_file("in/{name}", bytes)
+    :linked => make_link("kept/{name}", "in/{name}")
+    :garbled => write_file("in/{name}", bytes.reversed())
+    :denied => {
+      write_file("in/{name}", bytes)
+      main_host().edit_disk(disk => disk.denied.push("in/{name}"))
+    }
+    :broken_link => make_link("nowhere", "in/{name}")
+    :looped_link => make_link("./{name}", "in/{name}")
+  }
+}
+
+test "whatever became of the other files, the intact packets give their picture" (
+  fates: [Fate; 3],
+  names_folder: Bool,
+) with scenarios {
+  set_time_limit(120s)
+  with_tool(() => {
+    _ = run_command("send static.pgm -o out -n 4 -s 48 -l 30")
+    var every_file = "", intact_files = ""
+    for number, fate in fates[..] + [Fate.intact] {
+      name = "0000{number}.pkt"
+      arrive(name, fate)
+      every_file += " in/{name}"
+      if fate.is_intact { intact_files += " out/{name}" }
+    }
+
+    alone = run_command("receive{intact_files} -o alone.pgm")
+    result = run_command("receive{if names_folder { " in" } else { every_file }} -o got.pgm")
+    damaged = fates.count(fate => not fate.is_intact)
+    expect result.exit_code == 0 and read_file_bytes("got.pgm") == read_file_bytes("alone.pgm")
+    expect result.stdout == alone.stdout.replace("(0 damaged", "({damaged} damaged")
+    expect result.stderr.count("counted as damaged") == fates.count(fate => fate.is_reported)
   })
 }
 
