@@ -23,5 +23,6 @@
 - Sending the same photograph with the same options gives the same packets, so two such passes can be received together.
 - Another photograph's packets are ignored unless they're enough for a picture of their own. Then `receive` saves nothing until `--id` chooses.
 - If two packets have right checksums and the same number but differ, neither counts.
-- A packet file that can't be read is reported and counted as damaged, and so is a link that leads out of a folder that was named. Folders inside a folder are passed over.
+- A packet file that can't be looked up or read is reported and counted as damaged, and so is a link that's broken or leads out of a folder that was named. Folders inside a folder are passed over.
+- `receive` saves nothing if it's given a name that doesn't exist, or a folder that it can't list.
 - `receive` replaces the file at `--out`, unless that's an intact packet of any photograph, or can't be read to find out.

@@ -106,19 +106,25 @@ fn write_packets(transmission: Transmission, folder: Path) {
   io.sync_tree(folder)
 }
 
-// Lists the files that were named, and those directly inside the folders that were.
+// Lists the files that were named, and those directly inside the folders that were. A name that
+// can't be looked up is listed too, so that `read_packet` reports it and the others still count.
 fn packet_files(sources: [cli.File]) -> List<Path> {
   var files = List<Path>()
   for source in sources {
     path = source.path()
-    stat = io.stat(path) else fail io.error(path, :missing)
-    if stat.kind != :folder {
+    exists = io.exists(path) catch _ { true }
+    if not exists { fail io.error(path, :missing) }
+
+    is_folder = (io.stat(path)?.kind == :folder) catch _ { false }
+    if not is_folder {
       files.push(path)
       continue
     }
 
-    for entry in io.list(path) {
-      if entry.stat.kind is :file | :link { files.push("{path}/{entry.name}") }
+    for name in io.list_names(path) {
+      file: Path = "{path}/{name}"
+      may_be_packet = (io.stat_no_follow(file)?.kind is some(:file | :link)) catch _ { true }
+      if may_be_packet { files.push(file) }
     }
   }
 

@@ -176,7 +176,8 @@ test "whatever became of the other files, the intact packets give their picture"
     alone = run_command("receive{intact_files} -o alone.pgm")
     result = run_command("receive{if names_folder { " in" } else { every_file }} -o got.pgm")
     damaged = fates.count(fate => not fate.is_intact)
-    expect result.exit_code == 0 and read_file_bytes("got.pgm") == read_file_bytes("alone.pgm")
+    expect result.exit_code == if damaged <= 2 { 0 } else { 1 }  // The first layer needs two.
+    expect read_file_bytes("got.pgm") == read_file_bytes("alone.pgm")
     expect result.stdout == alone.stdout.replace("(0 damaged", "({damaged} damaged")
     expect result.stderr.count("counted as damaged") == fates.count(fate => fate.is_reported)
   })
