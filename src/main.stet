@@ -61,6 +61,9 @@ fn send(photo: cli.FileOrDash, link: Link, folder: Path?) {
   claim before io.save(_, bytes, _) { bytes.size == link.size }
   claim if succeeds and folder is not none { io.save.calls.size == link.packets }
 
+  // The plan and the forecast go by the user's estimate.
+  claim before Odds.new(count, percent) { count == link.packets and identical(percent, link.loss) }
+
   // The table is that of the packets that were written.
   claim before write_packets(written, _) {
     last sender.prepare returned prepared and identical(written, prepared)
@@ -89,6 +92,12 @@ fn write_packets(transmission: Transmission, folder: Path) {
   claim io.save.calls.size <= transmission.label.allowance.count
   claim before io.save(_, bytes, _) { bytes.size == transmission.label.allowance.size }
   claim if succeeds { io.save.calls.size == transmission.label.allowance.count }
+
+  // Every one of the sender's packets is saved, as it is.
+  claim if succeeds {
+    last Transmission.packets(transmission) returned packets
+      and every bytes in packets { io.save(_, bytes, _) returned _ }
+  }
 
   // The packets aren't synced one at a time, so they have to be at the end.
   claim if succeeds {
@@ -134,6 +143,10 @@ fn packet_files(sources: [cli.File]) -> List<Path> {
 // Returns none for a damaged packet. One that can't be read is as good as lost, and shouldn't cost
 // the editor the whole picture.
 fn read_packet(file: Path) -> Packet? {
+  // Once the file is read, only its bytes decide whether it counts.
+  claim io.read(file, _) called
+  claim every io.read(_, _) returned bytes { result == packet.decode(bytes) }
+
   bytes = io.read(file, max_bytes: packet.max_size) catch e {
     if e.reason != :too_large { Log.line("onepass: counted as damaged: {e}") }
     return none
@@ -170,6 +183,17 @@ fn receive(sources: [cli.File], output: Output) {
 
   // Only a packet that has passed its checksum can get into the picture.
   claim before Inbox.add(_, intact) { last packet.decode returned decoded and decoded == intact }
+
+  // It chooses among all the packets that were read, by the id that the editor gave.
+  claim before Inbox.choose(inbox, id) {
+    last read_packets returned read and identical(inbox, read.0) and match output.id {
+      none => id is none
+      some(digits) => id is some(number) and digits.parse_digits(16) == Int(number)
+    }
+  }
+
+  // If it reports success, it has saved a picture where the editor asked.
+  claim if succeeds { save_picture(_, output.out.path()) returned _ }
 
   // The picture that's saved and the table that's shown are for the arrivals that were chosen.
   claim before receiver.Arrivals.reconstruct(arrivals) {
