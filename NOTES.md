@@ -1,7 +1,12 @@
 # Notes
 
 ## Open questions
-- **What if two packets with right checksums contradict each other?** Nothing in a packet says which one is real. Keeping the first would let their order decide the picture, and could let the wrong one in. So neither counts, although the second then costs an arrival, against the spec's "an additional packet never makes it worse". Keeping every rule against a forger would take signed packets, which is a new format and needs a key.
+- **What if two packets with right checksums contradict each other?** Nothing in a packet says which one is real. Keeping the first would let their order decide the picture, and could let the wrong one in. So neither counts, although the second then costs an arrival, against the spec's "an additional packet never makes it worse". Keeping every rule against a forger would take signed packets, which is a new format and needs a key. The report counts both packets as "repeated or stray", and could warn of them instead.
+- **Should `receive` look for a forged packet with a new number?** It believes one, and so can report 45 dB for a picture that has 41. Spare packets could expose some forgeries with no key, but `receive` would then have to refuse or warn, and a layer with no spare packet would still be open.
+- **Should one stray packet hold back a complete photograph?** A rough form often needs just one packet, so a single one from an earlier pass makes `receive` save nothing until `--id` chooses. That's against "an additional packet never makes it worse". It could draw the photograph with the most packets and warn, but then the wrong one might be published.
+- **Should a link that leads out of a packet folder be followed?** It's counted as damaged even if its packet is intact, so that whoever fills the folder can't make the program read other files. Naming the links, as in `receive folder/*`, follows them.
+- **Should the receiver limit a picture's size?** One valid packet of 32 bytes can describe the largest picture, which takes 4.9 GB of memory and an 805 MB file. A limit would also refuse real pictures of that size.
+- **Is the plan good enough for thousands of packets and a heavy loss?** The search only tries 24 evenly spaced needs, and goes by estimated errors. For a 150 x 103 picture in 3,000 packets at 90% loss, its first layer needed 4 packets. The plan for 95% needed 1, and at 90% it had a sixth of the expected error, and a tenth of the 0.04% risk of no picture. A finer search would change the packets that are sent, but not their format.
 - **How far should the loss estimate be trusted?** The spec only calls it an estimate. It's taken as the mean of an uncertain rate, about as reliable as a count over 20 trial packets. An exact rate would leave a link that's a little worse than expected with no picture at all. An estimate of 0 is taken at its word.
 - **What does "worse" mean?** Here it's a larger sum of squared differences from the photograph's samples, which the table shows as PSNR.
 - **Which picture formats?** The spec names none. The program reads and writes binary PGM and PPM with 8 bits a sample.
@@ -15,7 +20,7 @@
 6. A damaged packet, or one from another photograph, never gets into my picture. This and rules 1 and 5 rest on a 32-bit checksum and id, which don't stop a forger.
 
 ## Other rules
-- `send` refuses a folder that isn't empty, since old packets would go out with the new. If it fails partway, the packets that it wrote stay, and the folder has to be emptied before another try.
+- `send` refuses a folder that isn't empty, since old packets would go out with the new. If it fails or is killed partway, the packets that it wrote stay, perhaps with a hidden temporary file, and the folder has to be emptied before another try.
 - The whole allowance is always used. Room that the picture doesn't need goes to repair data, and what's left after that is zeros, which the table counts as picture bytes.
 - There are at most 24 layers. One that's measured to be no better than an earlier one keeps the earlier picture, and its row repeats the quality.
 - The first layer starts with 6 bytes, and 10 for each layer, that describe the picture. An allowance with no room for more gives a flat gray picture.

@@ -42,7 +42,8 @@ has up to 65,535 pixels a side and 268 million in all. A checksum catches damage
 neither encrypted nor signed.
 
 On four cores, a 24-megapixel color picture takes 0.8 s to send in 500 packets and 0.2 s to receive,
-in under 600 MB. For 2,000 packets that's 1.7 s and 0.6 s.
+in under 600 MB. For 2,000 packets that's 1.7 s and 0.6 s. Planning an allowance that holds the whole
+picture exactly takes 11 s and 2.3 GB.
 
 ## When one more packet can hurt
 One more packet from the same `send` never makes the picture worse, and nor does a repeat or a packet
@@ -53,7 +54,8 @@ with a wrong checksum. The rule stops at these:
 - **The same, with a number that hasn't arrived.** It's believed, and can spoil the picture or make it
   unreadable. The table's quality is then wrong too.
 - **The packet that gives a second photograph enough for a picture.** `receive` then saves nothing until
-  `--id` chooses. If the two have the same id, it can't choose, and you have to separate the files.
+  `--id` chooses. One stray packet can be enough, since a rough form often needs only one. If the two
+  have the same id, it can't choose, and you have to separate the files.
 
 The first two, and a shared id, take a forger or an accident of about one in four billion: damage that
 keeps the checksum right, or two photographs whose 32-bit ids are equal.
@@ -74,8 +76,8 @@ proofs stop there, and say what follows if those work. Except where it says that
 panic, this list is about runs that don't.
 
 - **The allowance.** `send` never writes more packets than you allowed, and each has the size that you
-  gave. If it succeeds, it has saved that many and synced them. The sender's packets are all intact,
-  and each has its own number. That each goes to a file of its own is only tested.
+  gave. If it succeeds, it has saved and synced every one. They're all intact, and each has its own
+  number. That each goes to a file of its own is only tested.
 - **The plan.** Each layer needs fewer packets than the next, and the layers fit in a packet. The
   search always ends on such a plan, and can't panic. How soon it ends is only tested.
 - **The count.** Every packet that's read and has a right header and checksum is taken in, and no
@@ -88,7 +90,10 @@ panic, this list is about runs that don't.
 - **The picture, if the repair code gives back the bytes that were sent.** The receiver then reads the
   sender's own list of layers, and decodes exactly the sender's stream, up to the end of the layer for
   that count. So equal counts give the same picture. This includes the proofs that the list reads back,
-  and that gathering a message undoes spreading it. Writing the picture's file is only tested.
+  and that gathering a message undoes spreading it.
+- **Saving.** If `receive` succeeds, it has saved that picture at `--out`, and it never saves without
+  first finding that no packet is there. How it finds that, and the picture file's format, are only
+  tested.
 - **More packets.** A higher count never chooses a layer that was measured to be worse, or no layer.
   That the measurements are right is only tested. "When one more packet can hurt" has the exceptions.
 - **The table.** Its ranges cover every number of arrivals once. For each number in a row, the quality
@@ -115,6 +120,8 @@ they run, so a slip there is a panic and not a stray read or write.
 - The checksum catches any one changed byte, and the id depends on every byte of the message.
 - The wavelet filter and the odds agree with plain versions.
 - The plan's expected error, as estimated from the wavelet coefficients, is no more than that of any
-  equal protection. It isn't always the least possible, but was within 1% where every plan was tried.
+  equal protection. It isn't always the least possible. With four packets it was within 1% of that,
+  but with thousands and a heavy loss it can be several times as large. NOTES.md has an example.
 
-slow/largest.py runs the largest picture and the largest allowance, which take up to 17 s and 9 GB.
+slow/largest.py runs the largest picture, and separately the largest allowance, which take up to 17 s
+and 9 GB. The two haven't been tried together.
