@@ -1,8 +1,8 @@
 // These tests run the real main on a simulated machine.
 import file_details
 import server/scenarios {
-  CommandResult, check_all_or_nothing, check_concurrent, main_host, read_file_bytes, remove_file,
-  run_command, write_file,
+  CommandResult, check_all_or_nothing, check_concurrent, main_host, read_file, read_file_bytes,
+  remove_file, run_command, write_file,
 }
 import unix { FileControl, FileInfo }
 import ./samples { painted }
@@ -310,5 +310,59 @@ test "an intact packet that describes no picture is refused" with scenarios {
     write_file("odd.pkt", Packet { label, number: 0, payload: List.filled(16, u8(0)) }.encode())
     expect run_command("receive odd.pkt -o got")
       == refusal(1, "the packets are intact, but they don't describe a picture")
+  })
+}
+
+const one_id = "2c2c6f53"
+const two_id = "01c8b858"
+const one_file = "P5\n4 4\n255\nABCDEFGHIJKLMNcL"
+const two_file = "P5\n4 4\n255\nzzzzaaaazzzzaaaf"
+
+fn sender_table(id: Str) -> Text {
+  """
+    Photograph {id}: 4 x 4, gray, in 4 packets of 100 bytes
+    Arrivals  Layer  Picture bytes  Repair bytes     Quality  This or better
+           0                                      no picture
+         1-4      1             68           252       exact          99.94%
+
+    """
+}
+
+fn receiver_report(id: Str, used: Int, damaged: Int, stray: Int) -> Text {
+  packets = if used == 1 { "1 packet" } else { "{used} packets" }
+  """
+    Photograph {id}: 4 x 4, gray, in 4 packets of 100 bytes
+    Arrivals  Layer  Picture bytes  Repair bytes     Quality  Arrived
+           0                                      no picture
+         1-4      1             68           252       exact        {used}
+    Saved from {packets} ({damaged} damaged, {stray} repeated or stray): exact
+
+    """
+}
+
+// Runs a test's commands once two photographs have been sent, to a/ and b/. Any one of a
+// photograph's four packets gives it exactly.
+fn with_two_sent(scene: fn()) {
+  scenarios.run(main, autostart: false, () => {
+    write_file("one.pgm", one_file)
+    write_file("two.pgm", two_file)
+    expect run_command("send one.pgm -n 4 -s 100 -l 10 -o a")
+      == CommandResult { stdout: sender_table(one_id) }
+    expect run_command("send two.pgm -n 4 -s 100 -l 10 -o b")
+      == CommandResult { stdout: sender_table(two_id) }
+    scene()
+  })
+}
+
+test "one stray packet doesn't cost the picture, and both are saved" with scenarios {
+  with_two_sent(() => {
+    stdout = "{receiver_report(two_id, 1, 0, 4)}Saved as desk-01c8b858.pgm\n"
+      + "{receiver_report(one_id, 4, 0, 1)}Saved as desk-2c2c6f53.pgm\n"
+    expect run_command("receive a b/00000.pkt -o desk.pgm")
+      == CommandResult { exit_code: 4, stdout }
+    expect read_file("desk-2c2c6f53.pgm") == one_file and read_file("desk-01c8b858.pgm") == two_file
+    expect read_file("desk.pgm") is none
+    expect run_command("plan desk-2c2c6f53.pgm -n 4 -s 100 -l 10")
+      == CommandResult { stdout: sender_table(one_id) }
   })
 }
