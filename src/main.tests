@@ -5,7 +5,7 @@ import server/scenarios {
   remove_file, run_command, write_file,
 }
 import unix { FileControl, FileInfo }
-import ./samples { painted }
+import ./samples { Subject, painted }
 
 const link = "-n 8 -s 240 -l 30"
 
@@ -364,5 +364,75 @@ test "one stray packet doesn't cost the picture, and both are saved" with scenar
     expect read_file("desk.pgm") is none
     expect run_command("plan desk-2c2c6f53.pgm -n 4 -s 100 -l 10")
       == CommandResult { stdout: sender_table(one_id) }
+  })
+}
+
+// What became of one photograph's four packets. `arrived` has a bit for each.
+data Pass { subject: Subject, loss: Loss, arrived: Bits, flaw: Flaw }
+
+type Loss = Int where 0 <= it <= 60
+type Bits = Int where 0 <= it < 16
+type Flaw = sound | undrawable | contradicted
+type Passes = List<Pass> where 2 <= it.size <= 4
+
+// Puts the packets in the folder in`number`, and returns their id. Each number has its own width,
+// and so its own id.
+fn Pass.arrive(self, number: Int) -> Text {
+  original = painted(5 + number, 4, :gray, @subject)
+  sent = sender.prepare(original, Allowance { count: 4, size: 48 }, Odds.new(4, F64(@loss)))
+  write_file("in{number}/noise", "")
+  for at, bytes in sent.packets() {
+    if (@arrived >> at) & 1 == 0 { continue }
+    blank = Packet { label: sent.label, number: at, payload: List.filled(32, u8(0)) }.encode()
+    write_file("in{number}/{at}", if @flaw == :undrawable { blank } else { bytes })
+    if @flaw == :contradicted and at == 0 { write_file("in{number}/forged", blank) }
+  }
+
+  sent.label.id.hex(8)
+}
+
+test "whatever else arrived, each photograph gives the picture that it would alone" (passes: Passes)
+    with scenarios {
+  set_time_limit(120s)
+  scenarios.run(main, autostart: false, () => {
+    var ids = List<Text>(), folders = "", enough = List<Int>()
+    for number, pass in passes {
+      ids.push(pass.arrive(number))
+      folders += " in{number}"
+      alone = run_command("receive in{number} -o alone{number}")
+      if alone.exit_code == 0 or alone.stderr.contains("don't describe") { enough.push(number) }
+    }
+
+    write_file("got", "old")
+    result = run_command("receive{folders} -o got")
+    var stdout = "", failures = 0
+    for number in enough.sorted_by(number => ids[number][..]) {
+      picture = read_file_bytes("alone{number}")
+      name = if enough.size == 1 { "got" } else { "got-{ids[number]}" }
+      if picture is none {
+        failures += 1
+        expect enough.size == 1 or result.stderr.contains("photograph {ids[number]} wasn't saved")
+        continue
+      }
+
+      expect read_file_bytes(name) == picture
+      stdout += run_command("receive{folders} --id {ids[number]} -o chosen").stdout
+      expect read_file_bytes("chosen") == picture
+      if enough.size > 1 { stdout += "Saved as {name}\n" }
+    }
+
+    expect result.stdout == stdout
+    expect result.exit_code == match (enough.size, failures) {
+      (1, 0) => 0
+      (0 | 1, _) => 1
+      (_, 0) => 4
+      else => 3
+    }
+
+    // Nothing else is written.
+    expect (read_file("got") == "old") == (result.exit_code != 0)
+    for id in ids {
+      expect (read_file_bytes("got-{id}") is none) != stdout.contains("as got-{id}")
+    }
   })
 }
