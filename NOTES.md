@@ -3,7 +3,6 @@
 ## Open questions
 - **What if two packets with right checksums contradict each other?** Nothing in a packet says which one is real. Keeping the first would let their order decide the picture, and could let the wrong one in. So neither counts, although the second then costs an arrival, against the spec's "an additional packet never makes it worse". Keeping every rule against a forger would take signed packets, which is a new format and needs a key. The report counts both packets as "repeated or stray", and could warn of them instead.
 - **Should `receive` look for a forged packet with a new number?** It believes one, and so can report 45 dB for a picture that has 41. Spare packets could expose some forgeries with no key, but `receive` would then have to refuse or warn, and a layer with no spare packet would still be open.
-- **Should one stray packet hold back a complete photograph?** A rough form often needs just one packet, so a single one from an earlier pass makes `receive` save nothing until `--id` chooses. That's against "an additional packet never makes it worse". It could draw the photograph with the most packets and warn, but then the wrong one might be published.
 - **Should a link that leads out of a packet folder be followed?** It's counted as damaged even if its packet is intact, so that whoever fills the folder can't make the program read other files. Naming the links, as in `receive folder/*`, follows them.
 - **Should the receiver limit a picture's size?** One valid packet of 32 bytes can describe the largest picture, which takes 4.9 GB of memory and an 805 MB file. A limit would also refuse real pictures of that size.
 - **Is the plan good enough for thousands of packets and a heavy loss?** The search only tries 24 evenly spaced needs, and goes by estimated errors. For a 150 x 103 picture in 3,000 packets at 90% loss, its first layer needed 4 packets. The plan for 95% needed 1, and at 90% it had a sixth of the expected error, and a tenth of the 0.04% risk of no picture. A finer search would change the packets that are sent, but not their format.
@@ -13,11 +12,14 @@
 
 ## Rules that must always hold
 1. My picture depends only on how many distinct intact packets arrived, and not on which ones, their order, repeats or damaged ones.
-2. One more packet never makes my picture worse. There are two exceptions: a packet that `send` didn't write but whose checksum is right, and one that completes a second photograph, when I have to choose with `--id`. README.md has the details.
+2. One more packet never makes my picture worse, unless `send` didn't write it and its checksum is right, or it's from another photograph with the same id. README.md has the details.
 3. An earlier layer never needs more packets than a later one.
 4. I never send more packets than my allowance, and each has exactly the size that I asked for.
 5. The table tells the truth: each number of arrivals gives exactly the quality that it shows.
 6. A damaged packet, or one from another photograph, never gets into my picture. This and rules 1 and 5 rest on a 32-bit checksum and id, which don't stop a forger.
+7. Another photograph's packets, however many, never change my picture or stop it from being saved, unless the two share an id.
+8. Each saved picture comes from its own photograph's packets alone, and has the quality that its report gives.
+9. No packet is ever overwritten.
 
 ## Other rules
 - `send` refuses a folder that isn't empty, since old packets would go out with the new. If it fails or is killed partway, the packets that it wrote stay, perhaps with a hidden temporary file, and the folder has to be emptied before another try.
@@ -26,8 +28,10 @@
 - The first layer starts with 6 bytes, and 10 for each layer, that describe the picture. An allowance with no room for more gives a flat gray picture.
 - With too few packets for the first layer, nothing is saved and there's no table, since the table travels in that layer.
 - Sending the same photograph with the same options gives the same packets, so two such passes can be received together.
-- Another photograph's packets are ignored unless they're enough for a picture of their own. Then `receive` saves nothing until `--id` chooses.
+- Another photograph's packets are ignored unless they're enough for a picture of their own. Two photographs that share an id are each reported as not saved, and with `--id` the exit code is 1.
+- With several photographs, the reports are printed once all the pictures are saved, so that a closed pipe can't cost one.
+- If `--out` ends in a slash, the file's own name is empty, so several pictures are saved as `FOLDER/-ID`.
 - If two packets have right checksums and the same number but differ, neither counts.
 - A packet file that can't be looked up or read is reported and counted as damaged, and so is a link that's broken or leads out of a folder that was named. Folders inside a folder are passed over.
 - `receive` saves nothing if it's given a name that doesn't exist, or a folder that it can't list.
-- `receive` replaces the file at `--out`, unless that's an intact packet of any photograph, or can't be read to find out.
+- `receive` replaces the file at `--out`, unless that's an intact packet of any photograph, or can't be read to find out. Either stops the run before any packet is read, even if there are several photographs.

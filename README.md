@@ -31,11 +31,22 @@ rough form, 30 is usable, and 40 is hard to tell from the original. The last col
 from your estimate. An estimate of 0 may buy no repair data at all, so if in doubt, give at least 1.
 
 `receive` takes packet files, or folders of them, under any names. It saves the picture, and shows
-the editor the same layers and qualities, with a mark on the row that was reached. If it has enough
-packets for two photographs, it lists them, and `--id` chooses.
+the editor the same layers and qualities, with a mark on the row that was reached.
 
-The exit code is 1 if the packets give no picture, 2 for a bad option or input, and 3 if the packets
-or the picture couldn't be written.
+If two or more photographs have enough packets, it doesn't guess which is wanted. It saves every one,
+and leaves the file at `--out` alone. Each name has a hyphen and the id before the last dot of the
+file's own name, so `desk.pgm` gives `desk-2c2c6f53.pgm`. If there's no dot, or only a leading one,
+they go at the end. Each picture's report is followed by `Saved as NAME`, in ascending order of id.
+One that can't be drawn or saved, or that shares its id with another that has enough packets, is
+reported on standard error and doesn't stop the others. `--id` saves just one photograph, at `--out`.
+
+| Exit code | Meaning |
+|-|-|
+| 0 | It succeeded, and for `receive` the picture is at `--out` |
+| 1 | The packets give no picture |
+| 2 | An option or an input is bad |
+| 3 | The packets or the picture couldn't be written, or one of several photographs wasn't saved |
+| 4 | Several photographs were all saved, each under its own name |
 
 The format carries up to 65,535 packets of 32 to 65,535 bytes, of which 16 are overhead. A picture
 has up to 65,535 pixels a side and 268 million in all. A checksum catches damage, but packets are
@@ -46,19 +57,18 @@ in under 600 MB. For 2,000 packets that's 1.7 s and 0.6 s. Planning an allowance
 picture exactly takes 11 s and 2.3 GB.
 
 ## When one more packet can hurt
-One more packet from the same `send` never makes the picture worse, and nor does a repeat or a packet
-with a wrong checksum. The rule stops at these:
+One more packet from the same `send` never makes the picture worse, and nor does a repeat, a packet
+with a wrong checksum or one with another id. The rule stops at these:
 - **A packet with a right checksum, a number that has already arrived, and another payload.** There's no
   telling which of the two is real, so that number no longer counts. The picture is the one for one
   arrival fewer, and if there were just enough for the first layer, there's none.
 - **The same, with a number that hasn't arrived.** It's believed, and can spoil the picture or make it
   unreadable. The table's quality is then wrong too.
-- **The packet that gives a second photograph enough for a picture.** `receive` then saves nothing until
-  `--id` chooses. One stray packet can be enough, since a rough form often needs only one. If the two
-  have the same id, it can't choose, and you have to separate the files.
+- **The packet that gives a second photograph with the same id enough for a picture.** Neither is saved,
+  and `--id` can't choose, so you have to separate the files.
 
-The first two, and a shared id, take a forger or an accident of about one in four billion: damage that
-keeps the checksum right, or two photographs whose 32-bit ids are equal.
+Each takes a forger or an accident of about one in four billion: damage that keeps the checksum right,
+or two photographs whose 32-bit ids are equal.
 
 ## How it works
 | Step | In src/ |

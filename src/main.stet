@@ -7,7 +7,7 @@ import ./loss { Odds, Percent }
 import ./netpbm
 import ./packet { Allowance, Count, Packet, PacketSize }
 import ./picture { Picture }
-import ./receiver { Inbox }
+import ./receiver { Arrivals, Inbox }
 import ./sender { Transmission }
 
 // Sends a photograph in a fixed allowance of packets, protecting its rough form most strongly.
@@ -30,7 +30,7 @@ data Destination {
 
 data Output {
   out: cli.File,  // where to save the picture, as PGM or PPM
-  id: Id?,        // which photograph to build, if several arrived
+  id: Id?,        // the one photograph to build, if several arrived
 }
 
 type Id = Text where it.size == 8 and it.parse_digits(16) is not none, "has to be 8 hex digits"
@@ -177,7 +177,11 @@ fn is_packet(path: Path) -> Bool {
   stat.kind == :file and stat.size <= packet.max_size and packet.decode(io.read(path)) is not none
 }
 
-fn receive(sources: [cli.File], output: Output) {
+// How many files were read, and how many of those weren't intact packets.
+data Tally { files: Int, damaged: Int }
+
+// Returns the exit code.
+fn receive(sources: [cli.File], output: Output) -> u8 {
   // A packet can't be sent again, so it's never overwritten.
   claim before save_picture(_, path) { is_packet(path) returned false }
 
@@ -192,12 +196,12 @@ fn receive(sources: [cli.File], output: Output) {
     }
   }
 
-  // If it reports success, it has saved a picture where the editor asked.
-  claim if succeeds { save_picture(_, output.out.path()) returned _ }
+  // If it exits with 0, it has saved a picture where the editor asked.
+  claim if succeeds and result == 0 { save_picture(_, output.out.path()) returned _ }
 
   // The picture that's saved and the table that's shown are for the arrivals that were chosen.
   claim before receiver.Arrivals.reconstruct(arrivals) {
-    last Inbox.choose returned chosen and identical(arrivals, chosen)
+    last Inbox.arrivals_of returned chosen and identical(arrivals, chosen)
   }
 
   claim before save_picture(drawn, _) {
@@ -218,18 +222,66 @@ fn receive(sources: [cli.File], output: Output) {
   }
 
   (inbox, damaged) = read_packets(files)
+  tally = Tally { files: files.size, damaged }
   id = output.id.map(digits => u32(digits.parse_digits(16) else panic("an Id is hex digits")))
+  if id is none and inbox.usable(none).size > 1 { return save_each(inbox, output.out, tally) }
+
   arrivals = inbox.choose(id) catch e { fail Failure.no_picture(e.message()) }
+  Console.print(draw_and_save(arrivals, out, tally))
+  0
+}
+
+// Saves every photograph that has enough packets, each under its own name, and returns the exit
+// code. It's never 0, so that a script doesn't take an old file at --out for the new picture.
+fn save_each(inbox: Inbox, out: cli.File, tally: Tally) -> u8 {
+  var reports = List<Text>(), exit_code: u8 = 4
+  labels = inbox.usable(none)
+  for at, label in labels {
+    name = name_with_id(out.text(), label.id)
+    {
+      if receiver.shares_id(labels, at) {
+        fail Failure.no_picture("another photograph has the same id")
+      }
+
+      reports.push("{save_as(inbox.arrivals_of(label), name, tally)}\nSaved as {name}\n")
+    } catch :no_picture(why) | :write_failed(why) {
+      exit_code = report_error(3, "photograph {label.id.hex(8)} wasn't saved: {why}")
+    }
+  }
+
+  // Printing to a closed pipe ends the program, so it has to wait until every picture is saved.
+  for report in reports { Stdout.write(system.raw_name_bytes(report)) }
+  exit_code
+}
+
+// Puts the id before the last dot of the file's own name, unless that only begins the name.
+fn name_with_id(out: Str, id: u32) -> Text {
+  name_start = (out.find_last('/') else -1) + 1
+  at = if out.find_last('.') is some(dot) and dot > name_start { dot } else { out.size }
+  "{out[..at]}-{id.hex(8)}{out[at..]}"
+}
+
+// Saves a picture under a name from `name_with_id`, and returns its report.
+fn save_as(arrivals: Arrivals, name: Str, tally: Tally) -> Text {
+  // The editor chose all of the name but the id's digits, so it's trusted as --out is.
+  path = system.any_path(name)
+  is_taken = is_packet(path) catch e { fail cant_save(e) }
+  if is_taken { fail Failure.write_failed("{name} is a packet") }
+  draw_and_save(arrivals, path, tally)
+}
+
+// Returns the report for the editor.
+fn draw_and_save(arrivals: Arrivals, path: Path, tally: Tally) -> Text {
   reception = arrivals.reconstruct() catch e { fail Failure.no_picture(e.message()) }
-  save_picture(reception.picture, out) catch e { fail cant_save(e) }
+  save_picture(reception.picture, path) catch e { fail cant_save(e) }
 
   (described, used) = (reception.manifest, arrivals.count())
-  Console.print(forecast.title(arrivals.label.id, described))
-  Console.print(forecast.with_arrivals(described, used).trim_end())
-  unused = "{damaged} damaged, {files.size - damaged - used} repeated or stray"
-  Console.print(
-    "Saved from {used.with_noun("packet", "packets")} ({unused}): {forecast.quality(described, used)}"
-  )
+  unused = "{tally.damaged} damaged, {tally.files - tally.damaged - used} repeated or stray"
+  """
+    {forecast.title(arrivals.label.id, described)}
+    {forecast.with_arrivals(described, used).trim_end()}
+    Saved from {used.with_noun("packet", "packets")} ({unused}): {forecast.quality(described, used)}
+    """
 }
 
 fn cant_save(cause: io.Error) -> Failure { :write_failed("couldn't save the picture: {cause}") }
@@ -241,12 +293,15 @@ fn save_picture(drawn: Picture, path: Path) {
   })
 }
 
-fn run(command: Command) {
+// Returns the exit code.
+fn run(command: Command) -> u8 {
   match command {
     :plan(photo, link) => send(photo, link, none)
     :send(photo, link, destination) => send(photo, link, destination.out.path())
-    :receive(sources, output) => receive(sources, output)
+    :receive(sources, output) => return receive(sources, output)
   }
+
+  0
 }
 
 // Prints the message on standard error, with any control characters escaped, and returns the code.
@@ -263,6 +318,4 @@ fn main() -> u8 {
       :write_failed(message) => report_error(3, message)
     }
   }
-
-  0
 }

@@ -230,10 +230,6 @@ test "--id chooses between two photographs" with scenarios {
     ids = [run_command("send sun.ppm -o a {link}"), run_command("send static.pgm -o b {link}")].map(
       result => copy result.stdout[11..19]
     )
-    expect run_command("receive a b -o got") == refusal(
-      1,
-      "several photographs arrived, so choose one with --id: {ids.sorted().join(", ")}",
-    )
     expect run_command("receive a b -o got --id {ids[1]}").stdout
       .ends_with("(0 damaged, 8 repeated or stray): exact\n")
     expect read_file_bytes("got") == read_file_bytes("static.pgm")
@@ -269,6 +265,22 @@ test "nor one that it wasn't asked to read" with scenarios {
   })
 }
 
+// Runs a command once for each of its disk calls, with that call failing, and checks each run. It
+// stops at the first run that makes too few calls to meet its fault.
+fn with_each_failing_call(command: Str, check: fn()) {
+  var failing = 0
+  loop {
+    main_host().edit_disk(disk => { disk.failing_calls = [failing] })
+    _ = run_command(command)
+    left = main_host().edit_disk(disk => replace(edit disk.failing_calls, []))
+    check()
+    if not left.is_empty() { break }
+    failing += 1
+  }
+
+  expect failing > 0
+}
+
 test "whatever is named, and whichever disk call fails, every packet is kept" with scenarios {
   set_time_limit(120s)
   sources = each("a", "a/00001.pkt", "a b")
@@ -281,18 +293,9 @@ test "whatever is named, and whichever disk call fails, every packet is kept" wi
     paths = ["a/00000.pkt", "a/00001.pkt", "b/00000.pkt"]
     sent = paths.map(path => packet_at(path))
 
-    // It stops at the first run that makes too few calls to meet its fault.
-    var failing = 0
-    loop {
-      main_host().edit_disk(disk => { disk.failing_calls = [failing] })
-      _ = run_command("receive {sources} -o {out}")
-      left = main_host().edit_disk(disk => replace(edit disk.failing_calls, []))
+    with_each_failing_call("receive {sources} -o {out}", () => {
       expect paths.map(path => packet_at(path)) == sent
-      if not left.is_empty() { break }
-      failing += 1
-    }
-
-    expect failing > 0
+    })
   })
 }
 
@@ -435,4 +438,108 @@ test "whatever else arrived, each photograph gives the picture that it would alo
       expect (read_file_bytes("got-{id}") is none) != stdout.contains("as got-{id}")
     }
   })
+}
+
+test "the id goes before the last dot of the file's own name" {
+  for (out, name) in [
+    ("desk.pgm", "desk-00c0ffee.pgm"),
+    ("desk", "desk-00c0ffee"),
+    ("desk.", "desk-00c0ffee."),
+    ("desk.v2.pgm", "desk.v2-00c0ffee.pgm"),
+    (".desk", ".desk-00c0ffee"),
+    (".desk.pgm", ".desk-00c0ffee.pgm"),
+    ("v1.2/desk", "v1.2/desk-00c0ffee"),
+    ("v1.2/.desk", "v1.2/.desk-00c0ffee"),
+    ("./a//../é.é", "./a//../é-00c0ffee.é"),
+    ("/desk.pgm", "/desk-00c0ffee.pgm"),
+    ("v1.2/", "v1.2/-00c0ffee"),
+  ] {
+    expect name_with_id(out, 0xc0ffee) == name
+  }
+}
+
+test "several pictures go in the folder of --out, and replace ordinary files" with scenarios {
+  with_two_sent(() => {
+    for name in ["keep", "desk", "desk-{one_id}"] { write_file("v1.2/{name}", "x") }
+    stdout = "{receiver_report(two_id, 4, 1, 2)}Saved as v1.2/desk-01c8b858\n"
+      + "{receiver_report(one_id, 2, 1, 4)}Saved as v1.2/desk-2c2c6f53\n"
+    expect run_command("receive b a/00003.pkt a/00001.pkt v1.2/keep -o v1.2/desk")
+      == CommandResult { exit_code: 4, stdout }
+    expect read_file("v1.2/desk-{one_id}") == one_file and read_file("v1.2/desk") == "x"
+  })
+}
+
+test "with --id, the one picture is saved at --out" with scenarios {
+  with_two_sent(() => {
+    expect run_command("receive a b --id 2c2c6f53 -o chosen.pgm")
+      == CommandResult { stdout: receiver_report(one_id, 4, 0, 4) }
+    expect read_file("chosen.pgm") == one_file and read_file("chosen-{one_id}.pgm") is none
+  })
+}
+
+// What `receive a b -o busy.pgm` gives if only the second picture can be saved.
+fn first_not_saved(why: Str) -> CommandResult {
+  CommandResult {
+    ..refusal(3, "photograph {two_id} wasn't saved: {why}"),
+    stdout: "{receiver_report(one_id, 4, 0, 4)}Saved as busy-2c2c6f53.pgm\n",
+  }
+}
+
+test "a picture that can't be saved doesn't stop the next" with scenarios {
+  with_two_sent(() => {
+    write_file("busy-01c8b858.pgm/keep", "x")
+    expect run_command("receive a b -o busy.pgm")
+      == first_not_saved("couldn't save the picture: \"busy-01c8b858.pgm\": it's a folder")
+    expect read_file("busy-{one_id}.pgm") == one_file
+  })
+}
+
+test "no packet is replaced by one of several pictures, whichever disk call fails" with scenarios {
+  set_time_limit(120s)
+  is_linked = each(false, true)
+  with_two_sent(() => {
+    (name, sent) = ("busy-01c8b858.pgm", packet_at("a/00000.pkt"))
+    if is_linked { make_link("a/00000.pkt", name) } else { write_file(name, sent) }
+    expect run_command("receive a b -o busy.pgm") == first_not_saved("{name} is a packet")
+    with_each_failing_call("receive a b -o busy.pgm", () => {
+      expect packet_at(if is_linked { "a/00000.pkt" } else { name }) == sent
+    })
+  })
+}
+
+test "a packet at --out stops all the pictures" with scenarios {
+  with_two_sent(() => {
+    expect run_command("receive a b -o a/00000.pkt")
+      == refusal(2, "a/00000.pkt: --out is one of the packets")
+    for id in [one_id, two_id] { expect read_file("a/00000-{id}.pkt") is none }
+  })
+}
+
+// Writes a packet with this id that's all of another photograph, or half of what that needs.
+fn write_twin(id: u32, first_need: Count) {
+  label = packet.Label { id, allowance: Allowance { count: 2, size: 32 }, first_need }
+  write_file("twin", Packet { label, number: 0, payload: List.filled(16, u8(0)) }.encode())
+}
+
+test "photographs that share an id aren't saved, and don't stop the others" with scenarios {
+  with_two_sent(() => {
+    write_twin(0x01c8b858, first_need: 1)
+    stderr =
+      "onepass: photograph 01c8b858 wasn't saved: another photograph has the same id\n".repeat(2)
+    stdout = "{receiver_report(one_id, 4, 0, 5)}Saved as got-2c2c6f53\n"
+    expect run_command("receive b a twin -o got") == CommandResult { exit_code: 3, stdout, stderr }
+    expect run_command("receive b twin -o got") == CommandResult { exit_code: 3, stderr }
+    expect run_command("receive a b twin -o got --id 01c8b858")
+      == refusal(1, "several photographs arrived, and --id can't choose: 01c8b858, 01c8b858")
+    expect read_file("got-01c8b858") is none and read_file("got") is none
+
+    // One that hasn't enough packets is just a stray.
+    write_twin(0x01c8b858, first_need: 2)
+    expect run_command("receive a b twin -o got").exit_code == 4
+    expect read_file("got-01c8b858") == two_file
+  })
+}
+
+test "two desks can save the same pictures at once" with scenarios {
+  with_two_sent(() => check_concurrent("receive a b -o got", "receive b a/00000.pkt -o got"))
 }

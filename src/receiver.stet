@@ -123,7 +123,7 @@ pub fn Problem.message(self) -> Text {
     :too_few(arrived, needed) =>
       "the roughest picture needs {needed} packets, and only {arrived} arrived"
     :several(ids) =>
-      "several photographs arrived, so choose one with --id: {ids.map(id => id.hex(8)).join(", ")}"
+      "several photographs arrived, and --id can't choose: {ids.map(id => id.hex(8)).join(", ")}"
     :bad_manifest => "the packets are intact, but they don't describe a picture"
   }
 }
@@ -131,6 +131,58 @@ pub fn Problem.message(self) -> Text {
 // Says that the editor may want this photograph, and that its first layer's packets are there.
 pub spec fn is_usable(packets: [Packet], label: Label, id: u32?) -> Bool {
   (id is none or id == label.id) and arrival_count(packets, label) >= label.first_need
+}
+
+// Lists the photographs that have enough packets, of those with this id if there is one.
+pub fn Inbox.usable(self, id: u32?) -> List<Label> {
+  claim every label: Label { result.has(label) == is_usable(@given, label, id) }
+  claim result.all_distinct(label => label) and is_in_id_order(result)
+
+  prove every label: Label {
+    arrival_count(@given, label)
+      == if @transmissions.get(label) is some(arrivals) { arrivals.count() } else { 0 }
+  } by {
+    count_is_right(self, label)
+  }
+
+  var usable = List<Label>()
+  for label, arrivals in @transmissions {
+    invariant every each: Label {
+      usable.has(each) == (is_usable(@given, each, id) and not _rest.has(each))
+    }
+
+    invariant usable.all_distinct(each => each)
+
+    if is_wanted(label, id) and arrivals.is_enough() { usable.push(label) }
+  }
+
+  usable.sorted_by(label => label.id)
+}
+
+fn is_wanted(label: Label, id: u32?) -> Bool { id is none or id == label.id }
+
+pub spec fn is_in_id_order(labels: [Label]) -> Bool {
+  every later in 0..labels.size {
+    every earlier in 0..later { labels[earlier].id <= labels[later].id }
+  }
+}
+
+// Returns true if another of these photographs has the same id as the one at `at`.
+pub fn shares_id(labels: [Label], at: Size) -> Bool {
+  proved require at < labels.size and is_in_id_order(labels)
+  claim result == any other in 0..labels.size { other != at and labels[other].id == labels[at].id }
+
+  labels.get(at - 1)?.id == labels[at].id or labels.get(at + 1)?.id == labels[at].id
+}
+
+// Some packet has to have arrived with this label.
+pub fn Inbox.arrivals_of(self, label: Label) -> read Arrivals {
+  // It has just the packets that were given with its label, and counts each number once.
+  claim result.label == label and result.are_from(@given)
+  claim result.count() == arrival_count(@given, label)
+
+  proof count_is_right(self, label)
+  @transmissions.get(label) else panic("the label is one of the keys")
 }
 
 // Picks the transmission to draw, from those with this id if there is one. Stray packets are passed
@@ -154,35 +206,29 @@ pub fn Inbox.choose(self, id: u32?) -> read Arrivals fails Problem {
     }
   }
 
-  prove every label: Label {
-    arrival_count(@given, label)
-      == if @transmissions.get(label) is some(arrivals) { arrivals.count() } else { 0 }
-  } by {
-    count_is_right(self, label)
-  }
-
-  var usable = List<Label>(), fullest: Label? = none, most = 0
-  for label, arrivals in @transmissions {
-    invariant every each: Label {
-      usable.has(each) == (is_usable(@given, each, id) and not _rest.has(each))
-    }
-
-    invariant usable.all_distinct(each => each)
-
-    if id is some(wanted) and label.id != wanted { continue }
-    if arrivals.is_enough() { usable.push(label) }
-    if arrivals.count() > most { (fullest, most) = (label, arrivals.count()) }
-  }
-
+  usable = @usable(id)
   prove usable.size < 2
     or (usable[0] != usable[1]
       and is_usable(@given, usable[0], id)
       and is_usable(@given, usable[1], id))
   match usable {
-    [label] => @transmissions.get(label) else panic("the label is one of the keys")
-    [] => fail if fullest is some(label) { :too_few(most, label.first_need) } else { :no_packets }
-    else => fail :several(usable.map(label => label.id).sorted())
+    [label] => @arrivals_of(label)
+    [] => fail @shortfall(id)
+    else => fail :several(usable.map(label => label.id))
   }
+}
+
+// Says what's missing from the photograph that has the most packets.
+fn Inbox.shortfall(self, id: u32?) -> Problem {
+  var problem = Problem.no_packets, most = 0
+  for label, arrivals in @transmissions {
+    if is_wanted(label, id) and arrivals.count() > most {
+      most = arrivals.count()
+      problem = :too_few(most, label.first_need)
+    }
+  }
+
+  problem
 }
 
 pub data Reception { manifest: Manifest, picture: Picture }

@@ -104,7 +104,7 @@ test "packets that contradict each other are both left out, in any order" {
   expect received(each(packets + [forged], [forged] + packets + packets)) fails :too_few(3, 4)
 }
 
-// The next three tests mark where "one more packet never hurts" stops. See NOTES.md.
+// The next two tests mark where "one more packet never hurts" stops. See NOTES.md.
 test "a packet that contradicts another costs one arrival, and no more" {
   (described, packets) = sent(painted(48, 32, :rgb, :scene), 8, 240, 30)
   forged = Packet { ..packets[0], payload: packets[0].payload.map(byte => ~byte) }
@@ -124,7 +124,7 @@ test "a forged packet with a new number is believed" {
   expect received(packets[1..7] + [forged]) fails :bad_manifest
 }
 
-test "the packet that completes a second photograph holds back the first, until an id chooses" {
+test "one photograph is only chosen if it has no rival, or an id rules that out" {
   (ours, theirs) = (noise_packets(1), noise_packets(2))
   expect received(ours + theirs[..3]) == received(ours)
   expect received(ours + theirs) fails :several(_)
