@@ -30,6 +30,7 @@
 - Sending the same photograph with the same options gives the same packets, so two such passes can be received together.
 - Another photograph's packets are ignored unless they're enough for a picture of their own. Two photographs that share an id are each reported as not saved, and with `--id` the exit code is 1.
 - With several photographs, the reports are printed once all the pictures are saved, so that a closed pipe can't cost one.
+- A link at one of several pictures' names is followed, as one at `--out` is. But that picture isn't saved if it would replace the file at `--out`, or a picture that this run has saved.
 - If `--out` ends in a slash, the file's own name is empty, so several pictures are saved as `FOLDER/-ID`.
 - If two packets have right checksums and the same number but differ, neither counts.
 - A packet file that can't be looked up or read is reported and counted as damaged, and so is a link that's broken or leads out of a folder that was named. Folders inside a folder are passed over.

@@ -234,6 +234,7 @@ fn receive(sources: [cli.File], output: Output) -> u8 {
 // Saves every photograph that has enough packets, each under its own name, and returns the exit
 // code. It's never 0, so that a script doesn't take an old file at --out for the new picture.
 fn save_each(inbox: Inbox, out: cli.File, tally: Tally) -> u8 {
+  var kept = kept_at(out.path()) catch e { fail cant_save(e) }
   var reports = List<Text>(), exit_code: u8 = 4
   labels = inbox.usable(none)
   for at, label in labels {
@@ -243,7 +244,8 @@ fn save_each(inbox: Inbox, out: cli.File, tally: Tally) -> u8 {
         fail Failure.no_picture("another photograph has the same id")
       }
 
-      reports.push("{save_as(inbox.arrivals_of(label), name, tally)}\nSaved as {name}\n")
+      report = save_as(inbox.arrivals_of(label), name, edit kept, tally)
+      reports.push("{report}\nSaved as {name}\n")
     } catch :no_picture(why) | :write_failed(why) {
       exit_code = report_error(3, "photograph {label.id.hex(8)} wasn't saved: {why}")
     }
@@ -254,6 +256,12 @@ fn save_each(inbox: Inbox, out: cli.File, tally: Tally) -> u8 {
   exit_code
 }
 
+// Returns the real path of the file at --out, if there is one. A link there is never replaced.
+fn kept_at(out: Path) -> Set<Text> {
+  is_file = io.exists(out) and io.stat_no_follow(out)?.kind == :file
+  if is_file { Set.of([io.real_path(out)]) } else { Set() }
+}
+
 // Puts the id before the last dot of the file's own name, unless that only begins the name.
 fn name_with_id(out: Str, id: u32) -> Text {
   name_start = (out.find_last('/') else -1) + 1
@@ -261,13 +269,24 @@ fn name_with_id(out: Str, id: u32) -> Text {
   "{out[..at]}-{id.hex(8)}{out[at..]}"
 }
 
-// Saves a picture under a name from `name_with_id`, and returns its report.
-fn save_as(arrivals: Arrivals, name: Str, tally: Tally) -> Text {
+// Saves a picture under a name from `name_with_id`, and returns its report. A link may lead
+// anywhere, so `kept` has the real paths of --out and of the pictures saved so far, and gains this
+// one's.
+fn save_as(arrivals: Arrivals, name: Str, edit kept: Set<Text>, tally: Tally) -> Text {
   // The editor chose all of the name but the id's digits, so it's trusted as --out is.
   path = system.any_path(name)
-  is_taken = is_packet(path) catch e { fail cant_save(e) }
-  if is_taken { fail Failure.write_failed("{name} is a packet") }
-  draw_and_save(arrivals, path, tally)
+  {
+    if is_packet(path) { fail Failure.write_failed("{name} is a packet") }
+    if io.stat(path) is not none and kept.has(io.real_path(path)) {
+      fail Failure.write_failed("{name} is the same file as --out or another picture")
+    }
+
+    report = draw_and_save(arrivals, path, tally)
+    kept.add(io.real_path(path))
+    report
+  } catch io.Error(e) {
+    fail cant_save(e)
+  }
 }
 
 // Returns the report for the editor.

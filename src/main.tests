@@ -494,6 +494,16 @@ test "a picture that can't be saved doesn't stop the next" with scenarios {
   })
 }
 
+test "if none can be saved, each is reported" with scenarios {
+  folder = each("nowhere", "one.pgm")
+  with_two_sent(() => {
+    result = run_command("receive a b -o {folder}/got")
+    expect result.exit_code == 3 and result.stdout == ""
+    expect result.stderr.lines().map(line => copy line.cut_text(" wasn't saved").0)
+      == ["onepass: photograph {two_id}", "onepass: photograph {one_id}"]
+  })
+}
+
 test "no packet is replaced by one of several pictures, whichever disk call fails" with scenarios {
   set_time_limit(120s)
   is_linked = each(false, true)
@@ -512,6 +522,43 @@ test "a packet at --out stops all the pictures" with scenarios {
     expect run_command("receive a b -o a/00000.pkt")
       == refusal(2, "a/00000.pkt: --out is one of the packets")
     for id in [one_id, two_id] { expect read_file("a/00000-{id}.pkt") is none }
+  })
+}
+
+test "a link at a picture's name is followed, as one at --out is" with scenarios {
+  with_two_sent(() => {
+    write_file("front/page", "old")
+    make_link("front/page", "got-{two_id}")
+
+    // The link that is --out is left alone, though the picture that it leads to is new.
+    write_file("got-{one_id}", "old")
+    make_link("got-{one_id}", "got")
+    expect run_command("receive a b -o got").exit_code == 4
+    expect read_file("front/page") == two_file and read_file("got-{one_id}") == one_file
+  })
+}
+
+test "but not to --out" with scenarios {
+  with_two_sent(() => {
+    write_file("busy.pgm", "old")
+    make_link("busy.pgm", "busy-{two_id}.pgm")
+    expect run_command("receive a b -o busy.pgm")
+      == first_not_saved("busy-01c8b858.pgm is the same file as --out or another picture")
+    expect read_file("busy.pgm") == "old"
+  })
+}
+
+test "and one picture never replaces another" with scenarios {
+  (target, at) = each((one_id, two_id), (two_id, one_id))
+  with_two_sent(() => {
+    make_link("got-{target}", "got-{at}")
+    why = "got-2c2c6f53 is the same file as --out or another picture"
+    expect run_command("receive a b -o got") == CommandResult {
+      ..refusal(3, "photograph {one_id} wasn't saved: {why}"),
+      stdout: "{receiver_report(two_id, 4, 0, 4)}Saved as got-01c8b858\n",
+    }
+
+    expect read_file("got-{target}") == two_file
   })
 }
 
