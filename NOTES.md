@@ -1,7 +1,6 @@
 # Notes
 
 ## Open questions
-- **What if two packets with right checksums contradict each other?** Nothing in a packet says which one is real. Keeping the first would let their order decide the picture, and could let the wrong one in. So neither counts, although the second then costs an arrival, against the spec's "an additional packet never makes it worse". Keeping every rule against a forger would take signed packets, which is a new format and needs a key. The report counts both packets as "repeated or stray", and could warn of them instead.
 - **Should `receive` look for a forged packet with a new number?** It believes one, and so can report 45 dB for a picture that has 41. Spare packets could expose some forgeries with no key, but `receive` would then have to refuse or warn, and a layer with no spare packet would still be open.
 - **Should a link that leads out of a packet folder be followed?** It's counted as damaged even if its packet is intact, so that whoever fills the folder can't make the program read other files. Naming the links, as in `receive folder/*`, follows them.
 - **Should the receiver limit a picture's size?** One valid packet of 32 bytes can describe the largest picture, which takes 4.9 GB of memory and an 805 MB file. A limit would also refuse real pictures of that size.
@@ -32,7 +31,7 @@
 - With several photographs, the reports are printed once all the pictures are saved, so that a closed pipe can't cost one.
 - A link at one of several pictures' names is followed, as one at `--out` is. But that picture isn't saved if it would replace the file at `--out`, or a picture that this run has saved.
 - If `--out` ends in a slash, the file's own name is empty, so several pictures are saved as `FOLDER/-ID`.
-- If two packets have right checksums and the same number but differ, neither counts.
+- Conflicting packets count as "repeated or stray" in the report. Their warnings come before any picture is saved, in ascending order of id, and two photographs that share an id each get their own.
 - A packet file that can't be looked up or read is reported and counted as damaged, and so is a link that's broken or leads out of a folder that was named. Folders inside a folder are passed over.
 - `receive` saves nothing if it's given a name that doesn't exist, or a folder that it can't list.
 - `receive` replaces the file at `--out`, unless that's an intact packet of any photograph, or can't be read to find out. Either stops the run before any packet is read, even if there are several photographs.

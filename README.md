@@ -40,6 +40,12 @@ they go at the end. Each picture's report is followed by `Saved as NAME`, in asc
 One that can't be drawn or saved, or that shares its id with another that has enough packets, is
 reported on standard error and doesn't stop the others. `--id` saves just one photograph, at `--out`.
 
+Two intact packets with the same number and different contents are a sign of tampering. Neither
+counts, and this goes to standard error, once for each such photograph that `--id` doesn't rule out,
+whether or not a picture is saved. Identical repeats give no warning.
+
+    onepass: photograph 2c2c6f53 has conflicting packets, which weren't used
+
 | Exit code | Meaning |
 |-|-|
 | 0 | It succeeded, and for `receive` the picture is at `--out` |

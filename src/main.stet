@@ -224,11 +224,18 @@ fn receive(sources: [cli.File], output: Output) -> u8 {
   (inbox, damaged) = read_packets(files)
   tally = Tally { files: files.size, damaged }
   id = output.id.map(digits => u32(digits.parse_digits(16) else panic("an Id is hex digits")))
+  warn_of_conflicts(inbox, id)
   if id is none and inbox.usable(none).size > 1 { return save_each(inbox, output.out, tally) }
 
   arrivals = inbox.choose(id) catch e { fail Failure.no_picture(e.message()) }
   Console.print(draw_and_save(arrivals, out, tally))
   0
+}
+
+fn warn_of_conflicts(inbox: Inbox, id: u32?) {
+  for label in inbox.conflicting(id) {
+    Log.line("onepass: photograph {label.id.hex(8)} has conflicting packets, which weren't used")
+  }
 }
 
 // Saves every photograph that has enough packets, each under its own name, and returns the exit

@@ -432,6 +432,12 @@ test "whatever else arrived, each photograph gives the picture that it would alo
       else => 3
     }
 
+    // A forged packet is reported once, if the real one with its number arrived too.
+    for number, pass in passes {
+      is_conflicting = pass.flaw == :contradicted and pass.arrived & 1 == 1
+      expect result.stderr.count(conflict_warning(ids[number])) == Int(is_conflicting)
+    }
+
     // Nothing else is written.
     expect (read_file("got") == "old") == (result.exit_code != 0)
     for id in ids {
@@ -589,4 +595,43 @@ test "photographs that share an id aren't saved, and don't stop the others" with
 
 test "two desks can save the same pictures at once" with scenarios {
   with_two_sent(() => check_concurrent("receive a b -o got", "receive b a/00000.pkt -o got"))
+}
+
+fn conflict_warning(id: Str) -> Text {
+  "onepass: photograph {id} has conflicting packets, which weren't used\n"
+}
+
+test "conflicting packets are reported, and neither is used" with scenarios {
+  with_two_sent(() => {
+    write_file("other.pkt", concat(["P1,,oS", [0, 4, 0, 1, 0, 2], "x".repeat(81), "aqnKYRO"]))
+    expect run_command("receive a other.pkt -o disputed.pgm") == CommandResult {
+      stdout: receiver_report(one_id, 3, 0, 2),
+      stderr: conflict_warning(one_id),
+    }
+
+    expect read_file("disputed.pgm") == one_file
+  })
+}
+
+test "each photograph that may be wanted gets one warning, saved or not" with scenarios {
+  with_two_sent(() => {
+    for name in ["a/00000.pkt", "a/00001.pkt", "b/00000.pkt"] {
+      sent = packet.decode(packet_at(name)) else panic("the packet is intact")
+      write_file("forged/{name}", Packet { ..sent, payload: sent.payload.reversed() }.encode())
+    }
+
+    (one, two) = (conflict_warning(one_id), conflict_warning(two_id))
+    no_packets = "onepass: no intact packet of the photograph arrived\n"
+    for (arguments, exit_code, stderr) in [
+      ("a b forged/a forged/b forged/a", 4, two + one),
+      ("a b forged/a forged/b --id {one_id}", 0, one),
+      ("a b forged/a --id {two_id}", 0, ""),
+      ("a b/00000.pkt forged/b", 0, two),
+      ("b/00000.pkt forged/b", 1, two + no_packets),
+      ("a a b b", 4, ""),
+    ] {
+      result = run_command("receive {arguments} -o got")
+      expect result.exit_code == exit_code and result.stderr == stderr
+    }
+  })
 }

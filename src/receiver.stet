@@ -159,6 +159,24 @@ pub fn Inbox.usable(self, id: u32?) -> List<Label> {
   usable.sorted_by(label => label.id)
 }
 
+// Lists the photographs that have conflicting packets, of those with this id if there is one.
+pub fn Inbox.conflicting(self, id: u32?) -> List<Label> {
+  claim every label: Label {
+    result.has(label)
+      == ((id is none or id == label.id)
+        and any number: Int { counting.is_disputed(@given, label, number) })
+  }
+
+  claim result.all_distinct(label => label)
+
+  var labels = List<Label>()
+  for label, arrivals in @transmissions {
+    if is_wanted(label, id) and not arrivals.disputed.is_empty() { labels.push(label) }
+  }
+
+  labels.sorted_by(label => label.id)
+}
+
 fn is_wanted(label: Label, id: u32?) -> Bool { id is none or id == label.id }
 
 pub spec fn is_in_id_order(labels: [Label]) -> Bool {
