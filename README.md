@@ -101,15 +101,22 @@ panic, this list is about runs that don't.
   repeats and other photographs' packets don't change it, and only a contradiction lowers it. Finding
   and reading the files is only tested.
 - **The photograph.** It's built only from packets with its own id, allowance and first layer. One is
-  chosen exactly when it's the only one, of those that `--id` allows, that has enough packets. That
-  different photographs get different ids is only likely.
+  chosen for `--out` exactly when it's the only one, of those that `--id` allows, that has enough
+  packets. That different photographs get different ids is only likely.
+- **Several photographs.** Without `--id`, once `--out` has been looked up, `receive` tries to save each
+  one that has enough packets and an id of its own, whatever becomes of the others. It never saves
+  one whose id is shared. It exits with 3 or 4, and with 4 only if it saved them all. That a try only
+  fails for a good reason is only tested, as are the spelling of the names and the order of the reports.
+- **Conflicts.** The list of photographs to warn of has each one that has conflicting packets and that
+  `--id` allows, once, and no other. Printing the warnings is only tested.
 - **The picture, if the repair code gives back the bytes that were sent.** The receiver then reads the
   sender's own list of layers, and decodes exactly the sender's stream, up to the end of the layer for
   that count. So equal counts give the same picture. This includes the proofs that the list reads back,
   and that gathering a message undoes spreading it.
-- **Saving.** If `receive` succeeds, it has saved that picture at `--out`, and it never saves without
-  first finding that no packet is there. How it finds that, and the picture file's format, are only
-  tested.
+- **Saving.** If `receive` exits with 0, it has saved that picture at `--out`. It only ever saves a
+  picture there, or under the name that's made from `--out` and that photograph's own id, and never
+  without first finding that no packet is there. How it finds that, where links lead, and the picture
+  file's format are only tested.
 - **More packets.** A higher count never chooses a layer that was measured to be worse, or no layer.
   That the measurements are right is only tested. "When one more packet can hurt" has the exceptions.
 - **The table.** Its ranges cover every number of arrivals once. For each number in a row, the quality
@@ -133,6 +140,8 @@ they run, so a slip there is a panic and not a stray read or write.
 - The scripts in test/ run the built program with up to 65,535 packets and 24 megapixels. They measure
   the saved pictures themselves, and expect the exact error in the packets and the quality in the
   table. They try both ends of the first, middle and last rows, and of every row for two pictures.
+- Each of several photographs gives the picture that it would alone, and the report that `--id` prints.
+  That's tried on generated mixes of sound, undrawable and contradicted ones.
 - The checksum catches any one changed byte, and the id depends on every byte of the message.
 - The wavelet filter and the odds agree with plain versions.
 - The plan's expected error, as estimated from the wavelet coefficients, is no more than that of any

@@ -5,9 +5,9 @@ import system
 import ./forecast
 import ./loss { Odds, Percent }
 import ./netpbm
-import ./packet { Allowance, Count, Packet, PacketSize }
+import ./packet { Allowance, Count, Label, Packet, PacketSize }
 import ./picture { Picture }
-import ./receiver { Arrivals, Inbox }
+import ./receiver { Arrivals, Inbox, has_own_id, has_several, is_usable }
 import ./sender { Transmission }
 
 // Sends a photograph in a fixed allowance of packets, protecting its rough form most strongly.
@@ -199,17 +199,44 @@ fn receive(sources: [cli.File], output: Output) -> u8 {
   // If it exits with 0, it has saved a picture where the editor asked.
   claim if succeeds and result == 0 { save_picture(_, output.out.path()) returned _ }
 
-  // The picture that's saved and the table that's shown are for the arrivals that were chosen.
-  claim before receiver.Arrivals.reconstruct(arrivals) {
-    last Inbox.arrivals_of returned chosen and identical(arrivals, chosen)
+  // Without --id, it never has to choose between two photographs. It hands them all to `save_each`.
+  claim before Inbox.choose(inbox, id) { id is not none or not has_several(inbox.given) }
+  claim read_packets never called or Inbox.choose called or save_each called
+  claim if succeeds {
+    every save_each(_, _, _) returned exit_code { result == exit_code }
+  }
+
+  claim before save_each(inbox, out, _) {
+    last read_packets returned read
+      and identical(inbox, read.0)
+      and identical(out, output.out)
+      and output.id is none
+      and has_several(inbox.given)
+  }
+
+  // Each picture and its table come from all of one photograph's packets that count, and no others.
+  claim before Arrivals.reconstruct(arrivals) {
+    last read_packets returned read and arrivals.are_from(read.0.given)
+  }
+
+  // A picture is saved at --out if it was chosen, and otherwise under its own id.
+  claim before save_picture(_, path) {
+    last Arrivals.reconstruct(arrivals) returned _
+      and if Inbox.choose never called {
+        identical(path, system.any_path(name_with_id(output.out.text(), arrivals.label.id)))
+      } else {
+        identical(path, output.out.path())
+          and last Inbox.choose returned chosen
+          and identical(arrivals, chosen)
+      }
   }
 
   claim before save_picture(drawn, _) {
-    last receiver.Arrivals.reconstruct returned reception and drawn == reception.picture
+    last Arrivals.reconstruct returned reception and drawn == reception.picture
   }
 
   claim before forecast.with_arrivals(described, count) {
-    last receiver.Arrivals.reconstruct(arrivals) returned reception
+    last Arrivals.reconstruct(arrivals) returned reception
       and described == reception.manifest
       and count == arrivals.count()
   }
@@ -241,10 +268,42 @@ fn warn_of_conflicts(inbox: Inbox, id: u32?) {
 // Saves every photograph that has enough packets, each under its own name, and returns the exit
 // code. It's never 0, so that a script doesn't take an old file at --out for the new picture.
 fn save_each(inbox: Inbox, out: cli.File, tally: Tally) -> u8 {
+  claim if succeeds { result == 3 or result == 4 } else { kept_at failed _ }
+
+  // Whatever becomes of the others, it tries every photograph that has an id of its own.
+  claim if succeeds {
+    every label: Label {
+      if is_usable(inbox.given, label, none) and has_own_id(inbox.given, label) {
+        save_as(name: name_with_id(out.text(), label.id)) called
+      }
+    }
+  }
+
+  claim before save_as(arrivals, _, _, _) { has_own_id(inbox.given, arrivals.label) }
+
+  // The code is only 4 if every photograph was saved.
+  claim if succeeds and result == 4 {
+    every label: Label {
+      if is_usable(inbox.given, label, none) {
+        save_as(name: name_with_id(out.text(), label.id)) returned _
+      }
+    }
+  }
+
   var kept = kept_at(out.path()) catch e { fail cant_save(e) }
   var reports = List<Text>(), exit_code: u8 = 4
   labels = inbox.usable(none)
   for at, label in labels {
+    invariant every done in 0..at {
+      receiver.shares_id(labels, done)
+        or save_as(name: name_with_id(out.text(), labels[done].id)) called
+    }
+
+    invariant exit_code == 3
+      or (exit_code == 4 and every done in 0..at {
+        save_as(name: name_with_id(out.text(), labels[done].id)) returned _
+      })
+
     name = name_with_id(out.text(), label.id)
     {
       if receiver.shares_id(labels, at) {
@@ -253,7 +312,7 @@ fn save_each(inbox: Inbox, out: cli.File, tally: Tally) -> u8 {
 
       report = save_as(inbox.arrivals_of(label), name, edit kept, tally)
       reports.push("{report}\nSaved as {name}\n")
-    } catch :no_picture(why) | :write_failed(why) {
+    } catch :no_picture(why) | :bad_input(why) | :write_failed(why) {
       exit_code = report_error(3, "photograph {label.id.hex(8)} wasn't saved: {why}")
     }
   }
@@ -280,6 +339,8 @@ fn name_with_id(out: Str, id: u32) -> Text {
 // anywhere, so `kept` has the real paths of --out and of the pictures saved so far, and gains this
 // one's.
 fn save_as(arrivals: Arrivals, name: Str, edit kept: Set<Text>, tally: Tally) -> Text {
+  claim if succeeds { save_picture(_, system.any_path(name)) returned _ }
+
   // The editor chose all of the name but the id's digits, so it's trusted as --out is.
   path = system.any_path(name)
   {

@@ -133,6 +133,17 @@ pub spec fn is_usable(packets: [Packet], label: Label, id: u32?) -> Bool {
   (id is none or id == label.id) and arrival_count(packets, label) >= label.first_need
 }
 
+pub spec fn has_several(packets: [Packet]) -> Bool {
+  any a: Label {
+    is_usable(packets, a, none) and any b: Label { b != a and is_usable(packets, b, none) }
+  }
+}
+
+// Says that no other photograph with enough packets has this one's id.
+pub spec fn has_own_id(packets: [Packet], label: Label) -> Bool {
+  every other: Label { other == label or not is_usable(packets, other, label.id) }
+}
+
 // Lists the photographs that have enough packets, of those with this id if there is one.
 pub fn Inbox.usable(self, id: u32?) -> List<Label> {
   claim every label: Label { result.has(label) == is_usable(@given, label, id) }
