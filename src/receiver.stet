@@ -210,7 +210,6 @@ pub fn Inbox.arrivals_of(self, label: Label) -> read Arrivals {
   claim result.label == label and result.are_from(@given)
   claim result.count() == arrival_count(@given, label)
 
-  proof count_is_right(self, label)
   @transmissions.get(label) else panic("the label is one of the keys")
 }
 
