@@ -1,13 +1,7 @@
 # Notes
 
 ## Open questions
-- **Should `receive` look for a forged packet with a new number?** It believes one, and so can report 45 dB for a picture that has 41. Spare packets could expose some forgeries with no key, but `receive` would then have to refuse or warn, and a layer with no spare packet would still be open.
-- **Should a link that leads out of a packet folder be followed?** It's counted as damaged even if its packet is intact, so that whoever fills the folder can't make the program read other files. Naming the links, as in `receive folder/*`, follows them.
-- **Should the receiver limit a picture's size?** One valid packet of 32 bytes can describe the largest picture, which takes 4.9 GB of memory and an 805 MB file. A limit would also refuse real pictures of that size.
-- **Is the plan good enough for thousands of packets and a heavy loss?** The search only tries 24 evenly spaced needs, and goes by estimated errors. For a 150 x 103 picture in 3,000 packets at 90% loss, its first layer needed 4 packets. The plan for 95% needed 1, and at 90% it had a sixth of the expected error, and a tenth of the 0.04% risk of no picture. A finer search would change the packets that are sent, but not their format.
-- **How far should the loss estimate be trusted?** The spec only calls it an estimate. It's taken as the mean of an uncertain rate, about as reliable as a count over 20 trial packets. An exact rate would leave a link that's a little worse than expected with no picture at all. An estimate of 0 is taken at its word.
-- **What does "worse" mean?** Here it's a larger sum of squared differences from the photograph's samples, which the table shows as PSNR.
-- **Which picture formats?** The spec names none. The program reads and writes binary PGM and PPM with 8 bits a sample.
+None.
 
 ## Rules that must always hold
 1. My picture depends only on how many distinct intact packets arrived, and not on which ones, their order, repeats or damaged ones.
@@ -16,11 +10,13 @@
 4. I never send more packets than my allowance, and each has exactly the size that I asked for.
 5. The table tells the truth: each number of arrivals gives exactly the quality that it shows.
 6. A damaged packet, or one from another photograph, never gets into my picture. This and rules 1 and 5 rest on a 32-bit checksum and id, which don't stop a forger.
-7. Another photograph's packets, however many, never change my picture or stop it from being saved, unless the two share an id.
+7. Another photograph's packets, however many, never change my picture or stop it from being saved, unless the two share an id. The machine has to have the memory and the disk for each picture, and README.md says what one can cost.
 8. Each saved picture comes from its own photograph's packets alone, and has the quality that its report gives.
 9. No packet is ever overwritten.
 
 ## Other rules
+- "Worse" means a larger sum of squared differences from the photograph's samples, which the table shows as PSNR.
+- The loss estimate is taken as the mean of an uncertain rate, as reliable as a count over 20 packets. An estimate of 0 is taken at its word.
 - `send` refuses a folder that isn't empty, since old packets would go out with the new. If it fails or is killed partway, the packets that it wrote stay, perhaps with a hidden temporary file, and the folder has to be emptied before another try.
 - The whole allowance is always used. Room that the picture doesn't need goes to repair data, and what's left after that is zeros, which the table counts as picture bytes.
 - There are at most 24 layers. One that's measured to be no better than an earlier one keeps the earlier picture, and its row repeats the quality.
@@ -32,6 +28,6 @@
 - A link at one of several pictures' names is followed, as one at `--out` is. But that picture isn't saved if it would replace the file at `--out`, or a picture that this run has saved.
 - If `--out` ends in a slash, the file's own name is empty, so several pictures are saved as `FOLDER/-ID`.
 - Conflicting packets count as "repeated or stray" in the report. Their warnings come before any picture is saved, in ascending order of id, and two photographs that share an id each get their own.
-- A packet file that can't be looked up or read is reported and counted as damaged, and so is a link that's broken or leads out of a folder that was named. Folders inside a folder are passed over.
+- A packet file that can't be looked up or read is reported and counted as damaged, and so is a link that's broken or leads out of a folder that was named. Naming the links, as in `receive folder/*`, follows them. Folders inside a folder are passed over.
 - `receive` saves nothing if it's given a name that doesn't exist, or a folder that it can't list.
 - `receive` replaces the file at `--out`, unless that's an intact packet of any photograph, or can't be read to find out. Either stops the run before any packet is read, even if there are several photographs.

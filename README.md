@@ -55,8 +55,15 @@ whether or not a picture is saved. Identical repeats give no warning.
 | 4 | Several photographs were all saved, each under its own name |
 
 The format carries up to 65,535 packets of 32 to 65,535 bytes, of which 16 are overhead. A picture
-has up to 65,535 pixels a side and 268 million in all. A checksum catches damage, but packets are
-neither encrypted nor signed.
+has up to 65,535 pixels a side and 268 million in all. The receiver accepts every size that the
+sender does.
+
+**Packets have to come from a trusted link.** A checksum catches damage, but packets are neither
+encrypted nor signed, so a forged one is believed. One of just 32 bytes can describe the largest
+picture, which costs about 5 GB of memory and an 805 MB file. Two dozen of the largest packets, forged
+to fill that picture with detail, took 15 GB and 45 s. Photographs are drawn one at a time, so their
+memory doesn't add up, but each takes its own file. If one uses up the memory or the disk, those with
+higher ids are lost too, until `--id` picks them out.
 
 On four cores, a 24-megapixel color picture takes 0.8 s to send in 500 packets and 0.2 s to receive,
 in under 600 MB. For 2,000 packets that's 1.7 s and 0.6 s. Planning an allowance that holds the whole
@@ -142,11 +149,13 @@ they run, so a slip there is a panic and not a stray read or write.
   table. They try both ends of the first, middle and last rows, and of every row for two pictures.
 - Each of several photographs gives the picture that it would alone, and the report that `--id` prints.
   That's tried on generated mixes of sound, undrawable and contradicted ones.
+  A script tries one photograph among the stray packets of 200 others.
 - The checksum catches any one changed byte, and the id depends on every byte of the message.
 - The wavelet filter and the odds agree with plain versions.
 - The plan's expected error, as estimated from the wavelet coefficients, is no more than that of any
   equal protection. It isn't always the least possible. With four packets it was within 1% of that,
-  but with thousands and a heavy loss it can be several times as large. NOTES.md has an example.
+  but with thousands and a heavy loss it can be several times as large. For a 150 x 103 picture in
+  3,000 packets at 90% loss, it was six times that of the plan for 95%.
 
 slow/largest.py runs the largest picture, and separately the largest allowance, which take up to 17 s
 and 9 GB. The two haven't been tried together.

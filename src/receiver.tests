@@ -104,7 +104,7 @@ test "packets that contradict each other are both left out, in any order" {
   expect received(each(packets + [forged], [forged] + packets + packets)) fails :too_few(3, 4)
 }
 
-// The next two tests mark where "one more packet never hurts" stops. See NOTES.md.
+// The next two tests mark where "one more packet never hurts" stops. See README.md.
 test "a packet that contradicts another costs one arrival, and no more" {
   (described, packets) = sent(painted(48, 32, :rgb, :scene), 8, 240, 30)
   forged = Packet { ..packets[0], payload: packets[0].payload.map(byte => ~byte) }
