@@ -7,12 +7,17 @@ None.
 1. My picture depends only on how many distinct intact packets arrived, and not on which ones, their order, repeats or damaged ones.
 2. One more packet never makes my picture worse, unless `send` didn't write it and its checksum is right, or it's from another photograph with the same id. README.md has the details.
 3. An earlier layer never needs more packets than a later one.
-4. I never send more packets than my allowance, and each has exactly the size that I asked for.
+4. I never send more packets than my allowance, and each has exactly the size that I asked for, with words or without.
 5. The table tells the truth: each number of arrivals gives exactly the quality that it shows.
 6. A damaged packet, or one from another photograph, never gets into my picture. This and rules 1 and 5 rest on a 32-bit checksum and id, which don't stop a forger.
 7. Another photograph's packets, however many, never change my picture or stop it from being saved, unless the two share an id. The machine has to have the memory and the disk for each picture, and README.md says what one can cost.
 8. Each saved picture comes from its own photograph's packets alone, and has the quality that its report gives.
 9. No packet is ever overwritten.
+10. A picture is never saved without its own words, whole and exact, or with another photograph's. This rests on the checksum and the id, as rule 6 does.
+11. Whether the words arrive depends only on how many distinct intact packets do, just as the table says, and one more never loses them. The exceptions are those of rule 2.
+12. Words that `send` would have refused are never printed or saved.
+13. Without words, the packets, the output and the saved pictures are byte for byte what they were before there were words, and such packets are still received.
+14. `send` writes only inside its `--out`, and `plan` writes nothing. Nothing is read but the places that the command line names, and the pictures' names beside `--out`.
 
 ## Other rules
 - "Worse" means a larger sum of squared differences from the photograph's samples, which the table shows as PSNR.
@@ -21,9 +26,17 @@ None.
 - The whole allowance is always used. Room that the picture doesn't need goes to repair data, and what's left after that is zeros, which the table counts as picture bytes.
 - There are at most 24 layers. One that's measured to be no better than an earlier one keeps the earlier picture, and its row repeats the quality.
 - The first layer starts with 6 bytes, and 10 for each layer, that describe the picture. An allowance with no room for more gives a flat gray picture.
-- With too few packets for the first layer, nothing is saved and there's no table, since the table travels in that layer.
-- Sending the same photograph with the same options gives the same packets, so two such passes can be received together.
-- Another photograph's packets are ignored unless they're enough for a picture of their own. Two photographs that share an id are each reported as not saved, and with `--id` the exit code is 1.
+- With too few packets for the first layer, nothing is saved and there's no table, since the table travels in that layer. The error is the same whether or not the words arrived.
+- Words take 8 bytes more than their texts, and add 4 to each packet's header. Neither they nor their repair data are in the table's byte columns.
+- The words never need more packets than the first layer, so long ones can make that layer need more than it would without them.
+- The argument after `--caption`, `--credit` or `--place` is its text, even if it begins with a dash. There's no year 0000.
+- A comment only gives words if it's spelled as in a saved picture: `#`, a space, the heading with its capital, a colon and a space. Its text is all the rest of the line, up to a CR or LF, with any blanks.
+- Words from comments count as words for `--words-in`, and are refused if they don't fit. An option can replace one, but can't leave it out.
+- Words that can't fit with any `--words-in` are refused by the names of their options, even if they came from comments.
+- Words that arrive without a picture are printed even if another photograph's picture fails. If `send` would have refused them, standard error says that the photograph's packets don't describe a picture, and the exit code is unchanged.
+- `send` makes any missing folders above `--out`, and puts nothing else in them.
+- Sending the same photograph with the same words and options gives the same packets, so two such passes can be received together. A `--words-in` that changes the packets changes the id too.
+- Another photograph's packets are ignored unless they're enough for a picture or words of their own. Those that only give words still count as "repeated or stray" in a picture's report. Two photographs that share an id are each reported as not saved, and with `--id` the exit code is 1.
 - With several photographs, the reports are printed once all the pictures are saved, so that a closed pipe can't cost one.
 - A link at one of several pictures' names is followed, as one at `--out` is. But that picture isn't saved if it would replace the file at `--out`, or a picture that this run has saved.
 - If `--out` ends in a slash, the file's own name is empty, so several pictures are saved as `FOLDER/-ID`.
