@@ -9,6 +9,7 @@ import ./packet { Allowance, Count, Label, Packet, PacketSize }
 import ./picture { Picture }
 import ./receiver { Arrivals, Inbox, has_own_id, has_several, is_usable }
 import ./sender { Transmission }
+import ./words { Words }
 
 // Sends a photograph in a fixed allowance of packets, protecting its rough form most strongly.
 type Command =
@@ -51,7 +52,7 @@ claim never uses files except [files.read, write_packets, save_picture]
 
 fn read_photo(photo: cli.FileOrDash) -> Picture {
   bytes = io.reader_or_stdin(photo.path()).read_all() catch e { fail Failure.bad_input("{e}") }
-  netpbm.decode(bytes) catch e { fail Failure.bad_input("{photo.text()}: {e.message}") }
+  (netpbm.decode(bytes) catch e { fail Failure.bad_input("{photo.text()}: {e.message}") }).0
 }
 
 // Without a folder, this only prints the table.
@@ -375,7 +376,7 @@ fn cant_save(cause: io.Error) -> Failure { :write_failed("couldn't save the pict
 
 fn save_picture(drawn: Picture, path: Path) {
   io.save_with(path, add => {
-    add(netpbm.header(drawn.shape))
+    add(netpbm.header(drawn.shape, Words.new()))
     add(drawn.samples)
   })
 }

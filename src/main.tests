@@ -10,7 +10,7 @@ import ./samples { Subject, painted }
 const link = "-n 8 -s 240 -l 30"
 
 fn file_of(original: Picture) -> List<u8> {
-  concat([netpbm.header(original.shape), original.samples])
+  concat([netpbm.header(original.shape, Words.new()), original.samples])
 }
 
 // Runs a test's commands on a machine that starts with two photographs.
@@ -200,7 +200,7 @@ test "each number of packets gives the quality in the sender's table" with scena
           continue
         }
 
-        drawn = netpbm.decode(read_file_bytes("got.ppm") else [])
+        drawn = netpbm.decode(read_file_bytes("got.ppm") else []).0
         error = List
           .filled_by(4608, at => Int(drawn.samples[at]) - Int(original.samples[at]))
           .sum(gap => gap * gap)

@@ -2,6 +2,7 @@
 must not panic
 
 import ./picture { Color, Picture, Shape }
+import ./words { Words }
 
 pub table Problem | message: LogLine {
   wrong_format    | "it isn't a binary PGM or PPM picture"
@@ -14,7 +15,8 @@ pub table Problem | message: LogLine {
 
 const digits = ascii_set("0123456789")
 
-pub fn decode(file: [u8]) -> Picture fails Problem {
+// Returns the picture, and the words in its header's comments.
+pub fn decode(file: [u8]) -> (Picture, Words) fails Problem {
   color: Color = match file {
     ['P', '5', ..] => :gray
     ['P', '6', ..] => :rgb
@@ -32,7 +34,19 @@ pub fn decode(file: [u8]) -> Picture fails Problem {
   samples = rest[1..]
   if samples.size < shape.sample_count() { fail :cut_short }
   if samples.size > shape.sample_count() { fail :extra_data }
-  Picture { shape, samples }
+  (Picture { shape, samples }, words_in(file[..file.size - rest.size]))
+}
+
+// A comment runs from the first # on a line to its end.
+fn words_in(head: [u8]) -> Words {
+  var found = Words.new()
+  for line in head.split('\n') {
+    for part in line.split('\r') {
+      if part.cut('#').1?.strip_prefix(" ") is some(comment) { found.read_line(comment) }
+    }
+  }
+
+  found
 }
 
 // Skips blanks and comments, and returns the next number and the bytes after it.
@@ -58,11 +72,11 @@ fn blank_size(bytes: [u8]) -> Size {
 }
 
 // Returns what goes before the samples in a file.
-pub fn header(shape: Shape) -> Text {
+pub fn header(shape: Shape, comments: Words) -> Text {
   magic = match shape.color {
     :gray => "P5"
     :rgb => "P6"
   }
 
-  "{magic}\n{shape.width} {shape.height}\n255\n"
+  "{magic}{comments.lines("# ")}\n{shape.width} {shape.height}\n255\n"
 }

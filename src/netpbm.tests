@@ -1,12 +1,47 @@
-test "a picture reads back" (samples: List<u8>, color: Color) {
+test "a picture reads back" (samples: List<u8>, color: Color, texts: List<(words.Kind, Text)>) {
   shape = Shape.checked(samples.size / color.channels, 1, color) else return
   original = Picture { shape, samples: samples[..shape.sample_count()] }
-  expect decode(concat([header(shape), original.samples])) == original
+  var comments = Words.new()
+  for (kind, text) in texts { _ = comments.set(kind, text) }
+  expect decode(concat([header(shape, comments), original.samples])) == (original, comments)
 }
 
 test "comments are skipped, and samples that look like blanks aren't" {
-  expect decode("P5 # by Ann 7\r\n2#wide\n\t1 255\n\n#")
+  expect decode("P5 # by Ann 7\r\n2#wide\n\t1 255\n\n#").0
     == Picture { shape: Shape { width: 2, height: 1, color: :gray }, samples: ['\n', '#'] }
+}
+
+fn lines_in(file: [u8]) -> Text { decode(file).1.lines() }
+
+test "words are read from anywhere in the header, and written below its first line" {
+  (gray, found) =
+    decode("P5# Date: 2028-02-29\r\n1 # Place: Ur\r1\n\t# Caption:  a # Credit: b \n255\nx")
+  expect header(gray.shape, found)
+    == "P5\n# Caption:  a # Credit: b \n# Place: Ur\n# Date: 2028-02-29\n1 1\n255\n"
+}
+
+test "of repeated comments, the last valid one counts" {
+  expect lines_in("P5\n# Credit: A\n# Credit: B\n# Credit: C\tD\n# Credit: \n1 1 255 x")
+    == "\nCredit: B"
+}
+
+test "other comments give no words, and nor do samples" {
+  for comment in [
+    "# CREATOR: scanner",
+    "# Date: last Tuesday",
+    "#Credit: A",
+    "#  Credit: A",
+    "# Credit:A",
+    "# credit: A",
+    "## Credit: A",
+    "# by # Credit: A",
+    "# Credit: {"x".repeat(2001)}",
+  ] {
+    expect lines_in("P5\n{comment}\n1 1 255 x") == ""
+  }
+
+  expect lines_in(concat(["P5\n# Place: S", [0xe3], "o\n1 1 255 x"])) == ""
+  expect lines_in("P5 12 1 255\n# Credit: A\n") == ""
 }
 
 test "each problem is named" {
