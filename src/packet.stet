@@ -1,17 +1,21 @@
 // The packet format. Numbers are big-endian.
 //
-//   2 bytes   "P1"
+//   2 bytes   "P1", or "P2" if the photograph has words
 //   4 bytes   the transmission's id
 //   2 bytes   how many packets it has
 //   2 bytes   how many of them its first layer needs
 //   2 bytes   this packet's number, from 0
-//   the rest  the payload
+//   2 bytes   in "P2" only, how many packets the words need
+//   2 bytes   in "P2" only, how many pairs of bytes they take of each
+//   the rest  the payload: the picture's share, and then the words'
 //   4 bytes   the CRC-32C of all the bytes before
 must not panic
 
 import crc
+import ./words
 
 const header_size = 12
+pub const words_header_size = 4
 const checksum_size = 4
 pub const overhead = header_size + checksum_size
 
@@ -22,13 +26,26 @@ pub const max_size = 65_535
 pub type Count = Int where 1 <= it <= 65_535
 pub type PacketSize = Int where min_size <= it <= max_size
 
-pub data Allowance { count: Count, size: PacketSize }
+// The most is what it takes to put the longest words in every packet.
+pub type WordRows = Int where 0 <= it <= (words.max_size + 1) / 2
 
-pub fn Allowance.payload_size(self) -> Size { @size - overhead }
+// `word_rows` pairs of bytes in each packet are set aside for the words, if there are any.
+pub data Allowance { count: Count, size: PacketSize, word_rows: WordRows = 0 }
+  where overhead + words_header_size + 2 * word_rows < size
 
-// What all the packets of one transmission have in common.
-pub data Label { id: u32, allowance: Allowance, first_need: Count }
-  where first_need <= allowance.count
+pub fn Allowance.payload_size(self) -> Size {
+  @size - overhead - if @word_rows == 0 { 0 } else { words_header_size }
+}
+
+// How many bytes of each payload are left for the picture.
+pub fn Allowance.picture_size(self) -> Size { @payload_size() - 2 * @word_rows }
+
+// What all the packets of one transmission have in common. `words_need` is 0 if it has no words.
+pub data Label { id: u32, allowance: Allowance, first_need: Count, words_need: Size = 0 }
+  where words_need <= first_need <= allowance.count
+    and (words_need == 0) == (allowance.word_rows == 0)
+
+pub fn Label.has_words(self) -> Bool { @words_need > 0 }
 
 pub data Packet { label: Label, number: Size, payload: List<u8> }
   where number < label.allowance.count and payload.size == label.allowance.payload_size()
@@ -36,11 +53,16 @@ pub data Packet { label: Label, number: Size, payload: List<u8> }
 pub fn Packet.encode(self) -> List<u8> {
   claim result.size == @label.allowance.size
 
-  var bytes: List<u8> = ['P', '1']
+  var bytes: List<u8> = ['P', if @label.has_words() { '2' } else { '1' }]
   bytes.put_be32(@label.id)
   bytes.put_be16(u16(@label.allowance.count))
   bytes.put_be16(u16(@label.first_need))
   bytes.put_be16(u16(@number))
+  if @label.has_words() {
+    bytes.put_be16(u16(@label.words_need))
+    bytes.put_be16(u16(@label.allowance.word_rows))
+  }
+
   bytes.extend(@payload)
   bytes.put_be32(crc.crc32c(0, bytes))
   bytes
@@ -57,15 +79,26 @@ pub fn decode(bytes: [u8]) -> Packet? {
 
   size = try PacketSize.of(bytes.size)
   end = size - checksum_size
-  if bytes[0] != 'P' or bytes[1] != '1' { return none }
+  if bytes[0] != 'P' or bytes[1] is not '1' | '2' { return none }
   if bytes.load_be32(end) != crc.crc32c(0, bytes[..end]) { return none }
 
   count = try Count.of(Int(bytes.load_be16(6)))
   first_need = try Count.of(Int(bytes.load_be16(8)))
   number = Int(bytes.load_be16(10))
   if first_need > count or number >= count { return none }
-  label = Label { id: bytes.load_be32(2), allowance: Allowance { count, size }, first_need }
-  Packet { label, number, payload: bytes[header_size..end] }
+
+  var words_need: Size = 0, word_rows: WordRows = 0, start = header_size
+  if bytes[1] == '2' {
+    words_need = Int(bytes.load_be16(12))
+    word_rows = try WordRows.of(Int(bytes.load_be16(14)))
+    start += words_header_size
+    if words_need == 0 or words_need > first_need { return none }
+    if word_rows == 0 or start + 2 * word_rows >= end { return none }
+  }
+
+  allowance = Allowance { count, size, word_rows }
+  label = Label { id: bytes.load_be32(2), allowance, first_need, words_need }
+  Packet { label, number, payload: bytes[start..end] }
 }
 
 // An intact packet is never refused, and says what the sender put in it.

@@ -29,8 +29,36 @@ test "so is one that's cut short or padded" {
 
 test "so is an impossible header, even with the right checksum" {
   // Another version, a first layer that needs no packets or too many, and a number past the last.
-  (at, value) = each((1, 50), (9, 0), (8, 2), (11, 44))
+  (at, value) = each((1, 51), (9, 0), (8, 2), (11, 44))
   var body = copy sample.encode()[..29]
   body[at] = u8(value)
   expect decode(with_checksum(body)) is none
+}
+
+const captioned = Packet {
+  label: Label {
+    ..sample.label,
+    allowance: Allowance { count: 300, size: 33, word_rows: 2 },
+    words_need: 5,
+  },
+  number: 258,
+  payload: sample.payload[..13],
+}
+
+test "the format with words, worked by hand" {
+  header: List<u8> = [1, 2, 3, 4, 1, 44, 0, 7, 1, 2, 0, 5, 0, 2]
+  bytes = with_checksum(concat(["P2", header, captioned.payload]))
+  expect captioned.encode() == bytes
+  expect decode(bytes) == captioned
+  expect captioned.label.allowance.picture_size() == 9
+}
+
+test "words need 1 packet up to the first layer's number, and leave some of the payload" {
+  for (at, most) in [(13, 7), (15, 6)] {
+    for value in 0..=255 {
+      var body = copy captioned.encode()[..29]
+      body[at] = u8(value)
+      expect (decode(with_checksum(body)) is not none) == (1 <= value <= most)
+    }
+  }
 }

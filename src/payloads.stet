@@ -6,7 +6,7 @@
 part proofs/payloads
 
 import ./erasure
-import ./packet { Allowance, Count }
+import ./packet { Allowance, Count, Label }
 import ./plan { Layer, Plan, bytes_before, row_bytes, rows_before }
 
 // Each packet's rows, one packet after another.
@@ -131,10 +131,11 @@ inline fn place_in_row(width: Size, row: Size, at: Size) -> Int {
   at / row_bytes * width + row_bytes * row + at % row_bytes
 }
 
-// A packet of an odd size has a spare byte, which is zero.
+// Returns the picture's share of a payload. A packet of an odd size has a spare byte, which is
+// zero.
 pub fn Payloads.payload(self, number: Size) -> List<u8> {
   var payload = copy @bytes.chunk(number, width_of(@allowance))
-  payload.grow_to(@allowance.payload_size(), 0)
+  payload.grow_to(@allowance.picture_size(), 0)
   payload
 }
 
@@ -145,12 +146,19 @@ pub fn Payloads.repaired(allowance: Allowance, arrived: Map<Int, List<u8>>) -> P
 
   claim result.allowance == allowance
 
-  width = width_of(allowance)
-  var bytes = blank_bytes(allowance)
-  for number, payload in arrived { bytes.chunk(number, width).copy_from(payload[..width]) }
-  is_known = List.filled_by(allowance.count, number => arrived.has(number))
+  Payloads { allowance, bytes: repair(allowance.count, arrived, 0, width_of(allowance)) }
+}
+
+// Rebuilds the `width` bytes from `start` on of every payload, one packet after another.
+fn repair(count: Count, arrived: Map<Int, List<u8>>, start: Size, width: Size) -> List<u8> {
+  var bytes = List.filled(count * width, u8(0))
+  for number, payload in arrived {
+    bytes.chunk(number, width).copy_from(payload[start..start + width])
+  }
+
+  is_known = List.filled_by(count, number => arrived.has(number))
   erasure.fill_missing(edit bytes, is_known, 0, width)
-  Payloads { allowance, bytes }
+  bytes
 }
 
 // What `repaired` has to achieve: each layer that needs no more than `arrivals` packets is as it
@@ -217,6 +225,45 @@ fn read_layer(bytes: [u8], width: Size, first_row: Size, layer: Layer, edit mess
       message.push(bytes[place_in_row(width, first_row + row, at)])
     }
   }
+}
+
+// The words' rows of each packet, one packet after another. They're spread as a layer is, but apart
+// from the picture's, so that they can be repaired without those.
+pub type WordShares { pub readonly layer: Layer, bytes: List<u8> }
+
+fn words_layer(label: Label) -> Layer {
+  Layer { need: label.words_need, rows: label.allowance.word_rows }
+}
+
+pub fn WordShares.spread(label: Label, message: [u8]) -> WordShares {
+  require label.has_words(), message.size <= words_layer(label).message_bytes()
+
+  layer = words_layer(label)
+  width = row_bytes * layer.rows
+  var bytes = List.filled(label.allowance.count * width, u8(0))
+  write_layer(edit bytes, width, 0, layer, message, 0)
+  is_message = List.filled_by(label.allowance.count, number => number < layer.need)
+  erasure.fill_missing(edit bytes, is_message, 0, width)
+  WordShares { layer, bytes }
+}
+
+pub fn WordShares.share(self, number: Size) -> [u8] {
+  @bytes.chunk(number, row_bytes * @layer.rows)
+}
+
+// They only come out right if as many payloads arrived as the words need.
+pub fn WordShares.repaired(label: Label, arrived: Map<Int, List<u8>>) -> WordShares {
+  require label.has_words(), arrived.size > 0
+
+  (allowance, layer) = (label.allowance, words_layer(label))
+  bytes = repair(allowance.count, arrived, allowance.picture_size(), row_bytes * layer.rows)
+  WordShares { layer, bytes }
+}
+
+pub fn WordShares.gather(self) -> List<u8> {
+  var message = List<u8>()
+  read_layer(@bytes, row_bytes * @layer.rows, 0, @layer, edit message)
+  message
 }
 
 // Gathering undoes spreading, for any number of the first layers.

@@ -62,3 +62,32 @@ test "for any plan, any packets restore each layer that needs no more than that 
     }
   }
 }
+
+fn label_for(count: Count, words_need: Count, word_rows: SmallRows, size: Int) -> Label {
+  Label { id: 0, allowance: Allowance { count, size, word_rows }, first_need: count, words_need }
+}
+
+test "the words' layout, worked by hand" {
+  shares = WordShares.spread(label_for(3, words_need: 2, word_rows: 2, size: 32), "ABCDEFG")
+  expect shares.share(0) == "ABEF".bytes and shares.share(1) == "CDG\0".bytes
+}
+
+test "any packets restore the words if there are as many as they need" (
+  count: Few,
+  rows: SmallRows,
+  is_odd: Bool,
+  seed: u8,
+) {
+  var rng = random.new(seed), numbers = List.filled_by(count, number => number)
+  need = 1 + rng.below(count)
+  label = label_for(count, need, rows, 32 + 2 * rows + Int(is_odd))
+  message = List.filled_by(2 * rows * need, _ => u8(rng.below(256)))
+  sent = WordShares.spread(label, message)
+  picture_share = List.filled(12 + Int(is_odd), u8(0xff))
+  for arrivals in [need, need + rng.below(count - need + 1), count] {
+    rng.shuffle(edit numbers)
+    arrived = Map.of(numbers[..arrivals], number => (number, picture_share + sent.share(number)))
+    repaired = WordShares.repaired(label, arrived)
+    expect repaired == sent and repaired.gather() == message
+  }
+}

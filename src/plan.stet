@@ -4,6 +4,8 @@
 // of every packet. It fills `need` of the columns with its own bytes and the others with repair
 // data, so any `need` packets recover it. The layers' own bytes, in order, are the message: a
 // manifest, and then the picture's stream.
+//
+// Any words have rows of their own below those, and the plan divides what's left.
 import ./packet { Allowance, Count }
 
 pub const row_bytes = 2
@@ -17,7 +19,7 @@ pub fn manifest_size(layer_count: Size) -> Int {
   manifest_header_size + manifest_entry_size * layer_count
 }
 
-pub fn rows_in(allowance: Allowance) -> Size { allowance.payload_size() / row_bytes }
+pub fn rows_in(allowance: Allowance) -> Size { allowance.picture_size() / row_bytes }
 
 pub type Rows = Int where 1 <= it <= 65_535
 
@@ -69,8 +71,9 @@ pub type Plan { pub readonly allowance: Allowance, pub readonly layers: List<Lay
   }
   claim every layer in @layers { layer.need <= @allowance.count }
 
-  // The layers fit in a packet.
-  claim packet.overhead + 2 * @layers.sum(layer => layer.rows) <= @allowance.size
+  // The layers fit in a packet, beside any words.
+  claim packet.overhead + 2 * @layers.sum(layer => layer.rows)
+    <= @allowance.size - if @allowance.word_rows == 0 { 0 } else { 4 + 2 * @allowance.word_rows }
 
 // Plan's rules, for layers that aren't in one yet.
 pub spec fn is_valid(allowance: Allowance, layers: [Layer]) -> Bool {

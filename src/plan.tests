@@ -31,3 +31,9 @@ test "a layer's bytes are message or repair data" {
   expect layers.map(layer => layer.repair_bytes(10)) == [320, 0]
   expect stream_sizes(layers) == [80 - 26, 80 - 26 + 600]
 }
+
+test "words take their rows, and two for their header, from the picture" {
+  allowance = Allowance { ..ten_packets, word_rows: 8 }
+  expect Plan.checked(allowance, [Layer { need: 2, rows: 40 }]) is not none
+  expect Plan.checked(allowance, [Layer { need: 2, rows: 41 }]) is none
+}
