@@ -6,7 +6,8 @@
 // manifest, and then the picture's stream.
 //
 // Any words have rows of their own below those, and the plan divides what's left.
-import ./packet { Allowance, Count }
+import ./packet { Allowance, Count, WordRows }
+import ./words
 
 pub const row_bytes = 2
 
@@ -20,6 +21,52 @@ pub fn manifest_size(layer_count: Size) -> Int {
 }
 
 pub fn rows_in(allowance: Allowance) -> Size { allowance.picture_size() / row_bytes }
+
+// Says that all the packets together can describe a picture of one layer, if only a flat gray one.
+pub spec fn holds_picture(allowance: Allowance) -> Bool {
+  2 * rows_in(allowance) * allowance.count >= manifest_size(1)
+}
+
+pub type WordsSize = Int where 1 <= it <= words.max_size
+
+// Says that any `need` packets can give the words, and still leave room for a flat gray picture.
+pub spec fn fits_words(allowance: Allowance, size: WordsSize, need: Count) -> Bool {
+  rows_left = (allowance.size - 20) / 2 - size.ceil_div(2 * need)
+  2 * rows_left * allowance.count >= 16
+}
+
+// Sets aside the fewest rows with which any `need` packets give the words, if they fit.
+pub fn beside_words(allowance: Allowance, size: WordsSize, need: Count) -> Allowance? {
+  claim (result is not none) == fits_words(allowance, size, need)
+  claim if result is some(left) {
+    left.count == allowance.count
+      and left.size == allowance.size
+      and 2 * left.word_rows * need >= size
+      and holds_picture(left)
+  }
+
+  word_rows = WordRows(size.ceil_div(row_bytes * need))
+  rows = (allowance.size - packet.overhead - packet.words_header_size) / row_bytes - word_rows
+  if row_bytes * rows * allowance.count < manifest_size(1) { return none }
+  Allowance { ..allowance, word_rows }
+}
+
+// Returns the fewest packets that the words can be made to need, or none if they can't fit at all.
+pub fn fewest_for_words(allowance: Allowance, size: WordsSize) -> Count? {
+  claim if result is some(fewest) {
+    fewest <= allowance.count and fits_words(allowance, size, fewest)
+  }
+
+  claim every need in 1..=allowance.count {
+    if fits_words(allowance, size, need) { result is some(fewest) and fewest <= need }
+  }
+
+  for need in 1..=allowance.count {
+    if beside_words(allowance, size, need) is not none { return need }
+  }
+
+  none
+}
 
 pub type Rows = Int where 1 <= it <= 65_535
 

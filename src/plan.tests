@@ -37,3 +37,14 @@ test "words take their rows, and two for their header, from the picture" {
   expect Plan.checked(allowance, [Layer { need: 2, rows: 40 }]) is not none
   expect Plan.checked(allowance, [Layer { need: 2, rows: 41 }]) is none
 }
+
+test "words fit if they leave the 16 bytes of a flat gray picture" {
+  // Beside the header there are 48 rows, and the picture needs one of them.
+  for (size, fewest) in [(94, 1), (95, 2), (188, 2), (189, 3), (940, 10)] {
+    expect fewest_for_words(ten_packets, size) == fewest
+  }
+
+  expect fewest_for_words(ten_packets, 941) is none
+  expect fewest_for_words(Allowance { count: 1, size: 46 }, 10) == 1
+  expect fewest_for_words(Allowance { count: 1, size: each(32, 45) }, 10) is none
+}

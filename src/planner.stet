@@ -6,37 +6,71 @@
 // that ends up with rows is a layer.
 import ./loss { Odds }
 import ./packet { Allowance, Count }
-import ./plan { Layer, Plan }
+import ./plan { Layer, Plan, WordsSize }
 
 // `gains[n]` is how much the stream's first n bytes improve the picture. The last is for all of it.
-pub fn choose(allowance: Allowance, odds: Odds, gains: [F64]) -> Plan {
+// No layer needs fewer packets than `least_need`.
+pub fn choose(allowance: Allowance, odds: Odds, gains: [F64], least_need: Count = 1) -> Plan {
   require gains.size > 0
-  proved require odds.covers(allowance.count)
+  proved require odds.covers(allowance.count) and plan.holds_picture(allowance)
+  proved require least_need <= allowance.count
 
   // There's only one chance to send, so no gains or odds, even NaNs, may leave it without a plan.
   claim never panics
   claim terminates
   claim result.allowance == allowance
   claim result.layers.sum(layer => layer.rows) == plan.rows_in(allowance)
+  claim result.layers[0].need >= least_need
 
+  // Words may have left too few rows for one packet to hold a manifest.
   rows = plan.rows_in(allowance)
-  all_needs = List.filled_by(allowance.count, at => at + 1)
+  bottom = max(least_need, plan.manifest_size(1).ceil_div(plan.row_bytes * rows))
+  all_needs = List.filled_by(allowance.count - bottom + 1, at => bottom + at)
   equal_need = all_needs.min_by(need => expected_shortfall([Layer { need, rows }], odds, gains))
     else panic("there's at least one packet")
 
-  prove every need in all_needs { 1 <= need <= allowance.count }
+  prove every need in all_needs { bottom <= need <= allowance.count }
 
   // Past this need, a row is expected to deliver fewer bytes, and less surely too.
   fullest_need = all_needs.max_by(need => F64(need) * odds.of_at_least(need))
     else panic("there's at least one packet")
 
-  var ladder = Ladder.new(equal_need, max(equal_need, fullest_need), rows)
+  var ladder = Ladder.new(bottom, equal_need, max(equal_need, fullest_need), rows)
   while ladder.improve(allowance, odds, gains) {
     invariant ladder.is_valid(allowance)
     decreases rank(expected_shortfall(ladder.layers(), odds, gains))
   }
 
   Plan.checked(allowance, ladder.layers()) else panic("the search only moves between valid plans")
+}
+
+// Plans the picture beside `size` bytes of words, which its first layer's packets have to give, and
+// so do any `words_in`. The fewer rows the words get, the more packets that layer has to need, so
+// this tries each number of rows that could be of use.
+pub fn choose_with_words(
+  allowance: Allowance,
+  odds: Odds,
+  gains: [F64],
+  size: WordsSize,
+  words_in: Count,
+) -> Plan {
+  require gains.size > 0
+  proved require odds.covers(allowance.count) and words_in <= allowance.count
+  proved require any need in 1..=words_in { plan.fits_words(allowance, size, need) }
+
+  claim never panics
+  claim terminates
+  claim result.allowance.count == allowance.count and result.allowance.size == allowance.size
+  claim 2 * result.allowance.word_rows * min(words_in, result.layers[0].need) >= size
+
+  var plans = List<Plan>()
+  for need in 1..=words_in {
+    left = plan.beside_words(allowance, size, need) else continue
+    if plans.last()?.allowance != left { plans.push(choose(left, odds, gains, least_need: need)) }
+  }
+
+  plans.min_by(each => (expected_shortfall(each.layers, odds, gains), each.layers[0].need))
+    else panic("the words fit")
 }
 
 // Returns how much of the whole stream's gain the receiver can expect to miss.
@@ -83,16 +117,16 @@ spec fn Ladder.is_valid(self, allowance: Allowance) -> Bool {
   @fills(allowance) and plan.holds_manifest(@layers())
 }
 
-// Spaces the rungs evenly from 1 to `top`, with one at `start`, which gets all the rows.
-fn Ladder.new(start: Count, top: Count, rows: Size) -> Ladder {
-  proved require start <= top and 8 <= rows <= 65_535
+// Spaces the rungs evenly from `bottom` to `top`, with one at `start`, which gets all the rows.
+fn Ladder.new(bottom: Count, start: Count, top: Count, rows: Size) -> Ladder {
+  proved require bottom <= start <= top and 1 <= rows <= 65_535
   claim never panics
-  claim every rung in result.rungs { rung.need <= top }
+  claim every rung in result.rungs { bottom <= rung.need <= top }
   claim result.rungs.sum(rung => rung.rows) == rows
   claim result.layers() == [Layer { need: start, rows }]
 
-  spacing = top.ceil_div(plan.max_layers)
-  (below, above) = ((start - 1) / spacing, (top - start) / spacing)
+  spacing = (top - bottom + 1).ceil_div(plan.max_layers)
+  (below, above) = ((start - bottom) / spacing, (top - start) / spacing)
   var rungs =
     List.filled_by(below + 1 + above, at => Rung { need: start + (at - below) * spacing, rows: 0 })
   rungs[below].rows = rows

@@ -105,3 +105,42 @@ test "the search ends, for any estimate and any floats as gains" (
   gains = (steps + [odd] + steps).flat_map(gain => List.filled(20, gain))
   expect choose(Allowance { count, size }, Odds.new(count, percent), gains).layers.size > 0
 }
+
+type ShortWords = Int where 9 <= it <= 300
+
+test "beside words, the plan is as good as every equal protection that lets them arrive in time" (
+  count: Few,
+  size: SmallSize,
+  percent: WholePercent,
+  words_size: ShortWords,
+  most: Few,
+) {
+  set_time_limit(120s)
+  (allowance, words_in) = (Allowance { count, size }, min(most, count))
+  if plan.beside_words(allowance, words_size, words_in) is none { return }
+
+  (odds, gains) = (Odds.new(count, F64(percent)), falling_gains(2000))
+  chosen = choose_with_words(allowance, odds, gains, words_size, words_in)
+  word_rows = chosen.allowance.word_rows
+  expect 2 * word_rows * min(words_in, chosen.layers[0].need) >= words_size
+  expect chosen.layers.sum(layer => layer.rows) + word_rows == (size - 20) / 2
+
+  gain = expected_gain(chosen.layers, count, odds, gains)
+  for need in 1..=count {
+    rows = (size - 20) / 2 - words_size.ceil_div(2 * min(need, words_in))
+    if rows * need < 8 { continue }
+    expect gain >= expected_gain([Layer { need, rows }], count, odds, gains) - 1e-6
+  }
+}
+
+test "room that a short stream doesn't need protects the words too" {
+  odds = Odds.new(100, each(0.0, 10.0))
+  chosen = choose_with_words(Allowance { count: 100, size: 516 }, odds, falling_gains(400), 60, 100)
+  expect chosen.layers == [Layer { need: 1, rows: 218 }]
+}
+
+test "words may leave the picture just its manifest" {
+  allowance = Allowance { count: 4, size: 32 }
+  chosen = choose_with_words(allowance, Odds.new(4, 50.0), falling_gains(400), 32, 4)
+  expect chosen.layers == [Layer { need: 4, rows: 2 }]
+}
