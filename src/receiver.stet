@@ -4,10 +4,11 @@ part proofs/receiver
 import ./counting { arrival_count }
 import ./manifest { Manifest }
 import ./packet { Label, Packet }
-import ./payloads { Payloads }
+import ./payloads { Payloads, WordShares }
 import ./picture { Picture }
 import ./plan { Layer }
 import ./stream
+import ./words { Words }
 
 // The distinct intact packets of one transmission. If two packets with the same number differ, one
 // has a right checksum by accident or by design. There's no telling which, so neither is used.
@@ -259,7 +260,18 @@ fn Inbox.shortfall(self, id: u32?) -> Problem {
   problem
 }
 
-pub data Reception { manifest: Manifest, picture: Picture }
+pub data Reception { manifest: Manifest, picture: Picture, words: Words }
+
+// Returns the photograph's words, which are empty if it has none. Returns none if it has words that
+// `send` would have refused.
+pub fn Arrivals.words(self) -> Words? {
+  require @count() >= @label.words_need
+
+  if not @label.has_words() { return Words.new() }
+  words.decode(@repaired_words().gather())
+}
+
+pub fn Arrivals.repaired_words(self) -> WordShares { WordShares.repaired(@label, @payloads) }
 
 pub fn Arrivals.repaired(self) -> Payloads {
   require @count() > 0
@@ -289,7 +301,7 @@ pub fn Arrivals.reconstruct(self) -> Reception fails Problem {
   // It reads the manifest that was sent.
   claim every sent: Manifest {
     every message: List<u8> {
-      if recovers(@repaired(), @label, @count(), sent, message) {
+      if recovers(@repaired(), @label, @count(), sent, message) and @words() is not none {
         succeeds and result.manifest == sent
       }
     }
@@ -298,7 +310,7 @@ pub fn Arrivals.reconstruct(self) -> Reception fails Problem {
   // It draws the layer that the manifest shows for this many arrivals.
   claim every sent: Manifest {
     every message: List<u8> {
-      if recovers(@repaired(), @label, @count(), sent, message) {
+      if recovers(@repaired(), @label, @count(), sent, message) and @words() is not none {
         succeeds
           and sent.shown_layer(@count()) is some(layer)
           and result.picture == stream.decode(sent.shape, sent.stream_up_to(layer, message))
@@ -306,6 +318,10 @@ pub fn Arrivals.reconstruct(self) -> Reception fails Problem {
     }
   }
 
+  // There's no picture without its own words.
+  claim if succeeds { result.words == @words() }
+
+  attached = @words() else fail :bad_manifest
   repaired = @repaired()
   described = read_manifest(@label, repaired) else fail :bad_manifest
   shown = described.shown_layer(@count()) else panic("the first layer's packets have arrived")
@@ -319,7 +335,11 @@ pub fn Arrivals.reconstruct(self) -> Reception fails Problem {
     payloads.only_one_message(repaired, described.plan.layers, shown + 1, message, gathered)
   }
 
-  Reception { manifest: described, picture: stream.decode(described.shape, prefix) }
+  Reception {
+    manifest: described,
+    picture: stream.decode(described.shape, prefix),
+    words: attached,
+  }
 }
 
 // This reads enough rows for the longest manifest. Any past the first layer are noise, but a valid

@@ -2,7 +2,7 @@ import random
 import ./loss { Odds }
 import ./packet { Allowance }
 import ./picture { squared_error }
-import ./samples { Sample, painted }
+import ./samples { Sample, painted, words_of }
 import ./sender
 
 type Few = Int where 1 <= it <= 14
@@ -69,7 +69,8 @@ test "every subset of eight packets gives the picture for its size" {
 test "a generous allowance gives the photograph exactly, and its manifest" {
   original = painted(12, 9, :rgb, :noise)
   (described, packets) = sent(original, 10, 200, 10)
-  expect received(packets[3..]) == Reception { manifest: described, picture: original }
+  expect received(packets[3..])
+    == Reception { manifest: described, picture: original, words: Words.new() }
 }
 
 // Each of these needs all four of its packets.
@@ -164,4 +165,50 @@ test "a layer that was measured to be worse isn't drawn" {
     layer => picture_from(packets[..layer.need])
   ) else panic("there are three layers")
   expect second == first and third != first
+}
+
+type Short = Int where 1 <= it <= 150
+
+test "the words come whole from as many packets as the label says, and with every picture" (
+  sample: Sample,
+  count: Few,
+  size: SmallSize,
+  percent: WholePercent,
+  caption_size: Short,
+  most: Few,
+  seed: u8,
+) {
+  set_time_limit(120s)
+  (original, allowance) = (sample.picture(), Allowance { count, size })
+  attached = words_of("Caption: {"Sé, #2 ".repeat(20).first_bytes(caption_size)}\nCredit: {seed}")
+  words_in = max(min(most, count), plan.fewest_for_words(allowance, attached.size()) else return)
+  transmission =
+    sender.prepare(original, allowance, Odds.new(count, F64(percent)), attached, words_in)
+  (label, described) = (transmission.label, transmission.manifest)
+  expect label.words_need == min(words_in, described.plan.layers[0].need)
+
+  var rng = random.new(seed), packets = transmission.packets(), inbox = Inbox.new()
+  expect packets.size == count and packets.all(bytes => bytes.size == size)
+  rng.shuffle(edit packets)
+  for at, bytes in packets {
+    for _ in 0..=at % 2 { inbox.add(packet.decode(bytes) else panic("it's intact")) }
+    if at + 1 >= label.words_need { expect inbox.arrivals_of(label).words() == attached }
+    layer = described.shown_layer(at + 1) else continue
+    reception = inbox.choose(none).reconstruct()
+    expect reception.words == attached and reception.manifest == described
+    expect squared_error(reception.picture, original) == described.errors[layer]
+  }
+}
+
+test "packets with words that send would refuse don't describe a picture" {
+  attached = words_of("Caption: Dam breached\nDate: 2028-02-29")
+  allowance = Allowance { count: 1, size: 200 }
+  bytes =
+    sender.prepare(painted(4, 4, :gray, :noise), allowance, Odds.new(1, 0.0), attached).packets()
+  honest = packet.decode(bytes[0]) else panic("it's intact")
+  expect received([honest]).words == attached
+
+  (valid, invalid) = each(("m b", "m\nb"), ("Dam", "\u{1b}[H"), ("2028", "2027"))
+  forged = Packet { ..honest, payload: honest.payload.replace(valid, invalid) }
+  expect received([forged]) fails :bad_manifest
 }

@@ -1,6 +1,7 @@
-// Pictures for other modules' tests.
+// Pictures and words for other modules' tests.
 import random
 import ./picture { Color, Picture, Shape, Side }
+import ./words { Words }
 
 pub type SmallSide = Int where 1 <= it <= 20
 pub type Subject = scene | noise | checks | white | middle_gray
@@ -27,4 +28,12 @@ pub fn painted(width: Side, height: Side, color: Color, subject: Subject, seed: 
   })
 
   Picture { shape, samples }
+}
+
+// Takes lines such as "Credit: Pool".
+pub fn words_of(lines: Str) -> Words {
+  var found = Words.new()
+  for line in lines.lines() { found.read_line(line) }
+  expect found.kinds().size == lines.lines().size
+  found
 }

@@ -2,16 +2,17 @@
 import crc
 import ./loss { Odds }
 import ./manifest { Manifest, SquaredError }
-import ./packet { Allowance, Label, Packet }
-import ./payloads { Payloads }
+import ./packet { Allowance, Count, Label, Packet }
+import ./payloads { Payloads, WordShares }
 import ./picture { Picture }
 import ./plan
 import ./planner
 import ./stream
+import ./words { Words }
 
 // The message is the manifest, and then as much of the picture's stream as the layers hold.
-pub data Transmission { label: Label, manifest: Manifest, message: List<u8> }
-  where label.allowance == manifest.plan.allowance
+pub data Transmission { label: Label, manifest: Manifest, message: List<u8>, words: Words }
+  where label.allowance == manifest.plan.allowance and label.has_words() != words.is_empty()
 
 // Says that the label, the manifest and the message belong together.
 pub spec fn Transmission.is_whole(self) -> Bool {
@@ -20,14 +21,32 @@ pub spec fn Transmission.is_whole(self) -> Bool {
     and @message.size <= plan.bytes_before(@manifest.plan.layers, @manifest.plan.layers.size)
 }
 
-pub fn prepare(original: Picture, allowance: Allowance, odds: Odds) -> Transmission {
-  proved require odds.covers(allowance.count)
-  claim result.label.allowance == allowance
-  claim result.label.id == id_of(allowance, result.message)
+// Any `words_in` packets give the words, and so do those of the first layer.
+pub fn prepare(
+  original: Picture,
+  allowance: Allowance,
+  odds: Odds,
+  attached: Words = Words.new(),
+  words_in: Count = 1,
+) -> Transmission {
+  proved require odds.covers(allowance.count) and allowance.word_rows == 0
+  proved require attached.is_empty()
+    or (words_in <= allowance.count
+      and any need in 1..=words_in { plan.fits_words(allowance, attached.size(), need) })
+  claim result.label.allowance.count == allowance.count
+    and result.label.allowance.size == allowance.size
+  claim result.label.id
+    == id_of(result.label.allowance, result.label.words_need, attached, result.message)
   claim result.is_whole() and result.manifest.shape == original.shape
+  claim result.words == attached
+  claim attached.is_empty() or result.label.words_need == min(words_in, result.label.first_need)
 
   coded = stream.encode(original, allowance.count * allowance.payload_size())
-  chosen = planner.choose(allowance, odds, coded.gains)
+  chosen = if attached.is_empty() {
+    planner.choose(allowance, odds, coded.gains)
+  } else {
+    planner.choose_with_words(allowance, odds, coded.gains, attached.size(), words_in)
+  }
 
   // The planner goes by the coefficients. The manifest has the errors of the pictures themselves.
   sizes = plan.stream_sizes(chosen.layers)
@@ -35,17 +54,36 @@ pub fn prepare(original: Picture, allowance: Allowance, odds: Odds) -> Transmiss
   described = Manifest { shape: original.shape, plan: chosen, errors }
   message = concat([described.encode(), coded.bytes.first_items(sizes[sizes.size - 1])])
 
-  label = Label { id: id_of(allowance, message), allowance, first_need: chosen.layers[0].need }
-  Transmission { label, manifest: described, message }
+  first_need = chosen.layers[0].need
+  words_need = if attached.is_empty() { 0 } else { min(words_in, first_need) }
+  id = id_of(chosen.allowance, words_need, attached, message)
+  label = Label { id, allowance: chosen.allowance, first_need, words_need }
+  Transmission { label, manifest: described, message, words: attached }
 }
 
 // The id depends on all that the packets do, so the receiver only mixes identical transmissions.
-fn id_of(allowance: Allowance, message: [u8]) -> u32 {
-  sizes = concat([u16(allowance.count).be_bytes(), u16(allowance.size).be_bytes()])
-  crc.crc32c(crc.crc32c(0, sizes), message)
+fn id_of(allowance: Allowance, words_need: Size, attached: Words, message: [u8]) -> u32 {
+  var start = concat([u16(allowance.count).be_bytes(), u16(allowance.size).be_bytes()])
+  if not attached.is_empty() {
+    start.put_be16(u16(words_need))
+    start.put_be16(u16(allowance.word_rows))
+    start.extend(attached.encode())
+  }
+
+  crc.crc32c(crc.crc32c(0, start), message)
 }
 
 pub fn Transmission.payloads(self) -> Payloads { Payloads.spread(@manifest.plan, @message) }
+
+pub fn Transmission.word_shares(self) -> WordShares? {
+  if @label.has_words() { WordShares.spread(@label, @words.encode()) } else { none }
+}
+
+fn payload_of(spread: Payloads, shares: WordShares?, number: Size) -> List<u8> {
+  var payload = spread.payload(number)
+  if shares is some(each) { payload.extend(each.share(number)) }
+  payload
+}
 
 pub fn Transmission.packets(self) -> List<List<u8>> {
   // The allowance is never exceeded, and the packets are all the same size.
@@ -57,11 +95,11 @@ pub fn Transmission.packets(self) -> List<List<u8>> {
     packet.decode(bytes) is some(read)
       and read.label == @label
       and read.number == number
-      and read.payload == @payloads().payload(number)
+      and read.payload == payload_of(@payloads(), @word_shares(), number)
   }
 
-  spread = @payloads()
+  (spread, shares) = (@payloads(), @word_shares())
   List.filled_by(@label.allowance.count, number => {
-    Packet { label: @label, number, payload: spread.payload(number) }.encode()
+    Packet { label: @label, number, payload: payload_of(spread, shares, number) }.encode()
   })
 }

@@ -1,4 +1,4 @@
-import ./samples { Sample, painted }
+import ./samples { Sample, painted, words_of }
 
 type Few = Int where 1 <= it <= 40
 type SmallSize = Int where 32 <= it <= 120
@@ -44,10 +44,30 @@ test "another photograph or another allowance gets another id" {
 test "the id depends on every byte of the message, and on the number of packets" {
   allowance = Allowance { count: 4, size: 200 }
   message = List.filled_by(700, at => u8.wrap(at))
-  expect id_of(Allowance { ..allowance, count: 5 }, message) != id_of(allowance, message)
+  id = id_of(allowance, 0, Words.new(), message)
+  expect id_of(Allowance { ..allowance, count: 5 }, 0, Words.new(), message) != id
   for at in 0..message.size {
     var changed = copy message
     changed[at] ^= 1
-    expect id_of(allowance, changed) != id_of(allowance, message)
+    expect id_of(allowance, 0, Words.new(), changed) != id
   }
+}
+
+test "other words, or another number of packets for them, get another id" {
+  (original, allowance) = (painted(40, 40, :gray, :noise), Allowance { count: 12, size: 100 })
+  ids = [
+    ("", 12),
+    ("Caption: AB", 12),
+    ("Caption: AC", 12),
+    ("Credit: AB", 12),
+    ("Place: AB", 12),
+    ("Caption: A\nCredit: B", 12),
+    ("Caption: AB", 11),
+    ("Caption: AB", 10),
+    ("Caption: AB", 1),
+  ].map(((lines, words_in)) => {
+    prepare(original, allowance, Odds.new(12, 0.0), words_of(lines), words_in).label.id
+  })
+
+  expect Set.of(ids).size == ids.size
 }

@@ -88,6 +88,11 @@ pub fn Words.read_line(edit self, line: [u8]) {
   }
 }
 
+// How many bytes `encode` gives.
+pub fn Words.size(self) -> Size {
+  sizes_size + @caption.size + @credit.size + @place.size + @date.size
+}
+
 pub fn Words.encode(self) -> List<u8> {
   var bytes = List<u8>()
   for kind in Kind.all { bytes.put_be16(u16(@text(kind).size)) }
