@@ -4,33 +4,43 @@ import ./loss { Odds }
 import ./manifest { Manifest, SquaredError }
 import ./picture { Shape }
 import ./plan
+import ./words { Words }
 
 // From `fewest` to `most` arrivals recover `layer`, which is none if they give no picture.
 data Span { fewest: Int, most: Int, layer: Size? }
 
-// No layer starts inside the span, so one quality is right for all of it.
-spec fn Span.is_unbroken(self, described: Manifest) -> Bool {
+// No layer starts inside the span, and nor do the words, so one quality is right for all of it.
+spec fn Span.is_unbroken(self, described: Manifest, words_need: Size) -> Bool {
   @fewest <= @most
+    and (words_need <= @fewest or words_need > @most or @fewest >= described.plan.layers[0].need)
     and every layer in described.plan.layers { layer.need <= @fewest or layer.need > @most }
 }
 
 // Divides all the numbers of arrivals, from none to every packet, by the last layer that they
-// recover.
-fn spans(described: Manifest) -> List<Span> {
+// recover. Here and below, `words_need` is 0 if there are no words.
+fn spans(described: Manifest, words_need: Size) -> List<Span> {
   claim result[0].fewest == 0 and result[result.size - 1].most == described.plan.allowance.count
   claim every at in 1..result.size { result[at].fewest == result[at - 1].most + 1 }
 
-  claim every span in result { span.is_unbroken(described) }
+  claim every span in result { span.is_unbroken(described, words_need) }
 
   layers = described.plan.layers
-  List.filled_by(layers.size + 1, at => Span {
+  var all = List.filled_by(layers.size + 1, at => Span {
     fewest: if at == 0 { 0 } else { layers[at - 1].need },
     most: if at == layers.size { described.plan.allowance.count } else { layers[at].need - 1 },
     layer: if at == 0 { none } else { at - 1 },
   })
+
+  if 0 < words_need < layers[0].need {
+    all.insert(1, Span { ..all[0], fewest: words_need })
+    all[0].most = words_need - 1
+  }
+
+  all
 }
 
-pub fn title(id: u32, described: Manifest) -> Text {
+// The lines of any words follow the title's own.
+pub fn title(id: u32, described: Manifest, attached: Words) -> Text {
   (shape, allowance) = (described.shape, described.plan.allowance)
   color = match shape.color {
     :gray => "gray"
@@ -38,17 +48,20 @@ pub fn title(id: u32, described: Manifest) -> Text {
   }
 
   packets = "{allowance.count.with_noun("packet", "packets")} of {allowance.size} bytes"
-  "Photograph {id.hex(8)}: {shape.width} x {shape.height}, {color}, in {packets}"
+  "Photograph {id.hex(8)}: {shape.width} x {shape.height}, {color}, in {packets}" + attached.lines()
 }
 
 // Returns the picture's quality with this many arrivals.
-pub fn quality(described: Manifest, arrivals: Int) -> Text {
+pub fn quality(described: Manifest, words_need: Size, arrivals: Int) -> Text {
   claim result == match described.shown_layer(arrivals) {
-    none => "no picture"
+    none => if words_need != 0 and arrivals >= words_need { "words only" } else { "no picture" }
     some(shown) => quality_of(described.shape, described.errors[shown])
   }
 
-  layer = described.shown_layer(arrivals) else return "no picture"
+  layer = described.shown_layer(arrivals) else {
+    return if 0 < words_need <= arrivals { "words only" } else { "no picture" }
+  }
+
   quality_of(described.shape, described.errors[layer])
 }
 
@@ -60,14 +73,16 @@ fn quality_of(shape: Shape, error: SquaredError) -> Text {
 }
 
 // Returns a span's row of the table, without its last column.
-fn cells(described: Manifest, span: Span) -> List<Text> {
-  proved require span.is_unbroken(described)
+fn cells(described: Manifest, words_need: Size, span: Span) -> List<Text> {
+  proved require span.is_unbroken(described, words_need)
 
   // The quality is right for every number of arrivals that the row names.
   claim result.size == 5
   claim result[0]
     == if span.fewest == span.most { "{span.fewest}" } else { "{span.fewest}-{span.most}" }
-  claim every arrivals in span.fewest..=span.most { result[4] == quality(described, arrivals) }
+  claim every arrivals in span.fewest..=span.most {
+    result[4] == quality(described, words_need, arrivals)
+  }
 
   var row: List<Text> = [
     if span.fewest == span.most { "{span.fewest}" } else { "{span.fewest}-{span.most}" },
@@ -81,23 +96,31 @@ fn cells(described: Manifest, span: Span) -> List<Text> {
     row.append(["", "", ""])
   }
 
-  row.push(quality(described, span.fewest))
+  row.push(quality(described, words_need, span.fewest))
   row
 }
 
 // The caller adds the last column, which is the odds for the sender and a marker for the receiver.
-fn table_text(described: Manifest, last_heading: Str, last_cell: fn(Span) -> Text) -> Text {
+fn table_text(
+  described: Manifest,
+  words_need: Size,
+  last_heading: Str,
+  last_cell: fn(Span) -> Text,
+) -> Text {
   var rows: List<List<Text>> = [
     ["Arrivals", "Layer", "Picture bytes", "Repair bytes", "Quality", last_heading],
   ]
-  for span in spans(described) { rows.push(cells(described, span) + [last_cell(span)]) }
+  for span in spans(described, words_need) {
+    rows.push(cells(described, words_need, span) + [last_cell(span)])
+  }
+
   unicode.format_table(rows, List.filled(6, unicode.Align.right))
 }
 
 // The sender's table, with the chance of doing at least as well as each row.
-pub fn with_odds(described: Manifest, odds: Odds) -> Text {
-  table_text(described, "This or better", span => {
-    if span.layer is none { "" } else { percentage(odds.of_at_least(span.fewest)) }
+pub fn with_odds(described: Manifest, words_need: Size, odds: Odds) -> Text {
+  table_text(described, words_need, "This or better", span => {
+    if span.fewest == 0 { "" } else { percentage(odds.of_at_least(span.fewest)) }
   })
 }
 
@@ -105,8 +128,8 @@ pub fn with_odds(described: Manifest, odds: Odds) -> Text {
 fn percentage(chance: F64) -> Text { "{((chance * 10_000.0).floor() / 100.0).to_fixed(2)}%" }
 
 // The receiver's table, with a mark on the row that it got.
-pub fn with_arrivals(described: Manifest, arrivals: Int) -> Text {
-  table_text(described, "Arrived", span => {
+pub fn with_arrivals(described: Manifest, words_need: Size, arrivals: Int) -> Text {
+  table_text(described, words_need, "Arrived", span => {
     if span.fewest <= arrivals <= span.most { "{arrivals}" } else { "" }
   })
 }

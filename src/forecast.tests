@@ -1,5 +1,6 @@
 import ./packet { Allowance }
 import ./plan { Layer, Plan }
+import ./samples { words_of }
 
 // The third layer was measured to be worse than the second.
 fn sample() -> Manifest {
@@ -12,11 +13,12 @@ fn sample() -> Manifest {
 }
 
 test "the title" {
-  expect title(0xbeef, sample()) == "Photograph 0000beef: 20 x 5, gray, in 10 packets of 1016 bytes"
+  expect title(0xbeef, sample(), Words.new())
+    == "Photograph 0000beef: 20 x 5, gray, in 10 packets of 1016 bytes"
 }
 
 test "the receiver's table" {
-  expect with_arrivals(sample(), 4) == """
+  expect with_arrivals(sample(), 0, 4) == """
     Arrivals  Layer  Picture bytes  Repair bytes     Quality  Arrived
          0-1                                      no picture
          2-4      1            154           800    20.00 dB        4
@@ -29,7 +31,7 @@ test "the receiver's table" {
 
 test "each number of arrivals marks its own row, and no other" {
   for arrivals, row in [1, 1, 2, 2, 2, 3, 4, 4, 4, 4, 5] {
-    for at, line in with_arrivals(sample(), arrivals).lines() {
+    for at, line in with_arrivals(sample(), 0, arrivals).lines() {
       expect line.ends_with("  {arrivals}") == (at == row)
     }
   }
@@ -37,9 +39,29 @@ test "each number of arrivals marks its own row, and no other" {
 
 test "the sender's table has the odds" {
   // All ten arrive with a chance of 18/20 * 19/21 * … * 27/29, which is 342/812.
-  lines = with_odds(sample(), Odds.new(10, 10.0)).lines().map(line => copy line)
+  lines = with_odds(sample(), 0, Odds.new(10, 10.0)).lines().map(line => copy line)
   expect lines[0].ends_with("Quality  This or better") and lines[1].ends_with("no picture")
   expect lines[2].ends_with(" 99.99%") and lines[5].ends_with(" 42.11%")
+}
+
+test "the words follow the title" {
+  expect title(0xbeef, sample(), words_of("Date: 2027-01-09\nCredit: Pool")).lines()[1..]
+    == ["Credit: Pool", "Date: 2027-01-09"]
+}
+
+test "words that need fewer packets than the first layer get a row in both tables" {
+  expect with_arrivals(sample(), 1, 4).starts_with("""
+    Arrivals  Layer  Picture bytes  Repair bytes     Quality  Arrived
+           0                                      no picture
+           1                                      words only
+         2-4      1            154           800    20.00 dB        4
+    """)
+  expect with_odds(sample(), 1, Odds.new(10, 10.0)).lines()[2]
+    == "       1                                      words only          99.99%"
+}
+
+test "words that come with the first layer add no row" {
+  expect with_arrivals(sample(), 2, 4) == with_arrivals(sample(), 0, 4)
 }
 
 test percentage {

@@ -7,9 +7,8 @@ import ./loss { Odds, Percent }
 import ./netpbm
 import ./packet { Allowance, Count, Label, Packet, PacketSize }
 import ./picture { Picture }
-import ./receiver { Arrivals, Inbox, has_own_id, has_several, is_usable }
+import ./receiver { Arrivals, Inbox, Reception, has_own_id, has_several, is_usable }
 import ./sender { Transmission }
-import ./words { Words }
 
 // Sends a photograph in a fixed allowance of packets, protecting its rough form most strongly.
 type Command =
@@ -70,8 +69,10 @@ fn send(photo: cli.FileOrDash, link: Link, folder: Path?) {
     last sender.prepare returned prepared and identical(written, prepared)
   }
 
-  claim before forecast.with_odds(described, _) {
-    last sender.prepare returned prepared and described == prepared.manifest
+  claim before forecast.with_odds(described, words_need, _) {
+    last sender.prepare returned prepared
+      and described == prepared.manifest
+      and words_need == prepared.label.words_need
   }
 
   odds = Odds.new(link.packets, link.loss)
@@ -83,8 +84,9 @@ fn send(photo: cli.FileOrDash, link: Link, folder: Path?) {
     }
   }
 
-  Console.print(forecast.title(transmission.label.id, transmission.manifest))
-  Console.print(forecast.with_odds(transmission.manifest, odds).trim_end())
+  (label, described) = (transmission.label, transmission.manifest)
+  Console.print(forecast.title(label.id, described, transmission.words))
+  Console.print(forecast.with_odds(described, label.words_need, odds).trim_end())
 }
 
 // Whatever is in the folder will be sent, so anything that's already there would break the
@@ -232,13 +234,14 @@ fn receive(sources: [cli.File], output: Output) -> u8 {
       }
   }
 
-  claim before save_picture(drawn, _) {
-    last Arrivals.reconstruct returned reception and drawn == reception.picture
+  claim before save_picture(saved, _) {
+    last Arrivals.reconstruct returned reception and saved == reception
   }
 
-  claim before forecast.with_arrivals(described, count) {
+  claim before forecast.with_arrivals(described, words_need, count) {
     last Arrivals.reconstruct(arrivals) returned reception
       and described == reception.manifest
+      and words_need == arrivals.label.words_need
       and count == arrivals.count()
   }
 
@@ -292,7 +295,7 @@ fn save_each(inbox: Inbox, out: cli.File, tally: Tally) -> u8 {
   }
 
   var kept = kept_at(out.path()) catch e { fail cant_save(e) }
-  var reports = List<Text>(), exit_code: u8 = 4
+  var reports = List<List<u8>>(), exit_code: u8 = 4
   labels = inbox.usable(none)
   for at, label in labels {
     invariant every done in 0..at {
@@ -312,14 +315,16 @@ fn save_each(inbox: Inbox, out: cli.File, tally: Tally) -> u8 {
       }
 
       report = save_as(inbox.arrivals_of(label), name, edit kept, tally)
-      reports.push("{report}\nSaved as {name}\n")
+
+      // Only the name has escaped bytes. The words may have characters that look like those.
+      reports.push(concat(["{report}\nSaved as ", system.raw_name_bytes(name), "\n"]))
     } catch :no_picture(why) | :bad_input(why) | :write_failed(why) {
       exit_code = report_error(3, "photograph {label.id.hex(8)} wasn't saved: {why}")
     }
   }
 
   // Printing to a closed pipe ends the program, so it has to wait until every picture is saved.
-  for report in reports { Stdout.write(system.raw_name_bytes(report)) }
+  for report in reports { Stdout.write(report) }
   exit_code
 }
 
@@ -361,23 +366,24 @@ fn save_as(arrivals: Arrivals, name: Str, edit kept: Set<Text>, tally: Tally) ->
 // Returns the report for the editor.
 fn draw_and_save(arrivals: Arrivals, path: Path, tally: Tally) -> Text {
   reception = arrivals.reconstruct() catch e { fail Failure.no_picture(e.message()) }
-  save_picture(reception.picture, path) catch e { fail cant_save(e) }
+  save_picture(reception, path) catch e { fail cant_save(e) }
 
-  (described, used) = (reception.manifest, arrivals.count())
+  (described, words_need, used) = (reception.manifest, arrivals.label.words_need, arrivals.count())
+  quality = forecast.quality(described, words_need, used)
   unused = "{tally.damaged} damaged, {tally.files - tally.damaged - used} repeated or stray"
   """
-    {forecast.title(arrivals.label.id, described)}
-    {forecast.with_arrivals(described, used).trim_end()}
-    Saved from {used.with_noun("packet", "packets")} ({unused}): {forecast.quality(described, used)}
+    {forecast.title(arrivals.label.id, described, reception.words)}
+    {forecast.with_arrivals(described, words_need, used).trim_end()}
+    Saved from {used.with_noun("packet", "packets")} ({unused}): {quality}
     """
 }
 
 fn cant_save(cause: io.Error) -> Failure { :write_failed("couldn't save the picture: {cause}") }
 
-fn save_picture(drawn: Picture, path: Path) {
+fn save_picture(reception: Reception, path: Path) {
   io.save_with(path, add => {
-    add(netpbm.header(drawn.shape, Words.new()))
-    add(drawn.samples)
+    add(netpbm.header(reception.picture.shape, reception.words))
+    add(reception.picture.samples)
   })
 }
 

@@ -5,7 +5,8 @@ import server/scenarios {
   remove_file, run_command, write_file,
 }
 import unix { FileControl, FileInfo }
-import ./samples { Subject, painted }
+import ./samples { Subject, painted, words_of }
+import ./words { Words }
 
 const link = "-n 8 -s 240 -l 30"
 
@@ -633,5 +634,25 @@ test "each photograph that may be wanted gets one warning, saved or not" with sc
       result = run_command("receive {arguments} -o got")
       expect result.exit_code == exit_code and result.stderr == stderr
     }
+  })
+}
+
+test "each of several pictures is saved and reported with its own words" with scenarios {
+  // U+10FE80 is also how the byte 0x80 is escaped in a file's name.
+  sent = ["Caption: \u{10fe80}", "Credit: Pool\nPlace: Ur "].map(lines => {
+    (original, allowance) = (netpbm.decode(one_file).0, Allowance { count: 1, size: 100 })
+    sender.prepare(original, allowance, Odds.new(1, 0.0), words_of(lines))
+  })
+
+  scenarios.run(main, autostart: false, () => {
+    for at, each in sent { write_file("in/{at}", each.packets()[0]) }
+    result = run_command("receive in -o got")
+    (first, second) = (sent[0].label.id.hex(8), sent[1].label.id.hex(8))
+    title = "4 x 4, gray, in 1 packet of 100 bytes"
+    expect result.exit_code == 4
+    expect result.stdout.contains("{first}: {title}\nCaption: \u{10fe80}\nArrivals")
+    expect result.stdout.contains("{second}: {title}\nCredit: Pool\nPlace: Ur \nArrivals")
+    expect read_file("got-{first}") == "P5\n# Caption: \u{10fe80}{one_file[2..]}"
+    expect read_file("got-{second}") == "P5\n# Credit: Pool\n# Place: Ur {one_file[2..]}"
   })
 }
