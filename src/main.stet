@@ -7,13 +7,15 @@ import ./loss { Odds, Percent }
 import ./netpbm
 import ./packet { Allowance, Count, Label, Packet, PacketSize }
 import ./picture { Picture }
+import ./plan
 import ./receiver { Arrivals, Inbox, Reception, has_own_id, has_several, is_usable }
 import ./sender { Transmission }
+import ./words { Kind, Words }
 
 // Sends a photograph in a fixed allowance of packets, protecting its rough form most strongly.
 type Command =
-  | plan(photo: cli.FileOrDash, Link)  // show what each number of arrivals would yield
-  | send(photo: cli.FileOrDash, Link, Destination)  // write the packets to an empty folder
+  | plan(photo: cli.FileOrDash, Link, Wording)  // show what each number of arrivals would yield
+  | send(photo: cli.FileOrDash, Link, Wording, Destination)  // write the packets to an empty folder
   | receive(packets: Sources, Output)  // build the best picture from packet files or folders
 
 type Sources = List<cli.File> where it.size > 0
@@ -22,6 +24,14 @@ data Link {
   packets: Count,           // how many packets may be sent
   size: PacketSize = 1200,  // the size of each, with its header
   loss: Percent,            // how many in a hundred are likely to be lost
+}
+
+data Wording {
+  caption: cli.AnyText?,  // what the picture shows
+  credit: cli.AnyText?,   // whose it is
+  place: cli.AnyText?,    // where it was taken
+  date: cli.AnyText?,     // when it was taken
+  words_in: Count?,       // let any K packets give these words, even with no picture
 }
 
 data Destination {
@@ -43,19 +53,77 @@ Link is cli.Cli {
   packets as "-n --packets", size as "-s --size BYTES", loss as "-l --loss PERCENT"
 }
 
+Wording is cli.Cli {
+  caption as "--caption TEXT",
+  credit as "--credit TEXT",
+  place as "--place TEXT",
+  date as "--date YYYY-MM-DD",
+  words_in as "--words-in K"
+}
+
 // The ways that a run can fail. Each one holds the message for the user.
 type Failure = no_picture(Text) | bad_input(Text) | write_failed(Text)
 
 // Nothing else writes a file, so the claims on `send` and `receive` cover all that's written.
 claim never uses files except [files.read, write_packets, save_picture]
 
-fn read_photo(photo: cli.FileOrDash) -> Picture {
+fn read_photo(photo: cli.FileOrDash) -> (Picture, Words) {
   bytes = io.reader_or_stdin(photo.path()).read_all() catch e { fail Failure.bad_input("{e}") }
-  (netpbm.decode(bytes) catch e { fail Failure.bad_input("{photo.text()}: {e.message}") }).0
+  netpbm.decode(bytes) catch e { fail Failure.bad_input("{photo.text()}: {e.message}") }
+}
+
+fn Wording.option(self, kind: Kind) -> read cli.AnyText? {
+  match kind {
+    :caption => @caption
+    :credit => @credit
+    :place => @place
+    :date => @date
+  }
+}
+
+// Each option takes the place of its comment.
+fn Wording.words(self, comments: Words) -> Words {
+  var attached = copy comments
+  for kind in Kind.all {
+    argument = @option(kind) else continue
+    if not attached.set(kind, system.raw_name_bytes(argument.text())) {
+      fail Failure.bad_input("--{kind.name} has to be {kind.rule()}")
+    }
+  }
+
+  attached
+}
+
+// Returns the most packets that the words may need. Without --words-in that's all of them, which
+// leaves it to the first layer.
+fn checked_words_in(given: Count?, attached: Words, allowance: Allowance) -> Count {
+  words_in = given else allowance.count
+  if attached.is_empty() {
+    if given is none { return words_in }
+    fail Failure.bad_input("--words-in needs a caption, a credit, a place or a date")
+  }
+
+  if words_in > allowance.count {
+    fail Failure.bad_input("--words-in has to be from 1 to the number of packets")
+  }
+
+  named = "the words ({attached.kinds().map(kind => "--{kind.name}").join(", ")})"
+  fewest = plan.fewest_for_words(allowance, attached.size()) else {
+    whatever = if given is none { "" } else { ", whatever --words-in is" }
+    fail Failure.bad_input("{named} don't fit beside even a flat gray picture{whatever}")
+  }
+
+  if words_in < fewest {
+    fail Failure.bad_input(
+      "{named} need more packets: the smallest that fits is --words-in {fewest}"
+    )
+  }
+
+  words_in
 }
 
 // Without a folder, this only prints the table.
-fn send(photo: cli.FileOrDash, link: Link, folder: Path?) {
+fn send(photo: cli.FileOrDash, link: Link, wording: Wording, folder: Path?) {
   // No more packets are written than the user allowed, and each has the size that they gave.
   claim io.save.calls.size <= link.packets
   claim before io.save(_, bytes, _) { bytes.size == link.size }
@@ -76,8 +144,11 @@ fn send(photo: cli.FileOrDash, link: Link, folder: Path?) {
   }
 
   odds = Odds.new(link.packets, link.loss)
-  transmission =
-    sender.prepare(read_photo(photo), Allowance { count: link.packets, size: link.size }, odds)
+  allowance = Allowance { count: link.packets, size: link.size }
+  (original, comments) = read_photo(photo)
+  attached = wording.words(comments)
+  words_in = checked_words_in(wording.words_in, attached, allowance)
+  transmission = sender.prepare(original, allowance, odds, attached, words_in)
   if folder is some(named) {
     write_packets(transmission, named) catch e {
       fail Failure.write_failed("couldn't write the packets: {e}")
@@ -390,8 +461,8 @@ fn save_picture(reception: Reception, path: Path) {
 // Returns the exit code.
 fn run(command: Command) -> u8 {
   match command {
-    :plan(photo, link) => send(photo, link, none)
-    :send(photo, link, destination) => send(photo, link, destination.out.path())
+    :plan(photo, link, wording) => send(photo, link, wording, none)
+    :send(photo, link, wording, destination) => send(photo, link, wording, destination.out.path())
     :receive(sources, output) => return receive(sources, output)
   }
 

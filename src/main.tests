@@ -6,7 +6,6 @@ import server/scenarios {
 }
 import unix { FileControl, FileInfo }
 import ./samples { Subject, painted, words_of }
-import ./words { Words }
 
 const link = "-n 8 -s 240 -l 30"
 
@@ -654,5 +653,124 @@ test "each of several pictures is saved and reported with its own words" with sc
     expect result.stdout.contains("{second}: {title}\nCredit: Pool\nPlace: Ur \nArrivals")
     expect read_file("got-{first}") == "P5\n# Caption: \u{10fe80}{one_file[2..]}"
     expect read_file("got-{second}") == "P5\n# Credit: Pool\n# Place: Ur {one_file[2..]}"
+  })
+}
+
+// Expects `send` and `plan` to refuse one.pgm with these options, and to write nothing.
+fn expect_refusal(options: Str, message: Str) {
+  for command in ["send -o refused", "plan"] {
+    expect run_command("{command} one.pgm -l 10 {options}") == refusal(2, message)
+  }
+
+  expect not main_host().edit_disk(disk => {
+    with Fs, Disk, FileInfo, FileControl = edit disk { io.exists("refused") }
+  })
+}
+
+test "a bad text or date is refused by its option's name" with scenarios {
+  with_two_sent(() => {
+    expect_refusal("-n 4 -s 100 --date 2027-02-29", "--date has to be a real date, as YYYY-MM-DD")
+    for name in ["--caption", "--credit", "--place"] {
+      for text in ["Flood\n9 9", "", "\u{85}", "x".repeat(2001)] {
+        expect_refusal(
+          "-n 4 -s 100 {name} '{text}'",
+          "{name} has to be 1 to 2,000 bytes of UTF-8, with no control characters",
+        )
+      }
+    }
+  })
+}
+
+test "--words-in needs words, and runs from 1 to the number of packets" with scenarios {
+  with_two_sent(() => {
+    expect_refusal("-n 4 --words-in 2", "--words-in needs a caption, a credit, a place or a date")
+    expect_refusal(
+      "-n 4 --credit Pool --words-in 5",
+      "--words-in has to be from 1 to the number of packets",
+    )
+    for value in ["0", "-1", "65536", "two"] {
+      result = run_command("plan one.pgm -n 4 -l 10 --credit Pool --words-in {value}")
+      expect result.exit_code == 2 and result.stdout == "" and result.stderr.contains("--words-in")
+    }
+  })
+}
+
+const long_caption = "Villagers carry sacks of grain across the last footbridge over the river on "
+  + "Friday, hours before a second flood wave swept it away and cut off 4,300 people in the upper "
+  + "valley from food, fuel and medicine."
+
+test "words that don't fit are refused, with the smallest --words-in that would" with scenarios {
+  with_two_sent(() => {
+    options = "-s 100 --caption '{long_caption}'"
+    for words_in in 1..=2 {
+      expect_refusal(
+        "-n 4 {options} --words-in {words_in}",
+        "the words (--caption) need more packets: the smallest that fits is --words-in 3",
+      )
+    }
+
+    expect run_command("send one.pgm -n 4 -l 10 {options} --words-in 3 -o c").exit_code == 0
+    expect run_command("receive c/00001.pkt c/00002.pkt c/00003.pkt -o got").exit_code == 0
+    expect read_file_bytes("got") is some(saved)
+      and saved.starts_with("P5\n# Caption: {long_caption}\n4 4\n")
+
+    too_long = "the words (--caption, --place) don't fit beside even a flat gray picture"
+    expect_refusal("-n 2 {options} --place Ur", too_long)
+    expect_refusal("-n 2 {options} --place Ur --words-in 1", "{too_long}, whatever --words-in is")
+  })
+}
+
+test "comments that aren't words change nothing" with scenarios {
+  with_two_sent(() => {
+    write_file("noted.pgm", "P5\n# CREATOR: scanner\n# Date: last Tuesday{one_file[2..]}")
+    expect run_command("send noted.pgm -n 4 -s 100 -l 10 -o c")
+      == CommandResult { stdout: sender_table(one_id) }
+    expect run_command("receive c/00002.pkt -o desk.pgm")
+      == CommandResult { stdout: receiver_report(one_id, 1, 0, 0) }
+    expect read_file("desk.pgm") == one_file
+  })
+}
+
+const flood_link = "-n 8 -s 200 -l 10"
+const flood_words = `--date 2028-02-29 --credit "Pool" --caption "Flood at São Félix, #2 bridge"`
+const flood_file = """
+  P5
+  # Caption: Flood at São Félix, #2 bridge
+  # Credit: Pool
+  # Date: 2028-02-29
+  4 4
+  255
+  ABCDEFGHIJKLMNcL
+  """
+
+test "the words are shown, saved with the picture, and passed on with it" with scenarios {
+  with_two_sent(() => {
+    sent = run_command("send one.pgm {flood_link} {flood_words} -o c").stdout
+    result = run_command("receive c -o desk.pgm")
+    expect sent.lines()[1..4]
+      == ["Caption: Flood at São Félix, #2 bridge", "Credit: Pool", "Date: 2028-02-29"]
+    expect sent.lines()[4].starts_with("Arrivals") and not sent.contains("words only")
+    expect result.stdout.lines()[..4] == sent.lines()[..4] and not result.stdout.contains("Place")
+    expect result.exit_code == 0 and result.stdout.ends_with(": exact\n")
+    expect read_file("desk.pgm") == flood_file
+
+    expect run_command("plan desk.pgm {flood_link}") == CommandResult { stdout: sent }
+    staff = run_command("plan desk.pgm {flood_link} --credit Staff").stdout
+    expect staff[11..19] != sent[11..19]
+    expect staff.lines()[1..4] == [sent.lines()[1], "Credit: Staff", sent.lines()[3]]
+
+    // A comment is enough for --words-in, and doesn't excuse a bad option.
+    expect run_command("plan desk.pgm {flood_link} --words-in 1").exit_code == 0
+    expect run_command("plan desk.pgm {flood_link} --credit ''").exit_code == 2
+  })
+}
+
+test "a text is carried exactly, whatever it looks like" with scenarios {
+  text = each("-30 C", "--help", " a  b ", "# Credit: x", "\u{202e}\u{2028}\u{feff}")
+  with_two_sent(() => {
+    sent = run_command("send one.pgm {flood_link} --place '{text}' -o c").stdout
+    expect sent.lines()[1] == "Place: {text}"
+    expect run_command("receive c -o got").stdout.lines()[1] == "Place: {text}"
+    expect run_command("plan got {flood_link}").stdout == sent
   })
 }
