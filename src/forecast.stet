@@ -2,6 +2,7 @@
 import unicode
 import ./loss { Odds }
 import ./manifest { Manifest, SquaredError }
+import ./packet { Label }
 import ./picture { Shape }
 import ./plan
 import ./words { Words }
@@ -49,6 +50,13 @@ pub fn title(id: u32, described: Manifest, attached: Words) -> Text {
 
   packets = "{allowance.count.with_noun("packet", "packets")} of {allowance.size} bytes"
   "Photograph {id.hex(8)}: {shape.width} x {shape.height}, {color}, in {packets}" + attached.lines()
+}
+
+// The whole report on a photograph that has too few packets for a table.
+pub fn words_only(label: Label, arrivals: Size, attached: Words) -> Text {
+  used = arrivals.with_noun("packet", "packets")
+  "Photograph {label.id.hex(8)}: words only, from {used} (the picture needs {label.first_need})"
+    + attached.lines()
 }
 
 // Returns the picture's quality with this many arrivals.

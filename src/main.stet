@@ -317,8 +317,7 @@ fn receive(sources: [cli.File], output: Output) -> u8 {
   }
 
   files = packet_files(sources) catch e { fail Failure.bad_input("{e}") }
-  out = output.out.path()
-  is_taken = is_packet(out) catch e { fail cant_save(e) }
+  is_taken = is_packet(output.out.path()) catch e { fail cant_save(e) }
   if is_taken {
     fail Failure.bad_input("{output.out.text()}: --out is one of the packets")
   }
@@ -327,11 +326,34 @@ fn receive(sources: [cli.File], output: Output) -> u8 {
   tally = Tally { files: files.size, damaged }
   id = output.id.map(digits => u32(digits.parse_digits(16) else panic("an Id is hex digits")))
   warn_of_conflicts(inbox, id)
-  if id is none and inbox.usable(none).size > 1 { return save_each(inbox, output.out, tally) }
+  exit_code = save_pictures(inbox, id, output.out, tally) catch failure {
+    report_words_only(inbox, id)
+    fail failure
+  }
+
+  report_words_only(inbox, id)
+  exit_code
+}
+
+// Returns the exit code.
+fn save_pictures(inbox: Inbox, id: u32?, out: cli.File, tally: Tally) -> u8 {
+  if id is none and inbox.usable(none).size > 1 { return save_each(inbox, out, tally) }
 
   arrivals = inbox.choose(id) catch e { fail Failure.no_picture(e.message()) }
-  Console.print(draw_and_save(arrivals, out, tally))
+  Console.print(draw_and_save(arrivals, out.path(), tally))
   0
+}
+
+// This comes after the pictures, whatever became of those, so that it can't cost one.
+fn report_words_only(inbox: Inbox, id: u32?) {
+  for label in inbox.words_only(id) {
+    arrivals = inbox.arrivals_of(label)
+    if arrivals.words() is some(attached) {
+      Console.print(forecast.words_only(label, arrivals.count(), attached))
+    } else {
+      Log.line("onepass: photograph {label.id.hex(8)} has packets that don't describe a picture")
+    }
+  }
 }
 
 fn warn_of_conflicts(inbox: Inbox, id: u32?) {

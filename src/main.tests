@@ -774,3 +774,123 @@ test "a text is carried exactly, whatever it looks like" with scenarios {
     expect run_command("plan got {flood_link}").stdout == sent
   })
 }
+
+// Sends noise to `folder`. Its picture needs all 40 packets, and its words `words_in`. Returns the
+// table.
+fn send_noise(folder: Str, caption: Str, words_in: Int) -> Text {
+  write_file("noise.pgm", file_of(painted(100, 100, :gray, :noise)))
+  options = "-n 40 -s 200 -l 0 --caption '{caption}' --words-in {words_in}"
+  run_command("send noise.pgm {options} -o {folder}").stdout
+}
+
+fn words_report(id: Str, used: Str, caption: Str) -> Text {
+  "Photograph {id}: words only, from {used} (the picture needs 40)\nCaption: {caption}\n"
+}
+
+test "two packets give the words, though the picture needs forty" with scenarios {
+  with_two_sent(() => {
+    sent = send_noise("dam", "Dam breached", words_in: 2)
+    [_, _, _, nothing, only_words, first] = sent.lines() else panic("there are three rows")
+    expect nothing.words().list() == ["0-1", "no", "picture"]
+    expect only_words.words().list() == ["2-39", "words", "only", "100.00%"]
+    expect first.words().list()[..2] == ["40", "1"]
+
+    for (a, b) in [("00", "01"), ("39", "00"), ("17", "38")] {
+      expect run_command("receive dam/000{a}.pkt dam/000{a}.pkt -o got")
+        == refusal(1, "the roughest picture needs 40 packets, and only 1 arrived")
+      expect run_command("receive dam/000{a}.pkt dam/000{b}.pkt -o got") == CommandResult {
+        ..refusal(1, "the roughest picture needs 40 packets, and only 2 arrived"),
+        stdout: words_report(sent[11..19], "2 packets", "Dam breached"),
+      }
+    }
+
+    expect read_file_bytes("got") is none
+    whole = run_command("receive dam -o got").stdout
+    expect whole.lines().size == 7 and whole.lines()[4].words().list() == ["2-39", "words", "only"]
+  })
+}
+
+test "another photograph's words follow the report, unless --id rules them out" with scenarios {
+  with_two_sent(() => {
+    flood = run_command("send one.pgm {flood_link} {flood_words} -o flood").stdout
+    dam = send_noise("dam", "Dam breached", words_in: 2)
+    receive_both = "receive dam/00003.pkt flood dam/00021.pkt"
+    alone = run_command("{receive_both} -o chosen.pgm --id {flood[11..19]}")
+    expect alone.stdout.ends_with("(0 damaged, 2 repeated or stray): exact\n")
+
+    only_words = words_report(dam[11..19], "2 packets", "Dam breached")
+    expect run_command("{receive_both} -o desk.pgm")
+      == CommandResult { stdout: alone.stdout + only_words }
+    expect read_file("desk.pgm") == flood_file and read_file("chosen.pgm") == flood_file
+
+    other = run_command("{receive_both} -o none.pgm --id {dam[11..19]}")
+    expect other.exit_code == 1 and other.stdout == only_words and read_file("none.pgm") is none
+  })
+}
+
+test "whatever becomes of the pictures, words alone only add their reports, in order of id"
+    with scenarios {
+  set_time_limit(120s)
+  with_two_sent(() => {
+    reports = ["A", "B", "C"].map(
+      caption => words_report(send_noise(caption, caption, 1)[11..19], "1 packet", caption)
+    )
+    write_twin(0x01c8b858, first_need: 1)
+    write_file("busy-{two_id}/keep", "x")
+    for (arguments, exit_code) in [
+      ("a -o got", 0),
+      ("a b -o got", 4),
+      ("a b -o busy", 3),
+      ("a -o nowhere/got", 3),
+      ("twin -o got", 1),
+      ("b twin -o got", 3),
+    ] {
+      // Three repeats count in a report as the three strays do.
+      first = if arguments.starts_with("a") { "a/00000.pkt" } else { "twin" }
+      without = run_command("receive {first} {first} {first} {arguments}")
+      expect without.exit_code == exit_code
+      for strays in ["A/00001.pkt B/00002.pkt C/00003.pkt", "C/00000.pkt B/00039.pkt A/00007.pkt"] {
+        expect run_command("receive {strays} {arguments}")
+          == CommandResult { ..without, stdout: without.stdout + reports.sorted().join("") }
+      }
+    }
+  })
+}
+
+test "words that send would refuse aren't printed, and don't cost another picture" with scenarios {
+  with_two_sent(() => {
+    id = copy send_noise("dam", "Dam breached", words_in: 1)[11..19]
+    sent = packet.decode(packet_at("dam/00000.pkt")) else panic("the packet is intact")
+    write_file("forged", Packet { ..sent, payload: sent.payload.replace("m b", "m\nb") }.encode())
+    stderr = "onepass: photograph {id} has packets that don't describe a picture\n"
+    expect run_command("receive forged a -o got")
+      == CommandResult { stdout: receiver_report(one_id, 4, 0, 1), stderr }
+    alone = run_command("receive forged -o got")
+    expect alone.exit_code == 1 and alone.stdout == "" and read_file("got") == one_file
+  })
+}
+
+test "each number of packets gives the words if the sender's table says so" with scenarios {
+  set_time_limit(120s)
+  words_in = each(1, 2, 5, 8)
+  with_tool(() => {
+    options = "-n 8 -s 140 -l 10 --credit 'Ann Lee / Pool' --words-in {words_in}"
+    sent = run_command("send sun.ppm -o out {options}").stdout
+    var files = "", checked = 0
+    for line in sent.lines()[3..] {
+      (first, last) = line.trim().cut(' ').0.cut('-')
+      for count in max(first.to_int() else 0, 1)..=((last else first).to_int() else 0) {
+        files += " out/0000{8 - count}.pkt"
+        result = run_command("receive{files} -o got.ppm")
+        checked += 1
+        (has_words, is_words_only) = (not line.contains("no picture"), line.contains("words only"))
+        expect has_words or count < words_in
+        expect result.stdout.contains("\nCredit: Ann Lee / Pool\n") == has_words
+        expect result.stdout.contains("words only, from {count} packet") == is_words_only
+        expect (result.exit_code == 0) == (has_words and not is_words_only)
+      }
+    }
+
+    expect checked == 8
+  })
+}

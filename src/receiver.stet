@@ -171,6 +171,26 @@ pub fn Inbox.usable(self, id: u32?) -> List<Label> {
   usable.sorted_by(label => label.id)
 }
 
+// Lists the photographs that have enough packets for their words but not for a picture, of those
+// with this id if there is one.
+pub fn Inbox.words_only(self, id: u32?) -> List<Label> {
+  claim every label: Label {
+    result.has(label)
+      == ((id is none or id == label.id)
+        and 0 < label.words_need <= arrival_count(@given, label) < label.first_need)
+  }
+
+  claim result.all_distinct(label => label) and is_in_id_order(result)
+
+  var labels = List<Label>()
+  for label, arrivals in @transmissions {
+    has_words = label.has_words() and arrivals.count() >= label.words_need
+    if is_wanted(label, id) and has_words and not arrivals.is_enough() { labels.push(label) }
+  }
+
+  labels.sorted_by(label => label.id)
+}
+
 // Lists the photographs that have conflicting packets, of those with this id if there is one.
 pub fn Inbox.conflicting(self, id: u32?) -> List<Label> {
   claim every label: Label {

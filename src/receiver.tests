@@ -193,6 +193,7 @@ test "the words come whole from as many packets as the label says, and with ever
   for at, bytes in packets {
     for _ in 0..=at % 2 { inbox.add(packet.decode(bytes) else panic("it's intact")) }
     if at + 1 >= label.words_need { expect inbox.arrivals_of(label).words() == attached }
+    expect inbox.words_only(none).has(label) == (label.words_need <= at + 1 < label.first_need)
     layer = described.shown_layer(at + 1) else continue
     reception = inbox.choose(none).reconstruct()
     expect reception.words == attached and reception.manifest == described
