@@ -55,7 +55,8 @@ pub fn title(id: u32, described: Manifest, attached: Words) -> Text {
 // The whole report on a photograph that has too few packets for a table.
 pub fn words_only(label: Label, arrivals: Size, attached: Words) -> Text {
   used = arrivals.with_noun("packet", "packets")
-  "Photograph {label.id.hex(8)}: words only, from {used} (the picture needs {label.first_need})"
+  needed = label.first_need.with_commas()
+  "Photograph {label.id.hex(8)}: words only, from {used} (the picture needs {needed})"
     + attached.lines()
 }
 

@@ -64,6 +64,13 @@ test "words that come with the first layer add no row" {
   expect with_arrivals(sample(), 2, 4) == with_arrivals(sample(), 0, 4)
 }
 
+test "large counts have commas in the report on words alone, as in a picture's" {
+  allowance = Allowance { count: 3000, size: 32, word_rows: 1 }
+  label = Label { id: 0xbeef, allowance, first_need: 2000, words_need: 10 }
+  expect words_only(label, 1500, words_of("Place: Ur"))
+    == "Photograph 0000beef: words only, from 1,500 packets (the picture needs 2,000)\nPlace: Ur"
+}
+
 test percentage {
   1.0      => "100.00%"
   0.999999 => "99.99%"
