@@ -235,15 +235,26 @@ fn words_layer(label: Label) -> Layer {
   Layer { need: label.words_need, rows: label.allowance.word_rows }
 }
 
+// Says that the shares hold this message, and zeros after it.
+pub spec fn WordShares.carries(self, message: [u8]) -> Bool {
+  message.size <= @layer.message_bytes()
+    and has_part(@bytes, 2 * @layer.rows, 0, @layer.need, @layer.message_bytes(), message, 0)
+}
+
 pub fn WordShares.spread(label: Label, message: [u8]) -> WordShares {
   require label.has_words(), message.size <= words_layer(label).message_bytes()
+
+  claim result.carries(message)
 
   layer = words_layer(label)
   width = row_bytes * layer.rows
   var bytes = List.filled(label.allowance.count * width, u8(0))
   write_layer(edit bytes, width, 0, layer, message, 0)
+  spec written = bytes
   is_message = List.filled_by(label.allowance.count, number => number < layer.need)
   erasure.fill_missing(edit bytes, is_message, 0, width)
+  prove bytes.size / is_message.size == width
+  proof layer_is_kept(written, bytes, width, [layer], 0, message)
   WordShares { layer, bytes }
 }
 
@@ -261,6 +272,10 @@ pub fn WordShares.repaired(label: Label, arrived: Map<Int, List<u8>>) -> WordSha
 }
 
 pub fn WordShares.gather(self) -> List<u8> {
+  claim every sent: List<u8> {
+    if @carries(sent) { result.starts_with(sent) }
+  }
+
   var message = List<u8>()
   read_layer(@bytes, row_bytes * @layer.rows, 0, @layer, edit message)
   message

@@ -65,6 +65,10 @@ pub fn choose_with_words(
 
   var plans = List<Plan>()
   for need in 1..=words_in {
+    invariant every each in plans {
+      2 * each.allowance.word_rows * min(words_in, each.layers[0].need) >= size
+    }
+
     left = plan.beside_words(allowance, size, need) else continue
     if plans.last()?.allowance != left { plans.push(choose(left, odds, gains, least_need: need)) }
   }

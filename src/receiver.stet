@@ -134,6 +134,12 @@ pub spec fn is_usable(packets: [Packet], label: Label, id: u32?) -> Bool {
   (id is none or id == label.id) and arrival_count(packets, label) >= label.first_need
 }
 
+// Says that the editor may want this photograph, and that only its words' packets are there.
+pub spec fn has_only_words(packets: [Packet], label: Label, id: u32?) -> Bool {
+  (id is none or id == label.id)
+    and 0 < label.words_need <= arrival_count(packets, label) < label.first_need
+}
+
 pub spec fn has_several(packets: [Packet]) -> Bool {
   any a: Label {
     is_usable(packets, a, none) and any b: Label { b != a and is_usable(packets, b, none) }
@@ -174,16 +180,24 @@ pub fn Inbox.usable(self, id: u32?) -> List<Label> {
 // Lists the photographs that have enough packets for their words but not for a picture, of those
 // with this id if there is one.
 pub fn Inbox.words_only(self, id: u32?) -> List<Label> {
-  claim every label: Label {
-    result.has(label)
-      == ((id is none or id == label.id)
-        and 0 < label.words_need <= arrival_count(@given, label) < label.first_need)
-  }
-
+  claim every label: Label { result.has(label) == has_only_words(@given, label, id) }
   claim result.all_distinct(label => label) and is_in_id_order(result)
+
+  prove every label: Label {
+    arrival_count(@given, label)
+      == if @transmissions.get(label) is some(arrivals) { arrivals.count() } else { 0 }
+  } by {
+    count_is_right(self, label)
+  }
 
   var labels = List<Label>()
   for label, arrivals in @transmissions {
+    invariant every each: Label {
+      labels.has(each) == (has_only_words(@given, each, id) and not _rest.has(each))
+    }
+
+    invariant labels.all_distinct(each => each)
+
     has_words = label.has_words() and arrivals.count() >= label.words_need
     if is_wanted(label, id) and has_words and not arrivals.is_enough() { labels.push(label) }
   }
@@ -287,11 +301,13 @@ pub data Reception { manifest: Manifest, picture: Picture, words: Words }
 pub fn Arrivals.words(self) -> Words? {
   require @count() >= @label.words_need
 
-  if not @label.has_words() { return Words.new() }
-  words.decode(@repaired_words().gather())
+  shares = @repaired_words() else return Words.new()
+  words.decode(shares.gather())
 }
 
-pub fn Arrivals.repaired_words(self) -> WordShares { WordShares.repaired(@label, @payloads) }
+pub fn Arrivals.repaired_words(self) -> WordShares? {
+  if @label.has_words() { WordShares.repaired(@label, @payloads) } else { none }
+}
 
 pub fn Arrivals.repaired(self) -> Payloads {
   require @count() > 0

@@ -38,7 +38,11 @@ pub fn prepare(
   claim result.label.id
     == id_of(result.label.allowance, result.label.words_need, attached, result.message)
   claim result.is_whole() and result.manifest.shape == original.shape
+
+  // The words are never shortened, and need just the packets that were asked for.
   claim result.words == attached
+  claim attached.is_empty()
+    or attached.size() <= 2 * result.label.allowance.word_rows * result.label.words_need
   claim attached.is_empty() or result.label.words_need == min(words_in, result.label.first_need)
 
   coded = stream.encode(original, allowance.count * allowance.payload_size())
@@ -80,9 +84,11 @@ pub fn Transmission.word_shares(self) -> WordShares? {
 }
 
 fn payload_of(spread: Payloads, shares: WordShares?, number: Size) -> List<u8> {
-  var payload = spread.payload(number)
-  if shares is some(each) { payload.extend(each.share(number)) }
-  payload
+  if shares is some(each) {
+    spread.payload(number) + each.share(number)
+  } else {
+    spread.payload(number)
+  }
 }
 
 pub fn Transmission.packets(self) -> List<List<u8>> {
@@ -100,6 +106,8 @@ pub fn Transmission.packets(self) -> List<List<u8>> {
 
   (spread, shares) = (@payloads(), @word_shares())
   List.filled_by(@label.allowance.count, number => {
-    Packet { label: @label, number, payload: payload_of(spread, shares, number) }.encode()
+    whole = Packet { label: @label, number, payload: payload_of(spread, shares, number) }
+    proof packet.reads_back(whole)
+    whole.encode()
   })
 }

@@ -18,6 +18,9 @@ pub const max_size = sizes_size + 3 * max_text_size + date_size
 
 // The one rule for options, comments and packets.
 pub fn Kind.accepts(self, text: Str) -> Bool {
+  // No text can end its line, and so forge another line or spoil a picture's header.
+  claim if result and self != :date { not text.chars.any(char => char is '\n' | '\r') }
+
   match self {
     :caption | :credit | :place =>
       1 <= text.size <= max_text_size and not text.chars.any(char => is_control(char))
@@ -55,6 +58,11 @@ pub fn Words.text(self, kind: Kind) -> Str {
 
 // Returns false, and changes nothing, if the bytes aren't a valid text of this kind.
 pub fn Words.set(edit self, kind: Kind, bytes: [u8]) -> Bool {
+  claim result == (bytes.utf8() is some(text) and kind.accepts(text))
+  claim every each: Kind {
+    @text(each).bytes == if result and each == kind { bytes } else { (old self).text(each).bytes }
+  }
+
   text = bytes.utf8() else return false
   if not kind.accepts(text) { return false }
 
@@ -93,7 +101,25 @@ pub fn Words.size(self) -> Size {
   sizes_size + @caption.size + @credit.size + @place.size + @date.size
 }
 
+// Says that the message starts with these words, in the format above.
+pub spec fn Words.starts(self, message: [u8]) -> Bool {
+  (credit_at, place_at) = (8 + @caption.size, 8 + @caption.size + @credit.size)
+  has_text(message, 0, 8, @caption)
+    and has_text(message, 2, credit_at, @credit)
+    and has_text(message, 4, place_at, @place)
+    and has_text(message, 6, place_at + @place.size, @date)
+}
+
+spec fn has_text(message: [u8], size_at: Int, start: Int, text: [u8]) -> Bool {
+  0 <= size_at <= start - 2
+    and start + text.size <= message.size
+    and big_endian(message[size_at..size_at + 2]) == text.size
+    and message[start..start + text.size] == text
+}
+
 pub fn Words.encode(self) -> List<u8> {
+  claim result.size == @size() and @starts(result)
+
   var bytes = List<u8>()
   for kind in Kind.all { bytes.put_be16(u16(@text(kind).size)) }
   for kind in Kind.all { bytes.extend(@text(kind)) }
@@ -103,6 +129,11 @@ pub fn Words.encode(self) -> List<u8> {
 // Reads the words that a message starts with. Returns none if there aren't any, or if `send` would
 // have refused them.
 pub fn decode(message: [u8]) -> Words? {
+  claim never panics
+  claim every sent: Words {
+    if not sent.is_empty() and sent.starts(message) { result == sent }
+  }
+
   var found = Words {}, start = sizes_size
   for at, kind in Kind.all {
     end = start + Int(try message.be16(2 * at))
@@ -111,4 +142,9 @@ pub fn decode(message: [u8]) -> Words? {
   }
 
   if found.is_empty() { none } else { found }
+}
+
+// Words read back as they were written, whatever follows them.
+pub proof fn reads_back(sent: Words, message: [u8]) {
+  claim if not sent.is_empty() and message.starts_with(sent.encode()) { decode(message) == sent }
 }
