@@ -2,6 +2,7 @@
 import cli
 import io
 import system
+import ./counting
 import ./forecast
 import ./loss { Odds, Percent }
 import ./netpbm
@@ -83,6 +84,15 @@ fn Wording.option(self, kind: Kind) -> read cli.AnyText? {
 
 // Each option takes the place of its comment.
 fn Wording.words(self, comments: Words) -> Words {
+  claim if succeeds {
+    every kind: Kind {
+      result.text(kind).bytes == match @option(kind) {
+        some(argument) => system.raw_name_bytes(argument.text())
+        none => comments.text(kind).bytes
+      }
+    }
+  }
+
   var attached = copy comments
   for kind in Kind.all {
     argument = @option(kind) else continue
@@ -97,6 +107,16 @@ fn Wording.words(self, comments: Words) -> Words {
 // Returns the most packets that the words may need. Without --words-in that's all of them, which
 // leaves it to the first layer.
 fn checked_words_in(given: Count?, attached: Words, allowance: Allowance) -> Count {
+  // It refuses nothing that could be sent.
+  claim succeeds
+    == if attached.is_empty() {
+      given is none
+    } else {
+      (given else 1) <= allowance.count and any need in 1..=(given else allowance.count) {
+        plan.fits_words(allowance, attached.size(), need)
+      }
+    }
+
   words_in = given else allowance.count
   if attached.is_empty() {
     if given is none { return words_in }
@@ -132,9 +152,27 @@ fn send(photo: cli.FileOrDash, link: Link, wording: Wording, folder: Path?) {
   // The plan and the forecast go by the user's estimate.
   claim before Odds.new(count, percent) { count == link.packets and identical(percent, link.loss) }
 
+  // The words are those of the options and of this picture's comments, as soon as was asked for.
+  claim before sender.prepare(original, _, _, attached, words_in) {
+    last read_photo returned read
+      and original == read.0
+      and last Wording.words(options, comments) returned given
+      and identical(options, wording)
+      and comments == read.1
+      and attached == given
+      and words_in == (wording.words_in else link.packets)
+  }
+
+  // A refusal writes nothing.
+  claim if fails :bad_input(_) { write_packets never called }
+
   // The table is that of the packets that were written.
   claim before write_packets(written, _) {
     last sender.prepare returned prepared and identical(written, prepared)
+  }
+
+  claim before forecast.title(id, _, attached) {
+    last sender.prepare returned prepared and id == prepared.label.id and attached == prepared.words
   }
 
   claim before forecast.with_odds(described, words_need, _) {
@@ -309,6 +347,26 @@ fn receive(sources: [cli.File], output: Output) -> u8 {
     last Arrivals.reconstruct returned reception and saved == reception
   }
 
+  // A picture is saved and reported with its own words.
+  claim before netpbm.header(shape, comments) {
+    last Arrivals.reconstruct returned reception
+      and shape == reception.picture.shape
+      and comments == reception.words
+  }
+
+  claim before forecast.title(id, _, attached) {
+    last Arrivals.reconstruct(arrivals) returned reception
+      and id == arrivals.label.id
+      and attached == reception.words
+  }
+
+  // Words alone are reported however the pictures end, and only once those have been saved.
+  claim read_packets never called or report_words_only called
+  claim before save_picture(_, _) { report_words_only never called }
+  claim before report_words_only(inbox, id) {
+    last read_packets returned read and identical(inbox, read.0) and save_pictures(id: id) called
+  }
+
   claim before forecast.with_arrivals(described, words_need, count) {
     last Arrivals.reconstruct(arrivals) returned reception
       and described == reception.manifest
@@ -346,6 +404,16 @@ fn save_pictures(inbox: Inbox, id: u32?, out: cli.File, tally: Tally) -> u8 {
 
 // This comes after the pictures, whatever became of those, so that it can't cost one.
 fn report_words_only(inbox: Inbox, id: u32?) {
+  // Each report has one photograph's own count and words.
+  claim before forecast.words_only(label, count, attached) {
+    receiver.has_only_words(inbox.given, label, id)
+      and count == counting.arrival_count(inbox.given, label)
+      and last Arrivals.words(arrivals) returned read
+      and arrivals.label == label
+      and arrivals.are_from(inbox.given)
+      and read == attached
+  }
+
   for label in inbox.words_only(id) {
     arrivals = inbox.arrivals_of(label)
     if arrivals.words() is some(attached) {
