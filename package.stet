@@ -4,6 +4,6 @@ stet 55 sha384:26ddffcae810c9e652173bd82c143449b901fbec22662ef3d37be99e9c436ea6b
 limits src/main.stet
   may read args
   // Several pictures are saved beside --out, and a limit can't name the folder that it's in.
-  // The claims in src/main.stet say what's written.
+  // The claims in src/main.stet say what each command reads and writes.
   may edit anything
   only src/main may use files, system.any_path

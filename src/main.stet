@@ -68,6 +68,20 @@ type Failure = no_picture(Text) | bad_input(Text) | write_failed(Text)
 // Nothing else writes a file, so the claims on `send` and `receive` cover all that's written.
 claim never uses files except [files.read, write_packets, save_picture]
 
+// Nor does anything else read one. The limits can't say which files may be touched, so these claims
+// do, with those on `run`, `send` and `receive`.
+claim never uses files except [run]
+
+claim before run(command) {
+  last cli.read<Command> returned read and identical(command, read)
+}
+
+// A name that's interpolated into a Path can't lead out of the folder before it.
+fn entry_path(folder: Path, name: Str) -> Path { "{folder}/{name}" }
+
+// With a slash, `io.lock` never creates a file.
+fn lock_path(folder: Path) -> Path { "{folder}/" }
+
 fn read_photo(photo: cli.FileOrDash) -> (Picture, Words) {
   bytes = io.reader_or_stdin(photo.path()).read_all() catch e { fail Failure.bad_input("{e}") }
   netpbm.decode(bytes) catch e { fail Failure.bad_input("{photo.text()}: {e.message}") }
@@ -144,6 +158,25 @@ fn checked_words_in(given: Count?, attached: Words, allowance: Allowance) -> Cou
 
 // Without a folder, this only prints the table.
 fn send(photo: cli.FileOrDash, link: Link, wording: Wording, folder: Path?) {
+  // It reads only the photograph and the folder, and writes only in the folder, if there is one.
+  claim never uses files except [
+    io.reader_or_stdin,
+    io.Reader.read_all,
+    io.make_folders,
+    io.lock,
+    io.list_names,
+    io.save,
+    io.sync_tree,
+  ]
+  claim before io.reader_or_stdin(path) { identical(path, photo.path()) }
+  claim before io.make_folders(path, _) { folder is some(out) and identical(path, out) }
+  claim before io.list_names(path) { folder is some(out) and identical(path, out) }
+  claim before io.sync_tree(path) { folder is some(out) and identical(path, out) }
+  claim before io.lock(path, _, _) { folder is some(out) and identical(path, lock_path(out)) }
+  claim before io.save(path, _, _) {
+    folder is some(out) and any name: Text { identical(path, entry_path(out, name)) }
+  }
+
   // No more packets are written than the user allowed, and each has the size that they gave.
   claim io.save.calls.size <= link.packets
   claim before io.save(_, bytes, _) { bytes.size == link.size }
@@ -217,19 +250,38 @@ fn write_packets(transmission: Transmission, folder: Path) {
   }
 
   io.make_folders(folder)
-  _lock = io.lock("{folder}/")
+  _lock = io.lock(lock_path(folder))
   if not io.list_names(folder).is_empty() { fail io.error(folder, :not_empty) }
 
   for number, bytes in transmission.packets() {
-    io.save("{folder}/{number.zero_pad(5)}.pkt", bytes, durable: false)
+    io.save(entry_path(folder, "{number.zero_pad(5)}.pkt"), bytes, durable: false)
   }
 
   io.sync_tree(folder)
 }
 
+// Says that the path was given as a source, or is directly inside one.
+spec fn is_source(path: Path, sources: [cli.File]) -> Bool {
+  any source in sources {
+    identical(path, source.path())
+      or any name: Text { identical(path, entry_path(source.path(), name)) }
+  }
+}
+
+// Says that the path is --out, or a picture's name beside it.
+spec fn is_output(path: Path, out: cli.File) -> Bool {
+  identical(path, out.path()) or any id: u32 {
+    identical(path, system.any_path(name_with_id(out.text(), id)))
+  }
+}
+
 // Lists the files that were named, and those directly inside the folders that were. A name that
 // can't be looked up is listed too, so that `read_packet` reports it and the others still count.
 fn packet_files(sources: [cli.File]) -> List<Path> {
+  claim if succeeds {
+    every file in result { is_source(file, sources) }
+  }
+
   var files = List<Path>()
   for source in sources {
     path = source.path()
@@ -243,7 +295,7 @@ fn packet_files(sources: [cli.File]) -> List<Path> {
     }
 
     for name in io.list_names(path) {
-      file: Path = "{path}/{name}"
+      file = entry_path(path, name)
       may_be_packet = (io.stat_no_follow(file)?.kind is some(:file | :link)) catch _ { true }
       if may_be_packet { files.push(file) }
     }
@@ -294,6 +346,27 @@ data Tally { files: Int, damaged: Int }
 
 // Returns the exit code.
 fn receive(sources: [cli.File], output: Output) -> u8 {
+  // It looks only at the sources and the pictures' names, and writes only at those names.
+  claim never uses files except [
+    io.exists,
+    io.stat,
+    io.stat_no_follow,
+    io.list_names,
+    io.read,
+    io.real_path,
+    io.save_with,
+  ]
+  claim before io.exists(path) { is_source(path, sources) or is_output(path, output.out) }
+  claim before io.stat(path) { is_source(path, sources) or is_output(path, output.out) }
+  claim before io.stat_no_follow(path) { is_source(path, sources) or is_output(path, output.out) }
+  claim before io.read(path, _) { is_source(path, sources) or is_output(path, output.out) }
+  claim before io.list_names(path) {
+    any source in sources { identical(path, source.path()) }
+  }
+
+  claim before io.real_path(path) { is_output(path, output.out) }
+  claim before io.save_with(path, _, _) { is_output(path, output.out) }
+
   // A packet can't be sent again, so it's never overwritten.
   claim before save_picture(_, path) { is_packet(path) returned false }
 
@@ -497,6 +570,10 @@ fn kept_at(out: Path) -> Set<Text> {
 
 // Puts the id before the last dot of the file's own name, unless that only begins the name.
 fn name_with_id(out: Str, id: u32) -> Text {
+  // The name is in the same folder as --out.
+  claim result.find_last('/') == out.find_last('/')
+  claim if out.find_last('/') is some(slash) { result.bytes.starts_with(out.bytes[..slash]) }
+
   name_start = (out.find_last('/') else -1) + 1
   at = if out.find_last('.') is some(dot) and dot > name_start { dot } else { out.size }
   "{out[..at]}-{id.hex(8)}{out[at..]}"
@@ -550,6 +627,22 @@ fn save_picture(reception: Reception, path: Path) {
 
 // Returns the exit code.
 fn run(command: Command) -> u8 {
+  // Each command gets the places that the command line names, and `plan` gets no folder to write
+  // in.
+  claim never uses files except [send, receive]
+  claim before send(photo, _, _, folder) {
+    match command {
+      :plan(named, _, _) => identical(photo, named) and folder is none
+      :send(named, _, _, destination) =>
+        identical(photo, named) and folder is some(out) and identical(out, destination.out.path())
+      :receive(_, _) => false
+    }
+  }
+
+  claim before receive(sources, output) {
+    command is :receive(named, asked) and identical(sources, named[..]) and identical(output, asked)
+  }
+
   match command {
     :plan(photo, link, wording) => send(photo, link, wording, none)
     :send(photo, link, wording, destination) => send(photo, link, wording, destination.out.path())

@@ -894,3 +894,35 @@ test "each number of packets gives the words if the sender's table says so" with
     expect checked == 8
   })
 }
+
+// The claims on what's read and written are in terms of these two.
+test "no name leads out of its folder" (name: Text) {
+  expect lock_path("out").display() == "out/"
+  expect not entry_path("out", each("", ".", "..", "../x", "/x", "a/b")).is_valid()
+  expect entry_path("out", "00000.pkt").display() == "out/00000.pkt"
+  if entry_path("out", name).is_valid() {
+    expect name != ".." and not name.has('/') and entry_path("out", name).display() == "out/{name}"
+  }
+}
+
+// Runs a command, and returns the names of the files that it made, changed or removed.
+fn files_changed_by(command: Str) -> List<Text> {
+  before = main_host().edit_disk(disk => copy disk.files)
+  _ = run_command(command)
+  after = main_host().edit_disk(disk => copy disk.files)
+  Set.of(before.keys() + after.keys())
+    .keys()
+    .filter(name => before.get(name) != after.get(name))
+    .sorted()
+}
+
+test "plan writes nothing, send only in its --out, and words alone nothing" with scenarios {
+  with_two_sent(() => {
+    options = "one.pgm -n 2 -s 48 -l 0 --credit Al --words-in 1"
+    expect files_changed_by("plan {options}").is_empty()
+    expect files_changed_by("send {options} -o a").is_empty()
+    expect files_changed_by("send {options} -o c") == ["c/00000.pkt", "c/00001.pkt"]
+    expect files_changed_by("receive c/00001.pkt -o got").is_empty()
+    expect files_changed_by("receive c -o got") == ["got"]
+  })
+}
