@@ -5,10 +5,12 @@ import os
 import sys
 
 sys.path.insert(0, os.path.join(os.path.dirname(os.path.abspath(__file__)), "..", "test"))
-from trials import paint, trial
+from trials import LONGEST_WORDS, paint, trial
 
 paint("largest.ppm", 16384, 16384)
 trial("largest.ppm", packets=10000, size=1400)
+trial("largest.ppm", packets=10000, size=1400, words=LONGEST_WORDS, words_in=5)
 
 paint("small.ppm", 640, 480)
 trial("small.ppm", packets=65535, size=65535)
+trial("small.ppm", packets=65535, size=65535, words=LONGEST_WORDS, words_in=1)

@@ -29,3 +29,14 @@ cp large/00000.pkt kept
 "$PROGRAM" receive --out large/* 2> warnings && exit 1
 grep -qF -e '--out is one of the packets' warnings
 cmp kept large/00000.pkt
+
+# An argument that isn't UTF-8 is refused, but a character that looks like its escape is carried.
+"$PROGRAM" send photo.pgm -o bad -n 4 -l 10 --place "$(printf 'S\343o')" 2> warnings || code=$?
+[ "$code" -eq 2 ]
+[ ! -e bad ]
+grep -qF -e '--place' warnings
+place=$(printf '\364\217\273\243')
+"$PROGRAM" send photo.pgm -o placed -n 4 -l 10 --place "$place" > sent
+"$PROGRAM" receive placed --out placed.pgm > report
+[ "$(sed -n 2p report)" = "Place: $place" ]
+[ "$(sed -n 2p placed.pgm)" = "# Place: $place" ]

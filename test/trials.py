@@ -8,6 +8,8 @@ import shutil
 import subprocess
 import time
 
+LONGEST_WORDS = dict(Caption="é" * 1000, Credit="c" * 2000, Place="p" * 2000, Date="2028-02-29")
+
 
 def paint(path, width, height):
     """Writes a PPM of waves and grain. Each row is cut from one long strip, to be quick."""
@@ -27,14 +29,18 @@ def paint(path, width, height):
 def run(*arguments):
     started = time.monotonic()
     output = subprocess.check_output([os.environ["PROGRAM"], *map(str, arguments)], text=True)
-    print(*arguments, f"took {time.monotonic() - started:.2f} s", flush=True)
+    shown = [str(each)[:20] for each in arguments]
+    print(*shown, f"took {time.monotonic() - started:.2f} s", flush=True)
     return output.splitlines()
 
 
 def read_picture(path):
     """Returns the header and the samples of a file from `paint` or from the program."""
     with open(path, "rb") as file:
-        return [file.readline() for _ in range(3)], file.read()
+        header = [file.readline()]
+        while header[-1] != b"255\n":
+            header.append(file.readline())
+        return header, file.read()
 
 
 def squared_error(a, b):
@@ -54,11 +60,12 @@ def quality_of(error, sample_count):
 def promised_errors(names):
     """Reads each layer's squared error from the packets, as src/manifest.stet lays it out."""
     with open(f"sent/{names[0]}", "rb") as file:
-        first_need = int.from_bytes(file.read(12)[8:10], "big")
+        header = file.read(12)
+    first_need, start = int.from_bytes(header[8:10], "big"), {b"P1": 12, b"P2": 16}[header[:2]]
     payloads = []
     for name in names[: min(first_need, 123)]:  # The longest manifest has 123 pairs of bytes.
         with open(f"sent/{name}", "rb") as file:
-            payloads.append(file.read()[12:-4])
+            payloads.append(file.read()[start:-4])
     message = b"".join(each[at : at + 2] for at in range(0, 246, 2) for each in payloads)
     return [int.from_bytes(message[10 * at + 10 : 10 * at + 16], "big") for at in range(message[5])]
 
@@ -74,18 +81,27 @@ def receive_some(names, count, picture):
         shutil.rmtree("arrived")
 
 
-def trial(photo, packets, size, every_layer=False):
+def trial(photo, packets, size, every_layer=False, words={}, words_in=None):
     """Sends a photograph, and measures the saved pictures against its table.
 
     It tries the first, middle and last layers, or every one, and returns how many it tried.
     """
-    table = run("send", photo, "--out", "sent", "--packets", packets, "--size", size, "--loss", 10)
+    options = [f"--{heading.lower()}={text}" for heading, text in words.items()]
+    options += [f"--words-in={words_in}"] if words_in else []
+    options += ["--packets", packets, "--size", size, "--loss", 10]
+    table = run("send", photo, "--out", "sent", *options)
+    lines = [f"{heading}: {text}" for heading, text in words.items()]
+    assert table[1 : 1 + len(lines)] == lines
     names = sorted(os.listdir("sent"))
     assert len(names) == packets
     assert all(os.path.getsize(f"sent/{name}") == size for name in names)
 
     header, original = read_picture(photo)
-    rows, errors = [line.split() for line in table[3:]], promised_errors(names)
+    header[1:1] = [f"# {line}\n".encode() for line in lines]
+    rows, errors = [line.split() for line in table[3 + len(lines) :]], promised_errors(names)
+    words_row = rows.pop(0) if "words" in rows[0] else None
+    first_need = int(rows[0][0].split("-")[0])
+    assert (words_row is not None) == (words_in is not None and words_in < first_need)
     assert len(rows) == len(errors)
     layers = range(len(rows)) if every_layer else sorted({0, len(rows) // 2, len(rows) - 1})
     for layer in layers:
@@ -101,12 +117,15 @@ def trial(photo, packets, size, every_layer=False):
         assert error == min(errors[: layer + 1]), (layer, error, errors)
         assert quality_of(error, len(original)) == quality, (layer, error, quality)
 
-    # One packet short of the first layer, there's no picture.
-    try:
-        receive_some(names, int(rows[0][0].split("-")[0]) - 1, "none.ppm")
-        raise AssertionError("too few packets gave a picture")
-    except subprocess.CalledProcessError as refusal:
-        assert refusal.returncode == 1 and not os.path.exists("none.ppm")
+    # One packet short of the first layer there's no picture, and one short of the words, nothing.
+    for count in {first_need - 1} | ({words_in - 1, words_in} if words_row else set()):
+        try:
+            receive_some(names, count, "none.ppm")
+            raise AssertionError("too few packets gave a picture")
+        except subprocess.CalledProcessError as refusal:
+            assert refusal.returncode == 1 and not os.path.exists("none.ppm")
+            printed = refusal.output.splitlines()
+            assert printed[1:] == lines if words_row and count >= words_in else printed == []
 
     shutil.rmtree("sent")
     return len(layers)
