@@ -29,9 +29,10 @@ pub type PacketSize = Int where min_size <= it <= max_size
 // The most is what it takes to put the longest words in every packet.
 pub type WordRows = Int where 0 <= it <= (words.max_size + 1) / 2
 
-// `word_rows` pairs of bytes in each packet are set aside for the words, if there are any.
+// `word_rows` pairs of bytes in each packet are set aside for the words, if there are any. At least
+// one pair is left for the picture.
 pub data Allowance { count: Count, size: PacketSize, word_rows: WordRows = 0 }
-  where overhead + words_header_size + 2 * word_rows < size
+  where overhead + words_header_size + 2 * word_rows + 2 <= size
 
 pub fn Allowance.payload_size(self) -> Size {
   @size - overhead - if @word_rows == 0 { 0 } else { words_header_size }
@@ -93,7 +94,7 @@ pub fn decode(bytes: [u8]) -> Packet? {
     word_rows = try WordRows.of(Int(bytes.load_be16(14)))
     start += words_header_size
     if words_need == 0 or words_need > first_need { return none }
-    if word_rows == 0 or start + 2 * word_rows >= end { return none }
+    if word_rows == 0 or start + 2 * word_rows + 2 > end { return none }
   }
 
   allowance = Allowance { count, size, word_rows }

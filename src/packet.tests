@@ -53,8 +53,8 @@ test "the format with words, worked by hand" {
   expect captioned.label.allowance.picture_size() == 9
 }
 
-test "words need 1 packet up to the first layer's number, and leave some of the payload" {
-  for (at, most) in [(13, 7), (15, 6)] {
+test "words need 1 packet up to the first layer's number, and leave the picture a row" {
+  for (at, most) in [(13, 7), (15, 5)] {
     for value in 0..=255 {
       var body = copy captioned.encode()[..29]
       body[at] = u8(value)

@@ -20,7 +20,11 @@ pub fn manifest_size(layer_count: Size) -> Int {
   manifest_header_size + manifest_entry_size * layer_count
 }
 
-pub fn rows_in(allowance: Allowance) -> Size { allowance.picture_size() / row_bytes }
+pub fn rows_in(allowance: Allowance) -> Size {
+  claim result >= 1
+
+  allowance.picture_size() / row_bytes
+}
 
 // Says that all the packets together can describe a picture of one layer, if only a flat gray one.
 pub spec fn holds_picture(allowance: Allowance) -> Bool {

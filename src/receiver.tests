@@ -1,3 +1,4 @@
+import crc
 import random
 import ./loss { Odds }
 import ./packet { Allowance }
@@ -211,5 +212,14 @@ test "packets with words that send would refuse don't describe a picture" {
 
   (valid, invalid) = each(("m b", "m\nb"), ("Dam", "\u{1b}[H"), ("2028", "2027"))
   forged = Packet { ..honest, payload: honest.payload.replace(valid, invalid) }
+  expect received([forged]) fails :bad_manifest
+}
+
+// A panic here would cost the other photographs their pictures.
+test "however little of a forged packet its words leave, it's refused without a panic" {
+  (count, picture_size) = (each(1, 9), each(0..16))
+  header = concat(["P2", [0, 0, 0, 1, 0, u8(count), 0, 1, 0, 0, 0, 1, 0, 8]])
+  body = concat([header, List.filled(picture_size, u8(1)), words_of("Caption: Dam gone").encode()])
+  forged = packet.decode(concat([body, crc.crc32c(0, body).be_bytes()])) else return
   expect received([forged]) fails :bad_manifest
 }
