@@ -3,7 +3,7 @@
 Sends a photograph over a link that loses packets and gives no second chance. It codes the picture
 in layers, from its rough form to its finest detail, and divides a fixed allowance of packets between
 those layers and their repair data. The more packets arrive, the better the picture, and it doesn't
-matter which ones they are.
+matter which ones they are. A caption, a credit, a place and a date can go with it.
 
 ## Running it
 Build it with `stet build -o onepass`. A photograph is a binary PPM or PGM file with 8 bits a sample,
@@ -46,37 +46,69 @@ whether or not a picture is saved. Identical repeats give no warning.
 
     onepass: photograph 2c2c6f53 has conflicting packets, which weren't used
 
+### Words
+`plan` and `send` take `--caption`, `--credit`, `--place` and `--date`, which together are the words.
+The date is a real one, as YYYY-MM-DD. Each of the others is 1 to 2,000 bytes of UTF-8 with no control
+characters. They come out of the allowance, and arrive with the first layer. With `--words-in K`, any
+K packets give them, and so does the first layer if it needs fewer. Words that don't fit beside even
+a flat gray picture are refused, with the smallest `--words-in` that would fit if there is one.
+
+    ./onepass plan noise.pgm -n 40 -s 200 -l 0 --caption "Dam breached" --words-in 2
+
+    Photograph 523f8594: 100 x 100, gray, in 40 packets of 200 bytes
+    Caption: Dam breached
+    Arrivals  Layer  Picture bytes  Repair bytes     Quality  This or better
+         0-1                                      no picture
+        2-39                                      words only         100.00%
+          40      1          6,784             0    40.06 dB         100.00%
+
+A saved picture has the same lines as comments, such as `# Caption: Dam breached`, below its first
+line. `plan` and `send` read them from a photograph's header, so it can be passed on with its credit.
+An option overrides its comment, the last valid one of repeats counts, and an invalid one is ignored.
+
+If a photograph has enough packets for its words but not for a picture, `receive` prints them after
+any pictures' reports, in ascending order of id, unless `--id` rules it out. That changes neither
+what's saved nor the exit code.
+
+    Photograph 523f8594: words only, from 2 packets (the picture needs 40)
+    Caption: Dam breached
+
+The same picture with other words is another photograph, with its own id. A receiver from before
+there were words counts packets that have them as damaged, so it never saves a picture without them.
+
+### Exit codes and limits
 | Exit code | Meaning |
 |-|-|
 | 0 | It succeeded, and for `receive` the picture is at `--out` |
 | 1 | The packets give no picture |
-| 2 | An option or an input is bad |
+| 2 | An option or an input is bad, or the words don't fit |
 | 3 | The packets or the picture couldn't be written, or one of several photographs wasn't saved |
 | 4 | Several photographs were all saved, each under its own name |
 
-The format carries up to 65,535 packets of 32 to 65,535 bytes, of which 16 are overhead. A picture
-has up to 65,535 pixels a side and 268 million in all. The receiver accepts every size that the
-sender does.
+The format carries up to 65,535 packets of 32 to 65,535 bytes, of which 16 are overhead, or 20 with
+words. A picture has up to 65,535 pixels a side and 268 million in all. The receiver accepts every
+size that the sender does.
 
 **Packets have to come from a trusted link.** A checksum catches damage, but packets are neither
 encrypted nor signed, so a forged one is believed. One of just 32 bytes can describe the largest
 picture, which costs about 5 GB of memory and an 805 MB file. Two dozen of the largest packets, forged
 to fill that picture with detail, took 15 GB and 45 s. Photographs are drawn one at a time, so their
 memory doesn't add up, but each takes its own file. If one uses up the memory or the disk, those with
-higher ids are lost too, until `--id` picks them out.
+higher ids are lost too, until `--id` picks them out. Words without a picture are read last, and the
+longest, from one packet of 65,535, take 0.5 s and 535 MB.
 
 On four cores, a 24-megapixel color picture takes 0.8 s to send in 500 packets and 0.2 s to receive,
 in under 600 MB. For 2,000 packets that's 1.7 s and 0.6 s. Planning an allowance that holds the whole
 picture exactly takes 11 s and 2.3 GB.
 
 ## When one more packet can hurt
-One more packet from the same `send` never makes the picture worse, and nor does a repeat, a packet
-with a wrong checksum or one with another id. The rule stops at these:
+One more packet from the same `send` never makes the picture worse or loses the words, and nor does a
+repeat, a packet with a wrong checksum or one with another id. The rule stops at these:
 - **A packet with a right checksum, a number that has already arrived, and another payload.** There's no
   telling which of the two is real, so that number no longer counts. The picture is the one for one
   arrival fewer, and if there were just enough for the first layer, there's none.
-- **The same, with a number that hasn't arrived.** It's believed, and can spoil the picture or make it
-  unreadable. The table's quality is then wrong too.
+- **The same, with a number that hasn't arrived.** It's believed, and can spoil the picture or the
+  words, or make them unreadable. The table's quality is then wrong too.
 - **The packet that gives a second photograph with the same id enough for a picture.** Neither is saved,
   and `--id` can't choose, so you have to separate the files.
 
@@ -89,6 +121,7 @@ or two photographs whose 32-bit ids are equal.
 | A wavelet transform splits the picture into bands | colors, lifting, wavelet |
 | Their bits are coded most useful first, as a stream that can be cut at any byte | quadtrees, bit_planes, range_coder, stream |
 | A search cuts the stream into layers, and says how many packets each needs, for a low expected error | loss, planner, plan |
+| Any words take rows of their own in each packet, and the search is run for each useful number of those | words, plan, planner |
 | Each layer's picture is drawn and measured, and the results go at the start of the first layer | sender, manifest, forecast |
 | Each layer gets its own Reed-Solomon code, and a slice of every packet | field, erasure, payloads, packet |
 | The receiver repairs what it can, and draws the layer that measured best | receiver |
@@ -99,15 +132,15 @@ proofs stop there, and say what follows if those work. Except where it says that
 panic, this list is about runs that don't.
 
 - **The allowance.** `send` never writes more packets than you allowed, and each has the size that you
-  gave. If it succeeds, it has saved and synced every one. They're all intact, and each has its own
-  number. That each goes to a file of its own is only tested.
-- **The plan.** Each layer needs fewer packets than the next, and the layers fit in a packet. The
-  search always ends on such a plan, and can't panic. How soon it ends is only tested.
+  gave, with words or without. If it succeeds, it has saved and synced every one. They're all intact,
+  and each has its own number. That each goes to a file of its own is only tested.
+- **The plan.** Each layer needs fewer packets than the next, and the layers fit in a packet beside
+  any words. The search always ends on such a plan, and can't panic. How soon it ends is only tested.
 - **The count.** Every packet that's read and has a right header and checksum is taken in, and no
   other. A photograph's count is how many of its numbers arrived and weren't contradicted. Order,
   repeats and other photographs' packets don't change it, and only a contradiction lowers it. Finding
   and reading the files is only tested.
-- **The photograph.** It's built only from packets with its own id, allowance and first layer. One is
+- **The photograph.** It's built only from packets with its own id, allowance and needs. One is
   chosen for `--out` exactly when it's the only one, of those that `--id` allows, that has enough
   packets. That different photographs get different ids is only likely.
 - **Several photographs.** Without `--id`, once `--out` has been looked up, `receive` tries to save each
@@ -120,6 +153,23 @@ panic, this list is about runs that don't.
   sender's own list of layers, and decodes exactly the sender's stream, up to the end of the layer for
   that count. So equal counts give the same picture. This includes the proofs that the list reads back,
   and that gathering a message undoes spreading it.
+- **The words that are sent.** They're the options' bytes, or else what was read from the comments, and
+  are never shortened. They need as many packets as `--words-in` or the first layer, whichever is
+  fewer. They're only refused for room if no number up to `--words-in` fits, and a refusal writes
+  nothing. Reading the comments and wording the refusals are only tested.
+- **The words that arrive, if the repair code gives back the bytes that were sent.** Any count from
+  their need up gives exactly the sender's words. A picture is only saved with the words of its own
+  packets. All words that are printed or saved have passed the check that options do. That check's
+  rules, and the lines that words are written in, are only tested.
+- **Words alone.** The list of photographs to report has exactly those that `--id` allows with enough
+  packets for words but not for a picture, in order of id. It's gone through however the pictures end,
+  after every save, and a report has its own photograph's count and words. Printing is only tested.
+- **The files.** `plan` writes nothing, and reads only the photograph. `send` also lists its `--out`,
+  and writes only there, apart from making that folder and any above it. `receive` looks only at the
+  places that it's given, the names directly inside them, `--out` and the pictures' names, which are
+  in the same folder. It writes only at those last two. This is about the names that are passed to
+  Stet's file calls. That a name inside a folder can't lead out of it, and where links lead, are only
+  tested. The limits in package.stet can't say this, so it's `stet prove` that keeps it true.
 - **Saving.** If `receive` exits with 0, it has saved that picture at `--out`. It only ever saves a
   picture there, or under the name that's made from `--out` and that photograph's own id, and never
   without first finding that no packet is there. How it finds that, where links lead, and the picture
@@ -128,9 +178,10 @@ panic, this list is about runs that don't.
   That the measurements are right is only tested. "When one more packet can hurt" has the exceptions.
 - **The table.** Its ranges cover every number of arrivals once. For each number in a row, the quality
   is worked out from the measured error of the layer that the receiver draws, and is `exact` only if
-  that's 0. The decibels, the other columns and the layout are only tested.
+  that's 0. Below the first layer, it's `words only` for just the numbers that give the words. The
+  decibels, the other columns and the layout are only tested.
 - **Packets.** One reads back as it was written, and only the bytes that would be written for a packet
-  are accepted as one. Reading a picture file, a packet or the list of layers can't panic.
+  are accepted as one. Reading a picture file, a packet, the words or the list of layers can't panic.
 
 src/counting.stet defines the count, and src/delivery.stet has the claims that span both ends.
 
@@ -141,21 +192,25 @@ they run, so a slip there is a panic and not a stray read or write.
 ## What's only tested
 - The repair code gives back what was sent. That's tried on generated plans, on every subset of small
   sets, at each size of its transform up to 65,536, and against Lagrange's formula. It's proved only
-  that it leaves alone the bytes that arrived and the rows that it wasn't asked for.
+  that it leaves alone the bytes that arrived and the rows that it wasn't asked for. The same goes
+  for the words' rows, which are tried on generated sizes and subsets.
+- Without words, the ids, tables and saved pictures are as before, in the tests that were there.
 - The picture that's drawn has exactly the error that the sender measured. That's tried at every count
   for generated pictures and allowances, and at every byte of one stream.
 - The scripts in test/ run the built program with up to 65,535 packets and 24 megapixels. They measure
   the saved pictures themselves, and expect the exact error in the packets and the quality in the
   table. They try both ends of the first, middle and last rows, and of every row for two pictures.
+  test/words.py does the same with words, up to the longest, and tries one packet short of their row.
 - Each of several photographs gives the picture that it would alone, and the report that `--id` prints.
   That's tried on generated mixes of sound, undrawable and contradicted ones.
   A script tries one photograph among the stray packets of 200 others.
-- The checksum catches any one changed byte, and the id depends on every byte of the message.
+- The checksum catches any one changed byte, and the id depends on every byte of the message, on the
+  words and on how many packets they need.
 - The wavelet filter and the odds agree with plain versions.
 - The plan's expected error, as estimated from the wavelet coefficients, is no more than that of any
   equal protection. It isn't always the least possible. With four packets it was within 1% of that,
   but with thousands and a heavy loss it can be several times as large. For a 150 x 103 picture in
   3,000 packets at 90% loss, it was six times that of the plan for 95%.
 
-slow/largest.py runs the largest picture, and separately the largest allowance, which take up to 17 s
-and 9 GB. The two haven't been tried together.
+slow/largest.py runs the largest picture, and separately the largest allowance, with the longest words
+and without. Each takes up to 20 s and 9 GB. The two haven't been tried together.
