@@ -81,7 +81,6 @@ pub fn Payloads.spread(chosen: Plan, message: [u8]) -> Payloads {
     erasure.fill_missing(edit bytes, is_message, row_bytes * row, row_bytes * (row + layer.rows))
     prove bytes.size / is_message.size == width
     prove every done in 0..at { has_layer(bytes, width, chosen.layers, done, message) } by {
-      prove rows_before(chosen.layers, done) + chosen.layers[done].rows <= row
       layer_is_kept(earlier, bytes, width, chosen.layers, done, message)
     }
 
@@ -253,7 +252,6 @@ pub fn WordShares.spread(label: Label, message: [u8]) -> WordShares {
   spec written = bytes
   is_message = List.filled_by(label.allowance.count, number => number < layer.need)
   erasure.fill_missing(edit bytes, is_message, 0, width)
-  prove bytes.size / is_message.size == width
   proof layer_is_kept(written, bytes, width, [layer], 0, message)
   WordShares { layer, bytes }
 }

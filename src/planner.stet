@@ -170,6 +170,7 @@ fn Ladder.improve(edit self, allowance: Allowance, odds: Odds, gains: [F64]) -> 
   start = expected_shortfall(@layers(), odds, gains)
   var best = start, step = plan.rows_in(allowance)
   while step > 0 {
+    // The ladder is always a valid plan, and `best` is its shortfall.
     invariant @is_valid(allowance)
     invariant identical(best, expected_shortfall(@layers(), odds, gains))
 
