@@ -156,7 +156,7 @@ panic, this list is about runs that don't.
 - **The words that are sent.** They're the options' bytes, or else what was read from the comments, and
   are never shortened. They need as many packets as `--words-in` or the first layer, whichever is
   fewer. They're only refused for room if no number up to `--words-in` fits, and a refusal writes
-  nothing. Reading the comments and wording the refusals are only tested.
+  nothing. Which option is which, reading the comments and wording the refusals are only tested.
 - **The words that arrive, if the repair code gives back the bytes that were sent.** Any count from
   their need up gives exactly the sender's words. A picture is only saved with the words of its own
   packets. All words that are printed or saved have passed the check that options do. That check's
@@ -194,7 +194,7 @@ they run, so a slip there is a panic and not a stray read or write.
   sets, at each size of its transform up to 65,536, and against Lagrange's formula. It's proved only
   that it leaves alone the bytes that arrived and the rows that it wasn't asked for. The same goes
   for the words' rows, which are tried on generated sizes and subsets.
-- Without words, the ids, tables and saved pictures are as before, in the tests that were there.
+- Without words, the packets, tables and saved pictures are what they were before there were words.
 - The picture that's drawn has exactly the error that the sender measured. That's tried at every count
   for generated pictures and allowances, and at every byte of one stream.
 - The scripts in test/ run the built program with up to 65,535 packets and 24 megapixels. They measure

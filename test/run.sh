@@ -40,3 +40,7 @@ place=$(printf '\364\217\273\243')
 "$PROGRAM" receive placed --out placed.pgm > report
 [ "$(sed -n 2p report)" = "Place: $place" ]
 [ "$(sed -n 2p placed.pgm)" = "# Place: $place" ]
+
+# Without words, the table and the packets are those of the program from before there were words.
+"$PROGRAM" send photo.pgm --out plain --packets 30 --size 101 --loss 20 > sent
+[ "$(cat sent plain/* | cksum)" = '3669449978 3515' ]
