@@ -457,7 +457,7 @@ fn receive(sources: [cli.File], output: Output) -> u8 {
   tally = Tally { files: files.size, damaged }
   id = output.id.map(digits => u32(digits.parse_digits(16) else panic("an Id is hex digits")))
   warn_of_conflicts(inbox, id)
-  exit_code = save_pictures(inbox, id, output.out, tally) catch failure {
+  exit_code = save_pictures(inbox, id, output, tally) catch failure {
     report_words_only(inbox, id)
     fail failure
   }
@@ -467,11 +467,11 @@ fn receive(sources: [cli.File], output: Output) -> u8 {
 }
 
 // Returns the exit code.
-fn save_pictures(inbox: Inbox, id: u32?, out: cli.File, tally: Tally) -> u8 {
-  if id is none and inbox.usable(none).size > 1 { return save_each(inbox, out, tally) }
+fn save_pictures(inbox: Inbox, id: u32?, output: Output, tally: Tally) -> u8 {
+  if id is none and inbox.usable(none).size > 1 { return save_each(inbox, output.out, tally) }
 
   arrivals = inbox.choose(id) catch e { fail Failure.no_picture(e.message()) }
-  Console.print(draw_and_save(arrivals, out.path(), tally))
+  Console.print(draw_and_save(arrivals, output.out.path(), tally))
   0
 }
 
