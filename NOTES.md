@@ -1,7 +1,8 @@
 # Notes
 
 ## Open questions
-None.
+- Should a preview inside `send`'s `--out` be refused? The ticket doesn't list it, so it's saved there. But a link that's given the whole folder would send it too, beyond the allowance.
+- Should a preview be kept from replacing a photograph that comes through `-`? The ticket only protects one that's named, so `plan - --preview a.pgm < a.pgm` replaces a.pgm.
 
 ## Rules that must always hold
 1. My picture depends only on how many distinct intact packets arrived, and not on which ones, their order, repeats or damaged ones.
@@ -12,12 +13,15 @@ None.
 6. A damaged packet, or one from another photograph, never gets into my picture. This and rules 1 and 5 rest on a 32-bit checksum and id, which don't stop a forger.
 7. Another photograph's packets, however many, never change my picture or stop it from being saved, unless the two share an id. The machine has to have the memory and the disk for each picture, and README.md says what one can cost.
 8. Each saved picture comes from its own photograph's packets alone, and has the quality that its report gives.
-9. No packet is ever overwritten.
+9. No packet is ever overwritten, not even by a preview.
 10. A picture is never saved without its own words, whole and exact, or with another photograph's. This rests on the checksum and the id, as rule 6 does.
 11. Whether the words arrive depends only on how many distinct intact packets do, just as the table says, and one more never loses them. The exceptions are those of rule 2.
 12. Words that `send` would have refused are never printed or saved.
 13. Without words, the packets, the output and the saved pictures are byte for byte what they were before there were words, and such packets are still received.
-14. `send` writes only inside its `--out`, and `plan` writes nothing. Nothing is read but the places that the command line names, and the pictures' names beside `--out`.
+14. `send` writes only inside its `--out` and at `--preview`, and `plan` only at `--preview`. Nothing is read but the places that the command line names, and the pictures' names beside `--out`.
+15. A preview is exactly the file that `receive` saves from that many packets.
+16. Asking for a preview never changes the id, the table or the packets' bytes.
+17. A preview never replaces the photograph that I named. `send` saves it only once all the packets are written, and they stay if it can't be saved.
 
 ## Other rules
 - "Worse" means a larger sum of squared differences from the photograph's samples, which the table shows as PSNR.
@@ -36,6 +40,9 @@ None.
 - Words that can't fit with any `--words-in` are refused by the names of their options, even if they came from comments.
 - Words that arrive without a picture are printed even if another photograph's picture fails. If `send` would have refused them, standard error says that the photograph's packets don't describe a picture, and the exit code is unchanged.
 - `send` makes any missing folders above `--out`, and puts nothing else in them.
+- A preview replaces any file at `--preview`, unless that's the photograph or an intact packet, or can't be read to find out. A packet there, even one that this `send` has just written, makes it a preview that can't be saved, with exit code 3.
+- `--preview` is the photograph if it's the same file by any spelling or link. If that can't be looked up at first, or only becomes so once `send` has made its folders, the packets are written and the preview isn't, with exit code 3.
+- A link at `--preview` is followed. A preview is saved whole or not at all, as a picture is, through a hidden temporary file in its folder, which a kill may leave behind.
 - Sending the same photograph with the same words and options gives the same packets, so two such passes can be received together. A `--words-in` that changes the packets changes the id too.
 - Another photograph's packets are ignored unless they're enough for a picture or words of their own. Those that only give words still count as "repeated or stray" in a picture's report. Two photographs that share an id are each reported as not saved, and with `--id` the exit code is 1.
 - With several photographs, the reports are printed once all the pictures are saved, so that a closed pipe can't cost one.
