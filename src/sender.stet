@@ -7,6 +7,7 @@ import ./payloads { Payloads, WordShares }
 import ./picture { Picture }
 import ./plan
 import ./planner
+import ./receiver { Reception }
 import ./stream
 import ./words { Words }
 
@@ -110,4 +111,19 @@ pub fn Transmission.packets(self) -> List<List<u8>> {
     proof packet.reads_back(whole)
     whole.encode()
   })
+}
+
+// Returns what the receiver makes of any `arrivals` of the packets. It's drawn straight from the
+// message, so there's nothing to spread or repair.
+pub fn Transmission.preview(self, arrivals: Int) -> Reception {
+  require arrivals >= @label.first_need
+
+  shown = @manifest.shown_layer(arrivals) else panic("that's enough for the first layer")
+  layers = @manifest.plan.layers
+  (start, size) = (plan.manifest_size(layers.size), plan.stream_sizes(layers)[shown])
+
+  // The packets have zeros where a layer is longer than the message.
+  var prefix = copy @message[start..].first_items(size)
+  prefix.grow_to(size, 0)
+  Reception { manifest: @manifest, picture: stream.decode(@manifest.shape, prefix), words: @words }
 }

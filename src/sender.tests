@@ -1,3 +1,5 @@
+import random
+import ./receiver { Inbox }
 import ./samples { Sample, painted, words_of }
 
 type Few = Int where 1 <= it <= 40
@@ -70,4 +72,50 @@ test "other words, or another number of packets for them, get another id" {
   })
 
   expect Set.of(ids).size == ids.size
+}
+
+// Expects the preview for each count to be what the receiver makes of a random choice of that many.
+fn expect_true_previews(sent: Transmission, seed: u8) {
+  var packets = sent.packets(), inbox = Inbox.new(), rng = random.new(seed)
+  rng.shuffle(edit packets)
+  for at, bytes in packets {
+    inbox.add(packet.decode(bytes) else panic("the packet is intact"))
+    if at + 1 >= sent.label.first_need {
+      expect sent.preview(at + 1) == inbox.choose(none).reconstruct()
+    }
+  }
+}
+
+type Several = Int where 3 <= it <= 14
+
+test "a preview is what the receiver makes of that many packets" (
+  sample: Sample,
+  count: Several,
+  size: SmallSize,
+  percent: WholePercent,
+  has_words: Bool,
+  seed: u8,
+) {
+  attached = words_of(if has_words { "Credit: Al" } else { "" })
+  (allowance, odds) = (Allowance { count, size }, Odds.new(count, F64(percent)))
+  expect_true_previews(prepare(sample.picture(), allowance, odds, attached, count), seed)
+}
+
+test "so it is with room for only a flat gray picture, or for far more than the stream" {
+  allowance = Allowance { count: each(1, 2), size: each(32, 5001) }
+  odds = Odds.new(allowance.count, 0.0)
+  expect_true_previews(prepare(painted(9, 7, :rgb, :noise), allowance, odds), 0)
+}
+
+test "a preview passes over a layer that was measured to be worse, as the receiver does" {
+  sent =
+    prepare(painted(48, 32, :rgb, :scene), Allowance { count: 8, size: 240 }, Odds.new(8, 30.0))
+  var errors = copy sent.manifest.errors
+  errors[1] = errors[0] + 1
+  described = Manifest { ..sent.manifest, errors }
+  start = described.encode()
+  worse = Transmission { ..sent, manifest: described, message: start + sent.message[start.size..] }
+  layers = described.plan.layers
+  expect worse.preview(layers[1].need).picture == worse.preview(layers[0].need).picture
+  expect_true_previews(worse, 0)
 }
