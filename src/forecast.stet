@@ -60,6 +60,12 @@ pub fn words_only(label: Label, arrivals: Size, attached: Words) -> Text {
     + attached.lines()
 }
 
+// The line that follows the sender's table once a preview has been saved.
+pub fn preview_line(described: Manifest, words_need: Size, arrivals: Int) -> Text {
+  used = arrivals.with_noun("packet", "packets")
+  "Preview from {used}: {quality(described, words_need, arrivals)}"
+}
+
 // Returns the picture's quality with this many arrivals.
 pub fn quality(described: Manifest, words_need: Size, arrivals: Int) -> Text {
   claim result == match described.shown_layer(arrivals) {

@@ -71,6 +71,17 @@ test "large counts have commas in the report on words alone, as in a picture's" 
     == "Photograph 0000beef: words only, from 1,500 packets (the picture needs 2,000)\nPlace: Ur"
 }
 
+test "a preview's line has the table's quality, and commas in a large count" {
+  expect preview_line(sample(), 0, 7) == "Preview from 7 packets: 48.13 dB"
+
+  layers = [(1, 20), (1000, 1), (2000, 1)].map(((need, rows)) => Layer { need, rows })
+  chosen = Plan.checked(Allowance { count: 3000, size: 64 }, layers) else panic("it fits")
+  large = Manifest { ..sample(), plan: chosen, errors: [65_025, 100, 0] }
+  expect preview_line(large, 0, 1) == "Preview from 1 packet: 20.00 dB"
+  expect preview_line(large, 0, 1000) == "Preview from 1,000 packets: 48.13 dB"
+  expect preview_line(large, 0, 3000) == "Preview from 3,000 packets: exact"
+}
+
 test percentage {
   1.0      => "100.00%"
   0.999999 => "99.99%"

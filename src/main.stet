@@ -15,9 +15,12 @@ import ./words { Kind, Words }
 
 // Sends a photograph in a fixed allowance of packets, protecting its rough form most strongly.
 type Command =
-  | plan(photo: cli.FileOrDash, Link, Wording)  // show what each number of arrivals would yield
-  | send(photo: cli.FileOrDash, Link, Wording, Destination)  // write the packets to an empty folder
-  | receive(packets: Sources, Output)  // build the best picture from packet files or folders
+  // show what each number of arrivals would yield
+  | plan(photo: cli.FileOrDash, Link, Wording, Preview)
+  // write the packets to an empty folder
+  | send(photo: cli.FileOrDash, Link, Wording, Preview, Destination)
+  // build the best picture from packet files or folders
+  | receive(packets: Sources, Output)
 
 type Sources = List<cli.File> where it.size > 0
 
@@ -35,6 +38,10 @@ data Wording {
   words_in: Count?,       // let any K packets give these words, even with no picture
 }
 
+data Preview {
+  file: cli.File?,  // save the roughest picture that the desk could get
+}
+
 data Destination {
   out: cli.File,  // a new or empty folder for the packets
 }
@@ -48,6 +55,7 @@ type Id = Text where it.size == 8 and it.parse_digits(16) is not none, "has to b
 
 Command is cli.Cli
 Output is cli.Cli { out as "-o --out PICTURE", id as "--id HEX" }
+Preview is cli.Cli { file as "--preview FILE" }
 Destination is cli.Cli { out as "-o --out FOLDER" }
 
 Link is cli.Cli {
@@ -156,9 +164,22 @@ fn checked_words_in(given: Count?, attached: Words, allowance: Allowance) -> Cou
   words_in
 }
 
-// Without a folder, this only prints the table.
-fn send(photo: cli.FileOrDash, link: Link, wording: Wording, folder: Path?) {
-  // It reads only the photograph and the folder, and writes only in the folder, if there is one.
+fn is_photo(path: Path, photo: cli.FileOrDash) -> Bool {
+  photo.path() is some(named) and io.is_same_file(named, path)
+}
+
+// A file that can't be looked up mustn't cost the packets, so that's left to `save_preview`.
+fn Preview.check(self, photo: cli.FileOrDash) {
+  file = @file else return
+  is_taken = is_photo(file.path(), photo) catch _ { false }
+  if is_taken {
+    fail Failure.bad_input("{file.text()}: --preview is the photograph")
+  }
+}
+
+// Without a folder, this writes no packets.
+fn send(photo: cli.FileOrDash, link: Link, wording: Wording, preview: Preview, folder: Path?) {
+  // It looks only at the photograph, the folder and the preview, and writes only the last two.
   claim never uses files except [
     io.reader_or_stdin,
     io.Reader.read_all,
@@ -167,6 +188,10 @@ fn send(photo: cli.FileOrDash, link: Link, wording: Wording, folder: Path?) {
     io.list_names,
     io.save,
     io.sync_tree,
+    io.is_same_file,
+    io.stat,
+    io.read,
+    io.save_with,
   ]
   claim before io.reader_or_stdin(path) { identical(path, photo.path()) }
   claim before io.make_folders(path, _) { folder is some(out) and identical(path, out) }
@@ -214,22 +239,53 @@ fn send(photo: cli.FileOrDash, link: Link, wording: Wording, folder: Path?) {
       and words_need == prepared.label.words_need
   }
 
+  preview.check(photo)
   odds = Odds.new(link.packets, link.loss)
   allowance = Allowance { count: link.packets, size: link.size }
   (original, comments) = read_photo(photo)
   attached = wording.words(comments)
   words_in = checked_words_in(wording.words_in, attached, allowance)
   transmission = sender.prepare(original, allowance, odds, attached, words_in)
+  arrivals = transmission.label.first_need
   if folder is some(named) {
     write_packets(transmission, named) catch e {
       fail Failure.write_failed("couldn't write the packets: {e}")
     }
   }
 
+  // Printing to a closed pipe ends the program, so the table has to wait for the preview.
+  file = preview.file else return print_table(transmission, odds)
+  save_preview(transmission.preview(arrivals), file, photo) catch failure {
+    print_table(transmission, odds)
+    fail failure
+  }
+
+  print_table(transmission, odds)
+  Console.print(
+    forecast.preview_line(transmission.manifest, transmission.label.words_need, arrivals)
+  )
+}
+
+fn print_table(transmission: Transmission, odds: Odds) {
   (label, described) = (transmission.label, transmission.manifest)
   Console.print(forecast.title(label.id, described, transmission.words))
   Console.print(forecast.with_odds(described, label.words_need, odds).trim_end())
 }
+
+// This looks at the file as it is once the packets are written. It may be one of them, or lead to
+// the photograph through a folder that has just been made.
+fn save_preview(reception: Reception, file: cli.File, photo: cli.FileOrDash) {
+  path = file.path()
+  {
+    if is_photo(path, photo) { fail no_preview("{file.text()} is the photograph") }
+    if is_packet(path) { fail no_preview("{file.text()} is a packet") }
+    save_picture(reception, path)
+  } catch io.Error(e) {
+    fail no_preview("{e}")
+  }
+}
+
+fn no_preview(why: Str) -> Failure { :write_failed("the preview wasn't saved: {why}") }
 
 // Whatever is in the folder will be sent, so anything that's already there would break the
 // allowance.
@@ -630,11 +686,14 @@ fn run(command: Command) -> u8 {
   // Each command gets the places that the command line names, and `plan` gets no folder to write
   // in.
   claim never uses files except [send, receive]
-  claim before send(photo, _, _, folder) {
+  claim before send(photo, _, _, preview, folder) {
     match command {
-      :plan(named, _, _) => identical(photo, named) and folder is none
-      :send(named, _, _, destination) =>
-        identical(photo, named) and folder is some(out) and identical(out, destination.out.path())
+      :plan(named, _, _, asked) =>
+        identical(photo, named) and identical(preview, asked) and folder is none
+      :send(named, _, _, asked, destination) => identical(photo, named)
+        and identical(preview, asked)
+        and folder is some(out)
+        and identical(out, destination.out.path())
       :receive(_, _) => false
     }
   }
@@ -644,8 +703,9 @@ fn run(command: Command) -> u8 {
   }
 
   match command {
-    :plan(photo, link, wording) => send(photo, link, wording, none)
-    :send(photo, link, wording, destination) => send(photo, link, wording, destination.out.path())
+    :plan(photo, link, wording, preview) => send(photo, link, wording, preview, none)
+    :send(photo, link, wording, preview, destination) =>
+      send(photo, link, wording, preview, destination.out.path())
     :receive(sources, output) => return receive(sources, output)
   }
 

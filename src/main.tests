@@ -30,6 +30,12 @@ fn make_link(target: Str, at: Str) {
   })
 }
 
+fn exists(path: Str) -> Bool {
+  main_host().edit_disk(disk => {
+    with Fs, Disk, FileInfo, FileControl = edit disk { io.exists(system.any_path(path)) }
+  })
+}
+
 fn refusal(exit_code: u8, message: Str) -> CommandResult {
   CommandResult { exit_code, stderr: "onepass: {message}\n" }
 }
@@ -662,9 +668,7 @@ fn expect_refusal(options: Str, message: Str) {
     expect run_command("{command} one.pgm -l 10 {options}") == refusal(2, message)
   }
 
-  expect not main_host().edit_disk(disk => {
-    with Fs, Disk, FileInfo, FileControl = edit disk { io.exists("refused") }
-  })
+  expect not exists("refused")
 }
 
 test "a bad text or date is refused by its option's name" with scenarios {
@@ -925,4 +929,150 @@ test "plan writes nothing, send only in its --out, and words alone nothing" with
     expect files_changed_by("receive c/00001.pkt -o got").is_empty()
     expect files_changed_by("receive c -o got") == ["got"]
   })
+}
+
+const face_file = "P5\n16 12\n255\n"
+  + "BBDECCGFFFIIJHIIDBBDCFDGHIIJJIJIBCFDFGGHIyIJIJIKCECEFGEqwwquHLJJ"
+  + "EFGDEEvyuxtxsILJCDDFHHytrpuuuKMNGGEGIstvtxtxupNMDHFFHJuuytwpyKKN"
+  + "GHHHHIruuyttvKLMGGHHIIKqqyuuLOMMHGJIIHIJLyLMNLONIIIKJLKMMKNMMMPQ"
+
+const face = "face.pgm -n 8 -s 48 -l 30"
+const face_table = """
+  Photograph 57629086: 16 x 12, gray, in 8 packets of 48 bytes
+  Arrivals  Layer  Picture bytes  Repair bytes     Quality  This or better
+       0-1                                      no picture
+       2-3      1             14           120    28.10 dB          99.44%
+       4-8      2             48            48    37.92 dB          90.90%
+
+  """
+
+fn with_face(scene: fn()) {
+  scenarios.run(main, autostart: false, () => {
+    write_file("face.pgm", face_file)
+    write_file("one.pgm", one_file)
+    scene()
+  })
+}
+
+fn packets_in(folder: Str) -> List<List<u8>> {
+  List.filled_by(8, number => packet_at("{folder}/0000{number}.pkt"))
+}
+
+test "a preview is the roughest picture, and replaces an earlier one" with scenarios {
+  with_face(() => {
+    expect run_command("plan one.pgm -n 4 -s 100 -l 10 --preview look.pgm")
+      == CommandResult { stdout: sender_table(one_id) + "Preview from 1 packet: exact\n" }
+    expect read_file("look.pgm") == one_file
+
+    shown = CommandResult { stdout: face_table + "Preview from 2 packets: 28.10 dB\n" }
+    expect run_command("plan {face} --preview look.pgm") == shown
+    expect run_command("plan - -n 8 -s 48 -l 30 --preview piped.pgm", input: face_file) == shown
+    expect run_command("send {face} -o a --preview sent.pgm") == shown
+    expect run_command("receive a/00002.pkt a/00007.pkt -o desk.pgm").exit_code == 0
+    for name in ["look.pgm", "piped.pgm", "sent.pgm"] {
+      expect read_file_bytes(name) == read_file_bytes("desk.pgm")
+    }
+  })
+}
+
+test "a preview adds just its own file, and may be among the folders that send makes"
+    with scenarios {
+  with_face(() => {
+    options = "one.pgm -n 2 -s 48 -l 0 --preview"
+    expect files_changed_by("plan {options} look") == ["look"]
+    expect files_changed_by("send {options} a/look -o a/b")
+      == ["a/b/00000.pkt", "a/b/00001.pkt", "a/look"]
+    expect files_changed_by("send {options} c/look -o c")
+      == ["c/00000.pkt", "c/00001.pkt", "c/look"]
+  })
+}
+
+test "a preview at the photograph is refused, by any spelling or link" with scenarios {
+  (photo, file) = each(
+    ("face.pgm", "face.pgm"),
+    ("face.pgm", "./face.pgm"),
+    ("face.pgm", "link"),
+    ("link", "face.pgm"),
+  )
+  with_face(() => {
+    make_link("face.pgm", "link")
+    for command in ["send -o b", "plan"] {
+      expect run_command("{command} {photo} -n 8 -s 48 -l 30 --preview {file}")
+        == refusal(2, "{file}: --preview is the photograph")
+    }
+
+    expect read_file("face.pgm") == face_file and not exists("b")
+  })
+}
+
+// What `plan` and `send` give for the face if its preview can't be saved.
+fn preview_not_saved(why: Str) -> CommandResult {
+  CommandResult { ..refusal(3, "the preview wasn't saved: {why}"), stdout: face_table }
+}
+
+test "a preview that can't be saved costs neither the packets nor the table" with scenarios {
+  (file, why) = each(
+    ("missing/look.pgm", "\"missing/look.pgm\": no such file or folder"),
+    ("a", "\"a\": it's a folder"),
+    ("loop", "\"loop\": the path or the operation is invalid"),
+    ("denied", "\"denied\": access is denied"),
+    ("a/00003.pkt", "a/00003.pkt is a packet"),
+    ("link", "link is a packet"),
+  )
+  with_face(() => {
+    expect run_command("send {face} -o a") == CommandResult { stdout: face_table }
+    sent = packets_in("a")
+    make_link("loop", "loop")
+    make_link("a/00003.pkt", "link")
+    write_file("denied", "old")
+    main_host().edit_disk(disk => { disk.denied = ["denied"] })
+    for command in ["send -o c", "plan"] {
+      expect run_command("{command} {face} --preview {file}") == preview_not_saved(why)
+    }
+
+    expect packets_in("a") == sent and packets_in("c") == sent and not exists("missing")
+  })
+}
+
+test "a preview spares a packet or the photograph that its name only leads to after sending"
+    with scenarios {
+  (file, what) = each(("c/00003.pkt", "a packet"), ("c/../face.pgm", "the photograph"))
+  with_face(() => {
+    _ = run_command("send {face} -o a")
+    expect run_command("send {face} -o c --preview {file}") == preview_not_saved("{file} is {what}")
+    expect packets_in("c") == packets_in("a") and read_file("face.pgm") == face_file
+  })
+}
+
+test "there's no preview if the packets weren't written" with scenarios {
+  with_face(() => {
+    write_file("c/old", "")
+    expect run_command("send {face} -o c --preview look.pgm")
+      == refusal(3, "couldn't write the packets: \"c\": the folder isn't empty")
+    expect not exists("look.pgm")
+  })
+}
+
+test "whichever disk call fails, a preview spares the photograph and the packets" with scenarios {
+  file = each("./face.pgm", "a/00000.pkt")
+  with_face(() => {
+    _ = run_command("send {face} -o a")
+    sent = packets_in("a")
+    with_each_failing_call("plan {face} --preview {file}", () => {
+      expect read_file("face.pgm") == face_file and packets_in("a") == sent
+    })
+  })
+}
+
+test "whatever fails, the preview is the old one or the new one" with scenarios {
+  with_face(() => {
+    write_file("look.pgm", "an earlier preview")
+    check_all_or_nothing("plan {face} --preview look.pgm")
+  })
+}
+
+test "two runs can save a preview under one name at once" with scenarios {
+  with_face(
+    () => check_concurrent("plan {face} --preview look", "plan one.pgm -n 4 -l 10 --preview look")
+  )
 }
