@@ -39,7 +39,8 @@ data Wording {
 }
 
 data Preview {
-  file: cli.File?,  // save the roughest picture that the desk could get
+  file: cli.File?,   // save the roughest picture that the desk could get
+  arrivals: Count?,  // preview the picture from K packets instead
 }
 
 data Destination {
@@ -55,7 +56,7 @@ type Id = Text where it.size == 8 and it.parse_digits(16) is not none, "has to b
 
 Command is cli.Cli
 Output is cli.Cli { out as "-o --out PICTURE", id as "--id HEX" }
-Preview is cli.Cli { file as "--preview FILE" }
+Preview is cli.Cli { file as "--preview FILE", arrivals as "--arrivals K" }
 Destination is cli.Cli { out as "-o --out FOLDER" }
 
 Link is cli.Cli {
@@ -168,13 +169,34 @@ fn is_photo(path: Path, photo: cli.FileOrDash) -> Bool {
   photo.path() is some(named) and io.is_same_file(named, path)
 }
 
-// A file that can't be looked up mustn't cost the packets, so that's left to `save_preview`.
-fn Preview.check(self, photo: cli.FileOrDash) {
-  file = @file else return
+// Refuses what can be known before there's a plan.
+fn Preview.check(self, photo: cli.FileOrDash, packets: Count) {
+  file = @file else {
+    if @arrivals is none { return }
+    fail Failure.bad_input("--arrivals needs --preview")
+  }
+
+  if @arrivals is some(count) and count > packets {
+    fail Failure.bad_input("--arrivals has to be from 1 to the number of packets")
+  }
+
+  // A file that can't be looked up mustn't cost the packets, so that's left to `save_preview`.
   is_taken = is_photo(file.path(), photo) catch _ { false }
   if is_taken {
     fail Failure.bad_input("{file.text()}: --preview is the photograph")
   }
+}
+
+// Returns how many packets the preview is from, if the picture needs `first_need`.
+fn Preview.count(self, first_need: Count) -> Count {
+  count = @arrivals else first_need
+  if count < first_need {
+    fail Failure.bad_input(
+      "--arrivals is too few: the picture needs {first_need.with_noun("packet", "packets")}"
+    )
+  }
+
+  count
 }
 
 // Without a folder, this writes no packets.
@@ -239,14 +261,14 @@ fn send(photo: cli.FileOrDash, link: Link, wording: Wording, preview: Preview, f
       and words_need == prepared.label.words_need
   }
 
-  preview.check(photo)
+  preview.check(photo, link.packets)
   odds = Odds.new(link.packets, link.loss)
   allowance = Allowance { count: link.packets, size: link.size }
   (original, comments) = read_photo(photo)
   attached = wording.words(comments)
   words_in = checked_words_in(wording.words_in, attached, allowance)
   transmission = sender.prepare(original, allowance, odds, attached, words_in)
-  arrivals = transmission.label.first_need
+  arrivals = preview.count(transmission.label.first_need)
   if folder is some(named) {
     write_packets(transmission, named) catch e {
       fail Failure.write_failed("couldn't write the packets: {e}")
