@@ -44,3 +44,27 @@ place=$(printf '\364\217\273\243')
 # Without words, the table and the packets are those of the program from before there were words.
 "$PROGRAM" send photo.pgm --out plain --packets 30 --size 101 --loss 20 > sent
 [ "$(cat sent plain/* | cksum)" = '3669449978 3515' ]
+
+# A preview never replaces the photograph, whatever it's called.
+cp photo.pgm original
+ln photo.pgm hard
+ln -s photo.pgm soft
+for file in hard soft "$PWD/photo.pgm" plain/../photo.pgm; do
+  code=0
+  "$PROGRAM" send photo.pgm -o refused -n 4 -l 10 --preview "$file" 2> warnings || code=$?
+  [ "$code" -eq 2 ]
+  [ ! -e refused ]
+  grep -qF -e '--preview is the photograph' warnings
+done
+
+# Nor does it wait on a named pipe, or reach the photograph or a packet by way of a new folder.
+for file in packets/pipe missing/../photo.pgm new/../photo.pgm new/00000.pkt; do
+  code=0
+  "$PROGRAM" send photo.pgm -o new -n 30 -s 101 -l 20 --preview "$file" > table 2> warnings || code=$?
+  [ "$code" -eq 3 ]
+  grep -qF "the preview wasn't saved" warnings
+  cmp sent table
+  diff -r plain new
+  rm -r new
+done
+cmp original photo.pgm

@@ -81,15 +81,18 @@ def receive_some(names, count, picture):
         shutil.rmtree("arrived")
 
 
+def send_options(packets, size, words, words_in):
+    options = [f"--{heading.lower()}={text}" for heading, text in words.items()]
+    options += [f"--words-in={words_in}"] if words_in else []
+    return options + ["--packets", packets, "--size", size, "--loss", 10]
+
+
 def trial(photo, packets, size, every_layer=False, words={}, words_in=None):
     """Sends a photograph, and measures the saved pictures against its table.
 
     It tries the first, middle and last layers, or every one, and returns how many it tried.
     """
-    options = [f"--{heading.lower()}={text}" for heading, text in words.items()]
-    options += [f"--words-in={words_in}"] if words_in else []
-    options += ["--packets", packets, "--size", size, "--loss", 10]
-    table = run("send", photo, "--out", "sent", *options)
+    table = run("send", photo, "--out", "sent", *send_options(packets, size, words, words_in))
     lines = [f"{heading}: {text}" for heading, text in words.items()]
     assert table[1 : 1 + len(lines)] == lines
     names = sorted(os.listdir("sent"))
@@ -129,3 +132,26 @@ def trial(photo, packets, size, every_layer=False, words={}, words_in=None):
 
     shutil.rmtree("sent")
     return len(layers)
+
+
+def preview_trial(photo, packets, size, words={}, words_in=None):
+    """Compares the previews from the fewest packets and from all with what `receive` saves."""
+    options = send_options(packets, size, words, words_in)
+    table = run("send", photo, "--out", "sent", *options)
+    names = sorted(os.listdir("sent"))
+    first_row = next(line for line in table[2 + len(words) :] if "dB" in line or "exact" in line)
+    first_need = int(first_row.split()[0].split("-")[0])
+    for count, command in [
+        (first_need, ["plan"]),
+        (packets, ["send", "--out", "again", "--arrivals", packets]),
+    ]:
+        shown = run(*command, photo, "--preview", "look.ppm", *options)
+        quality = receive_some(names, count, "desk.ppm")
+        assert shown == table + [f"Preview from {count:,} packet{'s' * (count > 1)}: {quality}"]
+        filecmp.clear_cache()
+        assert filecmp.cmp("look.ppm", "desk.ppm", shallow=False)
+
+    assert sorted(os.listdir("again")) == names
+    assert filecmp.cmpfiles("sent", "again", names, shallow=False)[0] == names
+    shutil.rmtree("sent")
+    shutil.rmtree("again")
