@@ -78,3 +78,21 @@ pub proof fn same_count_same_picture(sent: Transmission, a: Arrivals, b: Arrival
   draws_what_the_table_shows(sent, a)
   draws_what_the_table_shows(sent, b)
 }
+
+// A preview has the picture and the words that the editor gets from any that many packets.
+pub proof fn preview_is_what_arrives(sent: Transmission, arrivals: Arrivals) {
+  require sent.is_whole(), arrivals.label == sent.label, arrivals.count() >= sent.label.first_need
+
+  claim if sent.payloads() returns spread
+      and arrivals.repaired() returns repaired
+      and repaired.restores(spread, sent.manifest.plan, arrivals.count())
+      and sent.word_shares() returns shares
+      and arrivals.repaired_words() returns restored
+      and restored == shares
+      and arrivals.reconstruct() returns reception
+      and sent.preview(arrivals.count()) returns preview {
+    preview == reception
+  }
+
+  draws_what_the_table_shows(sent, arrivals)
+}

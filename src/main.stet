@@ -169,8 +169,16 @@ fn is_photo(path: Path, photo: cli.FileOrDash) -> Bool {
   photo.path() is some(named) and io.is_same_file(named, path)
 }
 
+spec fn Preview.is_at(self, path: Path) -> Bool {
+  @file is some(file) and identical(path, file.path())
+}
+
 // Refuses what can be known before there's a plan.
 fn Preview.check(self, photo: cli.FileOrDash, packets: Count) {
+  // It refuses nothing but a count that's out of place or range, and the photograph itself.
+  claim fails
+    == ((@arrivals is some(count) and (@file is none or count > packets)) or is_photo returned true)
+
   file = @file else {
     if @arrivals is none { return }
     fail Failure.bad_input("--arrivals needs --preview")
@@ -189,6 +197,12 @@ fn Preview.check(self, photo: cli.FileOrDash, packets: Count) {
 
 // Returns how many packets the preview is from, if the picture needs `first_need`.
 fn Preview.count(self, first_need: Count) -> Count {
+  claim if (@arrivals else first_need) < first_need {
+    fails :bad_input(_)
+  } else {
+    succeeds and result == (@arrivals else first_need)
+  }
+
   count = @arrivals else first_need
   if count < first_need {
     fail Failure.bad_input(
@@ -224,6 +238,14 @@ fn send(photo: cli.FileOrDash, link: Link, wording: Wording, preview: Preview, f
     folder is some(out) and any name: Text { identical(path, entry_path(out, name)) }
   }
 
+  claim before io.is_same_file(named, path) {
+    identical(photo.path(), some(named)) and preview.is_at(path)
+  }
+
+  claim before io.stat(path) { preview.is_at(path) or identical(photo.path(), some(path)) }
+  claim before io.read(path, _) { preview.is_at(path) }
+  claim before io.save_with(path, _, _) { preview.is_at(path) }
+
   // No more packets are written than the user allowed, and each has the size that they gave.
   claim io.save.calls.size <= link.packets
   claim before io.save(_, bytes, _) { bytes.size == link.size }
@@ -243,8 +265,15 @@ fn send(photo: cli.FileOrDash, link: Link, wording: Wording, preview: Preview, f
       and words_in == (wording.words_in else link.packets)
   }
 
+  // Nor has the preview any part in the rest of what the packets and the table are made from.
+  claim before sender.prepare(_, allowance, odds, _, _) {
+    allowance == Allowance { count: link.packets, size: link.size }
+      and last Odds.new returned estimated
+      and identical(odds, estimated)
+  }
+
   // A refusal writes nothing.
-  claim if fails :bad_input(_) { write_packets never called }
+  claim if fails :bad_input(_) { write_packets never called and save_picture never called }
 
   // The table is that of the packets that were written.
   claim before write_packets(written, _) {
@@ -260,6 +289,43 @@ fn send(photo: cli.FileOrDash, link: Link, wording: Wording, preview: Preview, f
       and described == prepared.manifest
       and words_need == prepared.label.words_need
   }
+
+  // The preview is of this transmission, from as many packets as were asked for, or the fewest.
+  claim before save_picture(saved, _) {
+    last sender.prepare returned prepared
+      and last Transmission.preview(sent, count) returned drawn
+      and identical(sent, prepared)
+      and count == (preview.arrivals else prepared.label.first_need)
+      and prepared.label.first_need <= count <= link.packets
+      and saved == drawn
+  }
+
+  claim before netpbm.header(shape, comments) {
+    last Transmission.preview returned drawn
+      and shape == drawn.picture.shape
+      and comments == drawn.words
+  }
+
+  // It never replaces a packet or the photograph, which it looks for once every packet is written.
+  claim before save_preview(_, _, _) { folder is none or write_packets returned _ }
+  claim before io.save_with(path, _, _) {
+    last is_packet(path) returned false
+      and if photo.path() is some(named) { last io.is_same_file(named, path) returned false }
+  }
+
+  // Its line is only for a preview that was saved, and the table is printed even if it wasn't.
+  claim if succeeds and preview.file is not none { forecast.preview_line called }
+  claim before forecast.preview_line(described, words_need, count) {
+    save_picture returned _
+      and print_table called
+      and last Transmission.preview(sent, drawn_from) returned _
+      and described == sent.manifest
+      and words_need == sent.label.words_need
+      and count == drawn_from
+  }
+
+  claim after save_preview(_, _, _) failed _ { print_table called }
+  claim save_preview never called or succeeds or fails :write_failed(_)
 
   preview.check(photo, link.packets)
   odds = Odds.new(link.packets, link.loss)

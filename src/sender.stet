@@ -118,6 +118,10 @@ pub fn Transmission.packets(self) -> List<List<u8>> {
 pub fn Transmission.preview(self, arrivals: Int) -> Reception {
   require arrivals >= @label.first_need
 
+  claim result.manifest == @manifest and result.words == @words
+  claim @manifest.shown_layer(arrivals) is some(layer)
+    and result.picture == stream.decode(@manifest.shape, @manifest.stream_up_to(layer, @message))
+
   shown = @manifest.shown_layer(arrivals) else panic("that's enough for the first layer")
   layers = @manifest.plan.layers
   (start, size) = (plan.manifest_size(layers.size), plan.stream_sizes(layers)[shown])
