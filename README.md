@@ -76,13 +76,27 @@ what's saved nor the exit code.
 The same picture with other words is another photograph, with its own id. A receiver from before
 there were words counts packets that have them as damaged, so it never saves a picture without them.
 
+### Previews
+`plan` and `send` take `--preview FILE`, which saves the roughest picture that the desk could get, byte
+for byte as `receive` would save it. With `--arrivals K`, it's the picture from K packets. It replaces
+an earlier preview, and changes neither the id, the table nor the packets. A line follows the table.
+
+    ./onepass plan photo.ppm -n 40 -s 200 -l 15 --preview look.ppm --arrivals 24
+
+    Preview from 24 packets: 28.23 dB
+
+Nothing is written if K is too few for a picture or more than the packets, or if FILE is the
+photograph that you named. `send` saves the preview last. If that fails, as it does if FILE is a packet
+or its folder is missing, the packets stay, the table is printed without the line, and the exit code
+is 3. Keep FILE out of `--out`, or your link may send it with the packets.
+
 ### Exit codes and limits
 | Exit code | Meaning |
 |-|-|
 | 0 | It succeeded, and for `receive` the picture is at `--out` |
 | 1 | The packets give no picture |
 | 2 | An option or an input is bad, or the words don't fit |
-| 3 | The packets or the picture couldn't be written, or one of several photographs wasn't saved |
+| 3 | The packets, the preview or the picture couldn't be written, or one of several photographs wasn't saved |
 | 4 | Several photographs were all saved, each under its own name |
 
 The format carries up to 65,535 packets of 32 to 65,535 bytes, of which 16 are overhead, or 20 with
@@ -164,12 +178,20 @@ panic, this list is about runs that don't.
 - **Words alone.** The list of photographs to report has exactly those that `--id` allows with enough
   packets for words but not for a picture, in order of id. It's gone through however the pictures end,
   after every save, and a report has its own photograph's count and words. Printing is only tested.
-- **The files.** `plan` writes nothing, and reads only the photograph. `send` also lists its `--out`,
-  and writes only there, apart from making that folder and any above it. `receive` looks only at the
-  places that it's given, the names directly inside them, `--out` and the pictures' names, which are
-  in the same folder. It writes only at those last two. This is about the names that are passed to
-  Stet's file calls. That a name inside a folder can't lead out of it, and where links lead, are only
-  tested. The limits in package.stet can't say this, so it's `stet prove` that keeps it true.
+- **The preview, if the repair code gives back the bytes that were sent.** It has the picture and the
+  words that the receiver draws from any that many packets, and its line is made for that count. Both
+  are saved by one function, whose file format is only tested, as is the line's wording.
+- **Saving the preview.** The packets and the table are made from the photograph and the other options
+  alone. `send` only tries the preview once it has written every packet, and neither command saves it
+  without first finding that FILE is no packet and isn't the named photograph. How they find that is
+  only tested. The table is printed even if the preview fails, and the line only if it was saved.
+- **The files.** `plan` looks only at the photograph and `--preview`, and writes only at `--preview`.
+  `send` also lists its `--out` and writes there, and makes that folder and any above it. `receive`
+  looks only at the places that it's given, the names directly inside them, `--out` and the pictures'
+  names, which are in the same folder. It writes only at those last two. This is about the names that
+  are passed to Stet's file calls. That a name inside a folder can't lead out of it, and where links
+  lead, are only tested. The limits in package.stet can't say this, so it's `stet prove` that keeps it
+  true.
 - **Saving.** If `receive` exits with 0, it has saved that picture at `--out`. It only ever saves a
   picture there, or under the name that's made from `--out` and that photograph's own id, and never
   without first finding that no packet is there. How it finds that, where links lead, and the picture
@@ -201,6 +223,9 @@ they run, so a slip there is a panic and not a stray read or write.
   the saved pictures themselves, and expect the exact error in the packets and the quality in the
   table. They try both ends of the first, middle and last rows, and of every row for two pictures.
   test/words.py does the same with words, up to the longest, and tries one packet short of their row.
+- A preview's file is the one that `receive` saves, and the table and the packets are those of a run
+  without it. That's tried at every count of small allowances, and by test/preview.py at both ends of
+  large ones.
 - Each of several photographs gives the picture that it would alone, and the report that `--id` prints.
   That's tried on generated mixes of sound, undrawable and contradicted ones.
   A script tries one photograph among the stray packets of 200 others.
@@ -213,4 +238,4 @@ they run, so a slip there is a panic and not a stray read or write.
   3,000 packets at 90% loss, it was six times that of the plan for 95%.
 
 slow/largest.py runs the largest picture, and separately the largest allowance, with the longest words
-and without. Each takes up to 20 s and 9 GB. The two haven't been tried together.
+and without, and with previews. Each takes up to 20 s and 9 GB. The two haven't been tried together.
