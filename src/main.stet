@@ -343,7 +343,7 @@ fn send(photo: cli.FileOrDash, link: Link, wording: Wording, preview: Preview, f
 
   // Printing to a closed pipe ends the program, so the table has to wait for the preview.
   file = preview.file else return print_table(transmission, odds)
-  save_preview(transmission.preview(arrivals), file, photo) catch failure {
+  save_preview(transmission.preview(arrivals), file.path(), photo) catch failure {
     print_table(transmission, odds)
     fail failure
   }
@@ -362,11 +362,10 @@ fn print_table(transmission: Transmission, odds: Odds) {
 
 // This looks at the file as it is once the packets are written. It may be one of them, or lead to
 // the photograph through a folder that has just been made.
-fn save_preview(reception: Reception, file: cli.File, photo: cli.FileOrDash) {
-  path = file.path()
+fn save_preview(reception: Reception, path: Path, photo: cli.FileOrDash) {
   {
-    if is_photo(path, photo) { fail no_preview("{file.text()} is the photograph") }
-    if is_packet(path) { fail no_preview("{file.text()} is a packet") }
+    if is_photo(path, photo) { fail no_preview("{path.display()} is the photograph") }
+    if is_packet(path) { fail no_preview("{path.display()} is a packet") }
     save_picture(reception, path)
   } catch io.Error(e) {
     fail no_preview("{e}")
