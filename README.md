@@ -141,69 +141,80 @@ or two photographs whose 32-bit ids are equal.
 | The receiver repairs what it can, and draws the layer that measured best | receiver |
 
 ## What's proved
-Two parts have no proof that they're right: the repair code's algebra, and the picture coder. The
-proofs stop there, and say what follows if those work. Except where it says that something can't
-panic, this list is about runs that don't.
+The rules below share these limits.
+- The picture coder and the repair code have no proof that they're right. Nor does the measuring of
+  each layer's error, or the reading and writing of picture files. All of those are only tested.
+- So are reading the command line, printing, and passing each command's result on as its exit code.
+  The proofs are about what goes into a table or a report, and not about how it's worded.
+- Except where a rule says that something can't panic, it's about runs that don't.
 
+**Sending**
 - **The allowance.** `send` never writes more packets than you allowed, and each has the size that you
   gave, with words or without. If it succeeds, it has saved and synced every one. They're all intact,
-  and each has its own number. That each goes to a file of its own is only tested.
+  and each has its own number. That each goes to a file of its own, in a folder that was empty, is
+  only tested.
 - **The plan.** Each layer needs fewer packets than the next, and the layers fit in a packet beside
-  any words. The search always ends on such a plan, and can't panic. How soon it ends is only tested.
+  any words. The search always ends on such a plan, and can't panic. How soon it ends, and how good
+  the plan is, are only tested.
+- **The words.** They're the options' bytes, or else what was read from the comments, and are never
+  shortened. They need as many packets as `--words-in` or the first layer, whichever is fewer. They're
+  only refused for room if no number up to `--words-in` fits, and a refusal writes nothing. Which
+  option is which, and reading the comments, are only tested.
+- **The table.** Its ranges cover every number of arrivals once. For each number in a row, the quality
+  comes from the measured error of the layer that the receiver draws, and is `exact` only if that's 0.
+  Below the first layer, it's `words only` for just the numbers that give the words. The decibels and
+  the other columns are only tested.
+- **Saving a preview.** The packets and the table are made from the photograph and the other options
+  alone. `send` only tries the preview once it has written every packet. The table follows even if
+  that fails, and the preview's line only if it was saved. Neither command saves it without first
+  finding that FILE is neither a packet nor the photograph that you named, though how they find that
+  is only tested. Any other file at FILE is replaced, even a photograph that came in through `-`.
+
+**Receiving**
+- **Packets.** One reads back as it was written, and no other bytes are accepted as one. Parsing a
+  packet, the words, the list of layers or a picture file can't panic.
 - **The count.** Every packet that's read and has a right header and checksum is taken in, and no
-  other. A photograph's count is how many of its numbers arrived and weren't contradicted. Order,
-  repeats and other photographs' packets don't change it, and only a contradiction lowers it. Finding
-  and reading the files is only tested.
-- **The photograph.** It's built only from packets with its own id, allowance and needs. One is
-  chosen for `--out` exactly when it's the only one, of those that `--id` allows, that has enough
-  packets. That different photographs get different ids is only likely.
+  other. A photograph's count is how many of its packet numbers arrived without a conflict. Order,
+  repeats and other photographs' packets don't change it, and only a conflict lowers it. Finding and
+  reading the files is only tested.
+- **More packets.** A higher count never loses the picture, or chooses a layer that was measured to be
+  worse. "When one more packet can hurt" has the exceptions.
+- **No mixing.** A picture and its words come only from packets whose headers agree on the id and all
+  else but the packet's number. That different photographs get different ids is only likely.
+- **One photograph.** It's chosen for `--out` exactly when it's the only one, of those that `--id`
+  allows, that has enough packets. If `receive` exits with 0, it has saved that picture there.
 - **Several photographs.** Without `--id`, once `--out` has been looked up, `receive` tries to save each
   one that has enough packets and an id of its own, whatever becomes of the others. It never saves
   one whose id is shared. It exits with 3 or 4, and with 4 only if it saved them all. That a try only
   fails for a good reason is only tested, as are the spelling of the names and the order of the reports.
-- **Conflicts.** The list of photographs to warn of has each one that has conflicting packets and that
-  `--id` allows, once, and no other. Printing the warnings is only tested.
-- **The picture, if the repair code gives back the bytes that were sent.** The receiver then reads the
-  sender's own list of layers, and decodes exactly the sender's stream, up to the end of the layer for
-  that count. So equal counts give the same picture. This includes the proofs that the list reads back,
-  and that gathering a message undoes spreading it.
-- **The words that are sent.** They're the options' bytes, or else what was read from the comments, and
-  are never shortened. They need as many packets as `--words-in` or the first layer, whichever is
-  fewer. They're only refused for room if no number up to `--words-in` fits, and a refusal writes
-  nothing. Which option is which, reading the comments and wording the refusals are only tested.
-- **The words that arrive, if the repair code gives back the bytes that were sent.** Any count from
-  their need up gives exactly the sender's words. A picture is only saved with the words of its own
-  packets. All words that are printed or saved have passed the check that options do. That check's
-  rules, and the lines that words are written in, are only tested.
-- **Words alone.** The list of photographs to report has exactly those that `--id` allows with enough
-  packets for words but not for a picture, in order of id. It's gone through however the pictures end,
-  after every save, and a report has its own photograph's count and words. Printing is only tested.
-- **The preview, if the repair code gives back the bytes that were sent.** It has the picture and the
-  words that the receiver draws from any that many packets, and its line is made for that count. Both
-  are saved by one function, whose file format is only tested, as is the line's wording.
-- **Saving the preview.** The packets and the table are made from the photograph and the other options
-  alone. `send` only tries the preview once it has written every packet, and neither command saves it
-  without first finding that FILE is no packet and isn't the named photograph. How they find that is
-  only tested. The table is printed even if the preview fails, and the line only if it was saved.
-- **The files.** `plan` looks only at the photograph and `--preview`, and writes only at `--preview`.
-  `send` also lists its `--out` and writes there, and makes that folder and any above it. `receive`
-  looks only at the places that it's given, the names directly inside them, `--out` and the pictures'
-  names, which are in the same folder. It writes only at those last two. This is about the names that
-  are passed to Stet's file calls. That a name inside a folder can't lead out of it, and where links
-  lead, are only tested. The limits in package.stet can't say this, so it's `stet prove` that keeps it
-  true.
-- **Saving.** If `receive` exits with 0, it has saved that picture at `--out`. It only ever saves a
-  picture there, or under the name that's made from `--out` and that photograph's own id, and never
-  without first finding that no packet is there. How it finds that, where links lead, and the picture
-  file's format are only tested.
-- **More packets.** A higher count never chooses a layer that was measured to be worse, or no layer.
-  That the measurements are right is only tested. "When one more packet can hurt" has the exceptions.
-- **The table.** Its ranges cover every number of arrivals once. For each number in a row, the quality
-  is worked out from the measured error of the layer that the receiver draws, and is `exact` only if
-  that's 0. Below the first layer, it's `words only` for just the numbers that give the words. The
-  decibels, the other columns and the layout are only tested.
-- **Packets.** One reads back as it was written, and only the bytes that would be written for a packet
-  are accepted as one. Reading a picture file, a packet, the words or the list of layers can't panic.
+- **Saving a picture.** It's only ever saved at `--out`, or under the name that's made from `--out` and
+  its own id, and never without first finding that no packet is there. How that's found is only tested.
+- **Valid words.** All words that are printed or saved have passed the check that options do. That
+  check's rules are only tested.
+- **Words alone.** `receive` lists exactly the photographs that `--id` allows with enough packets for
+  words but not for a picture, in order of id. Their reports come after every save, however the
+  pictures end, and each has its own photograph's count and words. That every one on the list gets a
+  report is only tested.
+- **Conflicts.** `receive` lists each photograph that has conflicting packets and that `--id` allows,
+  once, and no other. That every one on the list gets a warning is only tested.
+
+**From end to end, if the repair code gives back the bytes that were sent**
+- **The picture.** The receiver gets the sender's own list of layers, and draws from exactly the
+  sender's bytes, up to the end of the layer for that count. So equal counts give the same picture.
+- **The words.** Once as many packets as they need have arrived, the receiver gets exactly the
+  sender's words.
+- **The preview.** It has the picture and the words that the receiver gets from that many packets,
+  whichever they are, and its line is for that count. One function saves both files.
+
+**The files that each command touches**
+- `plan` looks only at the photograph and `--preview`, and writes only at `--preview`.
+- `send` also lists its `--out` and writes there, and makes that folder and any above it.
+- `receive` looks only at the places that it's given, the names directly inside them, `--out` and the
+  pictures' names, which are in the same folder as `--out`. It writes only at those last two.
+
+Those three are about the names that are passed to Stet's file calls. That a name inside a folder
+can't lead out of it, and where links lead, are only tested. The limits in package.stet can't say
+this, so it's `stet prove` that keeps it true.
 
 src/counting.stet defines the count, and src/delivery.stet has the claims that span both ends.
 
