@@ -36,6 +36,12 @@ fn exists(path: Str) -> Bool {
   })
 }
 
+// Lists the files in a folder, and in those below it.
+fn names_in(folder: Str) -> List<Text> {
+  paths = main_host().edit_disk(disk => disk.files.keys())
+  paths.filter_map(path => path.strip_prefix("{folder}/").map(name => copy name)).sorted()
+}
+
 fn refusal(exit_code: u8, message: Str) -> CommandResult {
   CommandResult { exit_code, stderr: "onepass: {message}\n" }
 }
@@ -954,6 +960,8 @@ fn with_face(scene: fn()) {
   })
 }
 
+const packet_names: List<Text> = List.filled_by(8, number => "0000{number}.pkt")
+
 fn packets_in(folder: Str) -> List<List<u8>> {
   List.filled_by(8, number => packet_at("{folder}/0000{number}.pkt"))
 }
@@ -1171,5 +1179,25 @@ test "too few arrivals for a picture are refused, even if they give the words" w
     expect run_command("{command} --preview look.pgm --arrivals 1")
       == refusal(2, "--arrivals is too few: the picture needs 2 packets")
     expect read_file("look.pgm") == "an earlier preview" and not exists("b")
+  })
+}
+
+test "a preview inside --out is refused, and one beside it isn't" with scenarios {
+  with_face(() => {
+    expect run_command("send {face} -o d --preview ./d/look.pgm")
+      == refusal(2, "./d/look.pgm: --preview has to be outside --out")
+    expect not exists("d")
+
+    expect run_command("send {face} -o d --preview d/../d.pgm")
+      == CommandResult { stdout: face_table + "Preview from 2 packets: 28.10 dB\n" }
+    expect names_in("d") == packet_names and exists("d.pgm")
+  })
+}
+
+test "one that only leads inside once the folder is made isn't saved" with scenarios {
+  with_face(() => {
+    expect run_command("send {face} -o d --preview d/../d/look.pgm")
+      == preview_not_saved("d/../d/look.pgm has to be outside --out")
+    expect names_in("d") == packet_names
   })
 }
