@@ -4,6 +4,7 @@ import server/scenarios {
   CommandResult, check_all_or_nothing, check_concurrent, main_host, read_file, read_file_bytes,
   remove_file, run_command, write_file,
 }
+import sim
 import unix { FileControl, FileInfo }
 import ./samples { Subject, painted, words_of }
 
@@ -1199,5 +1200,82 @@ test "one that only leads inside once the folder is made isn't saved" with scena
     expect run_command("send {face} -o d --preview d/../d/look.pgm")
       == preview_not_saved("d/../d/look.pgm has to be outside --out")
     expect names_in("d") == packet_names
+  })
+}
+
+// `to_d` is a link to the folder d, and `to_look` and `to_link` lead to a file in it.
+table Step | spelling: Str {
+  here     | "./"
+  up       | "../here/"
+  into_d   | "d/"
+  past_d   | "d/../"
+  other    | "other/"
+  to_d     | "to_d/"
+}
+
+table Last | spelling: Str {
+  look     | "look"
+  d        | "d"
+  dot      | "."
+  to_d     | "to_d"
+  to_look  | "to_look"
+  to_link  | "to_link"
+}
+
+type Steps = List<Step> where it.size <= 2
+
+// Asks the disk itself whether a file that's saved at this path ends up in d. Returns none if no
+// file can be saved there.
+fn lands_in_d(path: Str) -> Bool? {
+  write_file("d/made", "")
+  is_saved = main_host().run_function(() => {
+    io.save(system.any_path(path), "probe") catch _ { return false }
+    true
+  })
+
+  if not is_saved { return none }
+  names_in("d").any(name => read_file_bytes("d/{name}") == "probe".bytes)
+}
+
+test "wherever the preview's path leads, --out gets the packets or nothing" (
+  steps: Steps,
+  last: Last,
+  is_made: Bool,
+) with scenarios {
+  set_time_limit(120s)
+  file = steps.map(step => step.spelling).join("") + last.spelling
+  out = sim.one_of(["d", "./d/", "other/../d", "/here/d"])
+  with_face(() => {
+    write_file("other/kept", "")
+    if is_made {
+      write_file("d/made", "")
+      remove_file("d/made")
+    }
+
+    for (target, at) in [
+      ("d", "to_d"),
+      ("d/look", "to_look"),
+      ("to_look", "to_link"),
+      ("/here/d", "other/to_d"),
+      ("../to_d/look", "other/to_look"),
+      ("../to_link", "other/to_link"),
+    ] {
+      make_link(target, at)
+    }
+
+    exit_code = run_command("send {face} -o {out} --preview {file}").exit_code
+    expect if exit_code == 2 {
+      names_in("d").is_empty() and exists("d") == is_made
+    } else {
+      names_in("d") == packet_names
+    }
+
+    // Only a path that climbs out of a missing folder has to wait for it to be made.
+    is_plain = is_made or not steps.has(:past_d)
+    match lands_in_d(file) {
+      some(true) => expect exit_code == if is_plain { 2 } else { 3 }
+      some(false) => expect exit_code == 0
+      none => expect exit_code is 2 | 3
+    }
   })
 }
