@@ -1,7 +1,6 @@
 # Notes
 
 ## Open questions
-- Should a preview inside `send`'s `--out` be refused? The ticket doesn't list it, so it's saved there. But a link that's given the whole folder would send it too, beyond the allowance.
 - Should a preview be kept from replacing a photograph that comes through `-`? The ticket only protects one that's named, so `plan - --preview a.pgm < a.pgm` replaces a.pgm.
 
 ## Rules that must always hold
@@ -22,6 +21,7 @@
 15. A preview is exactly the file that `receive` saves from that many packets.
 16. Asking for a preview never changes the id, the table or the packets' bytes.
 17. A preview never replaces the photograph that I named. `send` saves it only once all the packets are written, and they stay if it can't be saved.
+18. `send` never leaves anything but its packets in `--out`, apart from a temporary file after a failure or a kill.
 
 ## Other rules
 - "Worse" means a larger sum of squared differences from the photograph's samples, which the table shows as PSNR.
@@ -40,8 +40,9 @@
 - Words that can't fit with any `--words-in` are refused by the names of their options, even if they came from comments.
 - Words that arrive without a picture are printed even if another photograph's picture fails. If `send` would have refused them, standard error says that the photograph's packets don't describe a picture, and the exit code is unchanged.
 - `send` makes any missing folders above `--out`, and puts nothing else in them.
-- A preview replaces any file at `--preview`, unless that's the photograph or an intact packet, or can't be read to find out. A packet there, even one that this `send` has just written, makes it a preview that can't be saved, with exit code 3.
+- A preview replaces any file at `--preview`, unless that's the photograph or an intact packet, or can't be read to find out. A packet there makes it a preview that can't be saved, with exit code 3.
 - `--preview` is the photograph if it's the same file by any spelling or link. If that can't be looked up at first, or only becomes so once `send` has made its folders, the packets are written and the preview isn't, with exit code 3.
+- `--preview` is inside `--out` if that's where the file would be saved, even by a link that leads nowhere yet. A path that climbs out of a folder that isn't there yet, as `d/../d/look.pgm` does, or that can't be looked up at first, is only judged once the packets are written.
 - A link at `--preview` is followed. A preview is saved whole or not at all, as a picture is, through a hidden temporary file in its folder, which a kill may leave behind.
 - Sending the same photograph with the same words and options gives the same packets, so two such passes can be received together. A `--words-in` that changes the packets changes the id too.
 - Another photograph's packets are ignored unless they're enough for a picture or words of their own. Those that only give words still count as "repeated or stray" in a picture's report. Two photographs that share an id are each reported as not saved, and with `--id` the exit code is 1.

@@ -86,9 +86,15 @@ an earlier preview, and changes neither the id, the table nor the packets. A lin
     Preview from 24 packets: 28.23 dB
 
 Nothing is written if K is too few for a picture or more than the packets, or if FILE is the
-photograph that you named. `send` saves the preview last. If that fails, as it does if FILE is a packet
-or its folder is missing, the packets stay, the table is printed without the line, and the exit code
-is 3. Keep FILE out of `--out`, or your link may send it with the packets.
+photograph that you named. Nor is it if FILE is `--out` or inside it, by any spelling or link, since
+the preview would go to the link with the packets.
+
+`send` saves the preview last. If that fails, the packets stay, the table is printed without the line,
+and the exit code is 3. That happens if FILE is a packet, if its folder is missing, or if it only turns
+out to be the photograph or inside `--out` once the folders are made.
+
+`plan` can't tell that a folder is bound for the link, so keep its FILE out of any that is. Nor can
+`send` tell that of any folder but its own `--out`, or of that one where it's mounted a second time.
 
 ### Exit codes and limits
 | Exit code | Meaning |
@@ -167,8 +173,9 @@ The rules below share these limits.
 - **Saving a preview.** The packets and the table are made from the photograph and the other options
   alone. `send` only tries the preview once it has written every packet. The table follows even if
   that fails, and the preview's line only if it was saved. Neither command saves it without first
-  finding that FILE is neither a packet nor the photograph that you named, though how they find that
-  is only tested. Any other file at FILE is replaced, even a photograph that came in through `-`.
+  finding that FILE is neither a packet nor the photograph that you named, and `send` has also found,
+  since making its folders, that FILE is outside `--out`. How they find that is only tested.
+  Any other file at FILE is replaced, even a photograph that came in through `-`.
 
 **Receiving**
 - **Packets.** One reads back as it was written, and no other bytes are accepted as one. Parsing a
@@ -208,7 +215,9 @@ The rules below share these limits.
 
 **The files that each command touches**
 - `plan` looks only at the photograph and `--preview`, and writes only at `--preview`.
-- `send` also lists its `--out` and writes there, and makes that folder and any above it.
+- `send` also lists its `--out` and writes there, and makes that folder and any above it. To see
+  whether the preview is inside, it looks up names and reads links. That those are just the ones on
+  the way to `--out` and `--preview` isn't proved.
 - `receive` looks only at the places that it's given, the names directly inside them, `--out` and the
   pictures' names, which are in the same folder as `--out`. It writes only at those last two.
 

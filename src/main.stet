@@ -1,5 +1,6 @@
 // The command line, and all the reading and writing of files.
 import cli
+import file_details
 import io
 import system
 import ./counting
@@ -169,15 +170,54 @@ fn is_photo(path: Path, photo: cli.FileOrDash) -> Bool {
   photo.path() is some(named) and io.is_same_file(named, path)
 }
 
+// Says whether a file that's saved at the path would be the folder, or inside it. Neither has to
+// exist yet.
+fn is_inside(path: Path, folder: Path) -> Bool {
+  claim never uses files except [io.is_within, io.stat_no_follow, file_details.link_target]
+
+  io.is_within(without_links(path), without_links(folder))
+}
+
+// As many links as Linux follows in one path, before it takes them for a loop.
+const max_links = 40
+
+// Replaces each link in a path by its target. A save follows a link to a name that isn't there yet,
+// but `io.is_within` doesn't.
+fn without_links(path: Path) -> Path {
+  var rest = path.display(), links = 0
+  var done = if rest.starts_with("/") { "/." } else { "." }
+  while not rest.is_empty() {
+    name = copy rest.cut('/').0
+    rest = rest.cut('/').1 else ""
+    if name is "" | "." { continue }
+
+    next = system.any_path("{done}/{name}")
+    if io.stat_no_follow(next)?.kind != :link {
+      done += "/{name}"
+      continue
+    }
+
+    if links == max_links { fail io.error(path, :invalid) }
+    links += 1
+    rest = "{system.decode_file_name(file_details.link_target(next))}/{rest}"
+    if rest.starts_with("/") { done = "/." }
+  }
+
+  system.any_path(done)
+}
+
 spec fn Preview.is_at(self, path: Path) -> Bool {
   @file is some(file) and identical(path, file.path())
 }
 
 // Refuses what can be known before there's a plan.
-fn Preview.check(self, photo: cli.FileOrDash, packets: Count) {
-  // It refuses nothing but a count that's out of place or range, and the photograph itself.
+fn Preview.check(self, photo: cli.FileOrDash, packets: Count, folder: Path?) {
+  // It refuses nothing but a count that's out of place or range, the photograph itself, and a file
+  // that would go to the link.
   claim fails
-    == ((@arrivals is some(count) and (@file is none or count > packets)) or is_photo returned true)
+    == ((@arrivals is some(count) and (@file is none or count > packets))
+      or is_photo returned true
+      or is_inside returned true)
 
   file = @file else {
     if @arrivals is none { return }
@@ -192,6 +232,11 @@ fn Preview.check(self, photo: cli.FileOrDash, packets: Count) {
   is_taken = is_photo(file.path(), photo) catch _ { false }
   if is_taken {
     fail Failure.bad_input("{file.text()}: --preview is the photograph")
+  }
+
+  is_stray = (folder is some(out) and is_inside(file.path(), out)) catch _ { false }
+  if is_stray {
+    fail Failure.bad_input("{file.text()}: --preview has to be outside --out")
   }
 }
 
@@ -225,6 +270,7 @@ fn send(photo: cli.FileOrDash, link: Link, wording: Wording, preview: Preview, f
     io.save,
     io.sync_tree,
     io.is_same_file,
+    is_inside,
     io.stat,
     io.read,
     io.save_with,
@@ -242,6 +288,7 @@ fn send(photo: cli.FileOrDash, link: Link, wording: Wording, preview: Preview, f
     identical(photo.path(), some(named)) and preview.is_at(path)
   }
 
+  claim before is_inside(path, out) { preview.is_at(path) and identical(folder, some(out)) }
   claim before io.stat(path) { preview.is_at(path) or identical(photo.path(), some(path)) }
   claim before io.read(path, _) { preview.is_at(path) }
   claim before io.save_with(path, _, _) { preview.is_at(path) }
@@ -307,10 +354,18 @@ fn send(photo: cli.FileOrDash, link: Link, wording: Wording, preview: Preview, f
   }
 
   // It never replaces a packet or the photograph, which it looks for once every packet is written.
-  claim before save_preview(_, _, _) { folder is none or write_packets returned _ }
+  claim before save_preview(_, _, _, _) { folder is none or write_packets returned _ }
   claim before io.save_with(path, _, _) {
     last is_packet(path) returned false
       and if photo.path() is some(named) { last io.is_same_file(named, path) returned false }
+  }
+
+  // Nor is it ever saved where it would go to the link with the packets.
+  claim before io.save_with(path, _, _) {
+    if folder is some(out) {
+      last is_inside(path, out) returned false
+        and after io.make_folders(_, _) returned _ { is_inside(path, out) returned false }
+    }
   }
 
   // Its line is only for a preview that was saved, and the table is printed even if it wasn't.
@@ -324,10 +379,10 @@ fn send(photo: cli.FileOrDash, link: Link, wording: Wording, preview: Preview, f
       and count == drawn_from
   }
 
-  claim after save_preview(_, _, _) failed _ { print_table called }
+  claim after save_preview(_, _, _, _) failed _ { print_table called }
   claim save_preview never called or succeeds or fails :write_failed(_)
 
-  preview.check(photo, link.packets)
+  preview.check(photo, link.packets, folder)
   odds = Odds.new(link.packets, link.loss)
   allowance = Allowance { count: link.packets, size: link.size }
   (original, comments) = read_photo(photo)
@@ -343,7 +398,7 @@ fn send(photo: cli.FileOrDash, link: Link, wording: Wording, preview: Preview, f
 
   // Printing to a closed pipe ends the program, so the table has to wait for the preview.
   file = preview.file else return print_table(transmission, odds)
-  save_preview(transmission.preview(arrivals), file.path(), photo) catch failure {
+  save_preview(transmission.preview(arrivals), file.path(), photo, folder) catch failure {
     print_table(transmission, odds)
     fail failure
   }
@@ -360,12 +415,16 @@ fn print_table(transmission: Transmission, odds: Odds) {
   Console.print(forecast.with_odds(described, label.words_need, odds).trim_end())
 }
 
-// This looks at the file as it is once the packets are written. It may be one of them, or lead to
-// the photograph through a folder that has just been made.
-fn save_preview(reception: Reception, path: Path, photo: cli.FileOrDash) {
+// This looks at the file as it is once the packets are written. A folder that has just been made
+// may lead it to the photograph, to a packet or into --out.
+fn save_preview(reception: Reception, path: Path, photo: cli.FileOrDash, folder: Path?) {
   {
     if is_photo(path, photo) { fail no_preview("{path.display()} is the photograph") }
     if is_packet(path) { fail no_preview("{path.display()} is a packet") }
+    if folder is some(out) and is_inside(path, out) {
+      fail no_preview("{path.display()} has to be outside --out")
+    }
+
     save_picture(reception, path)
   } catch io.Error(e) {
     fail no_preview("{e}")

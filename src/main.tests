@@ -991,8 +991,7 @@ test "a preview adds just its own file, and may be among the folders that send m
     expect files_changed_by("plan {options} look") == ["look"]
     expect files_changed_by("send {options} a/look -o a/b")
       == ["a/b/00000.pkt", "a/b/00001.pkt", "a/look"]
-    expect files_changed_by("send {options} c/look -o c")
-      == ["c/00000.pkt", "c/00001.pkt", "c/look"]
+    expect files_changed_by("send {options} c/look -o c").is_empty()
   })
 }
 
@@ -1045,7 +1044,7 @@ test "a preview that can't be saved costs neither the packets nor the table" wit
 
 test "a preview spares a packet or the photograph that its name only leads to after sending"
     with scenarios {
-  (file, what) = each(("c/00003.pkt", "a packet"), ("c/../face.pgm", "the photograph"))
+  (file, what) = each(("c/../c/00003.pkt", "a packet"), ("c/../face.pgm", "the photograph"))
   with_face(() => {
     _ = run_command("send {face} -o a")
     expect run_command("send {face} -o c --preview {file}") == preview_not_saved("{file} is {what}")
@@ -1277,5 +1276,26 @@ test "wherever the preview's path leads, --out gets the packets or nothing" (
       some(false) => expect exit_code == 0
       none => expect exit_code is 2 | 3
     }
+  })
+}
+
+test "nor does one get in on a disk that ignores case" with scenarios {
+  with_face(() => {
+    main_host().edit_disk(disk => { disk.ignores_case = true })
+    expect run_command("send {face} -o d --preview D/look.pgm")
+      == preview_not_saved("D/look.pgm has to be outside --out")
+    expect names_in("d") == packet_names
+  })
+}
+
+test "whichever disk call fails, no preview is saved in --out" with scenarios {
+  set_time_limit(120s)
+  file = each("link", "d/../link")
+  with_face(() => {
+    make_link("d/look", "link")
+    with_each_failing_call("send one.pgm -n 1 -s 48 -l 0 -o d --preview {file}", () => {
+      expect not exists("d/look")
+      for name in names_in("d") { remove_file("d/{name}") }
+    })
   })
 }

@@ -58,7 +58,7 @@ for file in hard soft "$PWD/photo.pgm" plain/../photo.pgm; do
 done
 
 # Nor does it wait on a named pipe, or reach the photograph or a packet by way of a new folder.
-for file in packets/pipe missing/../photo.pgm new/../photo.pgm new/00000.pkt; do
+for file in packets/pipe missing/../photo.pgm new/../photo.pgm new/../new/00000.pkt; do
   code=0
   "$PROGRAM" send photo.pgm -o new -n 30 -s 101 -l 20 --preview "$file" > table 2> warnings || code=$?
   [ "$code" -eq 3 ]
@@ -68,3 +68,18 @@ for file in packets/pipe missing/../photo.pgm new/../photo.pgm new/00000.pkt; do
   rm -r new
 done
 cmp original photo.pgm
+
+# Nor does it get into --out, by a link that leads nowhere yet or by a name that isn't UTF-8.
+out=$(printf 'link\377')
+ln -s "$PWD/$out/look" ahead
+ln -s "$out" door
+for file in "$out" "$out/." "$PWD/$out/look" ahead door/look; do
+  code=0
+  "$PROGRAM" send photo.pgm -o "$out" -n 4 -l 10 --preview "$file" 2> warnings || code=$?
+  [ "$code" -eq 2 ]
+  [ ! -e "$out" ]
+  grep -qF -e '--preview has to be outside --out' warnings
+done
+
+# A device is outside it, as any other file is.
+"$PROGRAM" send photo.pgm -o "$out" -n 4 -l 10 --preview /dev/null > table
