@@ -74,6 +74,14 @@ test "send leaves a folder that's in use alone" with scenarios {
   })
 }
 
+test "--out may end in a dot or a slash" with scenarios {
+  with_tool(() => {
+    out = each("out/.", "out/./.", "out//.", "out/", "out/./")
+    expect run_command("send static.pgm -o {out} -n 1 -l 0").exit_code == 0
+    expect names_in("out") == ["00000.pkt"]
+  })
+}
+
 test "two sends to one folder act as if one ran after the other" with scenarios {
   with_tool(
     () => check_concurrent(
