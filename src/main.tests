@@ -1251,7 +1251,7 @@ test "wherever the preview's path leads, --out gets the packets or nothing" (
 ) with scenarios {
   set_time_limit(120s)
   file = steps.map(step => step.spelling).join("") + last.spelling
-  out = sim.one_of(["d", "./d/", "other/../d", "/here/d"])
+  out = sim.one_of(["d", "./d/", "d/.", "other/../d/.", "other/../d", "/here/d"])
   with_face(() => {
     write_file("other/kept", "")
     if is_made {
