@@ -89,8 +89,9 @@ claim before run(command) {
 // A name that's interpolated into a Path can't lead out of the folder before it.
 fn entry_path(folder: Path, name: Str) -> Path { "{folder}/{name}" }
 
-// With a slash, `io.lock` never creates a file.
-fn lock_path(folder: Path) -> Path { "{folder}/" }
+// With a slash, `io.lock` never creates a file. A Path that ends in /. can only have a name
+// interpolated after it, so the slash is added to its text.
+fn lock_path(folder: Path) -> Path { system.any_path("{folder.display()}/") }
 
 fn read_photo(photo: cli.FileOrDash) -> (Picture, Words) {
   bytes = io.reader_or_stdin(photo.path()).read_all() catch e { fail Failure.bad_input("{e}") }
