@@ -1307,3 +1307,31 @@ test "whichever disk call fails, no preview is saved in --out" with scenarios {
     })
   })
 }
+
+test "a preview never replaces a photograph that comes through -" with scenarios {
+  with_face(() => {
+    for command in ["send -o d", "plan"] {
+      expect run_command("{command} - -n 8 -s 48 -l 30 --preview face.pgm", input: face_file)
+        == refusal(2, "face.pgm: --preview is the photograph")
+    }
+
+    expect read_file("face.pgm") == face_file and not exists("d")
+
+    late = run_command("send - -n 8 -s 48 -l 30 -o d --preview d/../face.pgm", input: face_file)
+    expect late == preview_not_saved("d/../face.pgm is the photograph")
+    expect read_file("face.pgm") == face_file and names_in("d") == packet_names
+  })
+}
+
+test "with -, an earlier preview is replaced unless it's exactly what came in" with scenarios {
+  with_face(() => {
+    piped = "plan - -n 8 -s 48 -l 30 --preview d.pgm"
+    _ = run_command(piped, input: face_file)
+    expect run_command("{piped} --arrivals 4", input: face_file)
+      == CommandResult { stdout: face_table + "Preview from 4 packets: 37.92 dB\n" }
+
+    exact = "plan - -n 4 -s 100 -l 10 --preview d.pgm"
+    expect run_command(exact, input: one_file).exit_code == 0 and read_file("d.pgm") == one_file
+    expect run_command(exact, input: one_file) == refusal(2, "d.pgm: --preview is the photograph")
+  })
+}

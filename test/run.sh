@@ -83,3 +83,17 @@ done
 
 # A device is outside it, as any other file is.
 "$PROGRAM" send photo.pgm -o "$out" -n 4 -l 10 --preview /dev/null > table
+
+# A preview spares a photograph that's redirected or piped in, even if the pipe has a name.
+for photo in - /dev/stdin; do
+  "$PROGRAM" plan "$photo" -n 8 -s 60 -l 20 --preview photo.pgm < photo.pgm 2> warnings && exit 1
+  grep -qF -e '--preview is the photograph' warnings
+  cat photo.pgm | "$PROGRAM" plan "$photo" -n 8 -s 60 -l 20 --preview photo.pgm 2> warnings && exit 1
+  grep -qF -e '--preview is the photograph' warnings
+  cmp original photo.pgm
+
+  # It doesn't wait on a named pipe to compare it.
+  code=0
+  cat photo.pgm | "$PROGRAM" plan "$photo" -n 8 -l 20 --preview packets/pipe > table 2>&1 || code=$?
+  [ "$code" -eq 3 ]
+done
