@@ -207,6 +207,10 @@ fn without_links(path: Path) -> Path {
   system.any_path(done)
 }
 
+spec fn may_hold(stat: io.Stat?, size: Int) -> Bool {
+  stat is some(found) and found.kind == :file and found.size == size
+}
+
 spec fn Preview.is_at(self, path: Path) -> Bool {
   @file is some(file) and identical(path, file.path())
 }
@@ -359,6 +363,15 @@ fn send(photo: cli.FileOrDash, link: Link, wording: Wording, preview: Preview, f
   claim before io.save_with(path, _, _) {
     last is_packet(path) returned false
       and if photo.path() is some(named) { last io.is_same_file(named, path) returned false }
+  }
+
+  // With -, it has seen that the file doesn't hold the bytes that came in.
+  claim before io.save_with(path, _, _) {
+    if photo.path() is none {
+      last io.Reader.read_all returned bytes
+        and ((last io.stat(path) returned stat and not may_hold(stat, bytes.size))
+          or (last io.read(path, _) returned held and held != bytes))
+    }
   }
 
   // Nor is it ever saved where it would go to the link with the packets.
