@@ -1,7 +1,7 @@
 # Notes
 
 ## Open questions
-- Should a preview be kept from replacing a photograph that comes through `-`? The ticket only protects one that's named, so `plan - --preview a.pgm < a.pgm` replaces a.pgm.
+None.
 
 ## Rules that must always hold
 1. My picture depends only on how many distinct intact packets arrived, and not on which ones, their order, repeats or damaged ones.
@@ -20,7 +20,7 @@
 14. `send` writes only inside its `--out` and at `--preview`, and `plan` only at `--preview`. Nothing is read but the places that the command line names, and the pictures' names beside `--out`.
 15. A preview is exactly the file that `receive` saves from that many packets.
 16. Asking for a preview never changes the id, the table or the packets' bytes.
-17. A preview never replaces the photograph that I named. `send` saves it only once all the packets are written, and they stay if it can't be saved.
+17. A preview never replaces the photograph that it's made from, named or given through `-`. `send` saves it only once all the packets are written, and they stay if it can't be saved.
 18. `send` never leaves anything but its packets in `--out`, apart from a temporary file after a failure or a kill.
 
 ## Other rules
@@ -41,7 +41,7 @@
 - Words that arrive without a picture are printed even if another photograph's picture fails. If `send` would have refused them, standard error says that the photograph's packets don't describe a picture, and the exit code is unchanged.
 - `send` makes any missing folders above `--out`, and puts nothing else in them.
 - A preview replaces any file at `--preview`, unless that's the photograph or an intact packet, or can't be read to find out. A packet there makes it a preview that can't be saved, with exit code 3.
-- `--preview` is the photograph if it's the same file by any spelling or link. If that can't be looked up at first, or only becomes so once `send` has made its folders, the packets are written and the preview isn't, with exit code 3.
+- `--preview` is the photograph if it's the same file by any spelling or link, or if it holds exactly the bytes that came through `-` or through a pipe with a name, such as `/dev/stdin`. If that can't be found out at first, or only becomes so once `send` has made its folders, the packets are written and the preview isn't, with exit code 3.
 - `--preview` is inside `--out` if that's where the file would be saved, even by a link that leads nowhere yet. A path that climbs out of a folder that isn't there yet, as `d/../d/look.pgm` does, or that can't be looked up at first, is only judged once the packets are written.
 - A link at `--preview` is followed. A preview is saved whole or not at all, as a picture is, through a hidden temporary file in its folder, which a kill may leave behind.
 - Sending the same photograph with the same words and options gives the same packets, so two such passes can be received together. A `--words-in` that changes the packets changes the id too.

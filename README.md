@@ -86,8 +86,9 @@ an earlier preview, and changes neither the id, the table nor the packets. A lin
     Preview from 24 packets: 28.23 dB
 
 Nothing is written if K is too few for a picture or more than the packets, or if FILE is the
-photograph that you named. Nor is it if FILE is `--out` or inside it, by any spelling or link, since
-the preview would go to the link with the packets.
+photograph. With `-` or a pipe, that's any file that holds exactly the bytes that came in, even an
+earlier exact preview. Nor is anything written if FILE is `--out` or inside it, by any spelling or
+link, since the preview would go to the link with the packets.
 
 `send` saves the preview last. If that fails, the packets stay, the table is printed without the line,
 and the exit code is 3. That happens if FILE is a packet, if its folder is missing, or if it only turns
@@ -95,6 +96,8 @@ out to be the photograph or inside `--out` once the folders are made.
 
 `plan` can't tell that a folder is bound for the link, so keep its FILE out of any that is. Nor can
 `send` tell that of any folder but its own `--out`, or of that one where it's mounted a second time.
+Neither a preview nor `receive` can tell that the file it replaces is another original, or a better
+picture, so it's replaced without a warning.
 
 ### Exit codes and limits
 | Exit code | Meaning |
@@ -172,10 +175,11 @@ The rules below share these limits.
   the other columns are only tested.
 - **Saving a preview.** The packets and the table are made from the photograph and the other options
   alone. `send` only tries the preview once it has written every packet. The table follows even if
-  that fails, and the preview's line only if it was saved. Neither command saves it without first
-  finding that FILE is neither a packet nor the photograph that you named, and `send` has also found,
-  since making its folders, that FILE is outside `--out`. How they find that is only tested.
-  Any other file at FILE is replaced, even a photograph that came in through `-`.
+  that fails, and the preview's line only if it was saved.
+- **What a preview spares.** Neither command saves it without first finding that FILE is neither a
+  packet nor the photograph that you named. `send` has also found, since making its folders, that FILE
+  is outside `--out`. How they find those is only tested. With `-`, FILE has been seen not to hold the
+  bytes that came in. The same for a pipe with a name is only tested.
 
 **Receiving**
 - **Packets.** One reads back as it was written, and no other bytes are accepted as one. Parsing a

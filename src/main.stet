@@ -93,9 +93,19 @@ fn entry_path(folder: Path, name: Str) -> Path { "{folder}/{name}" }
 // interpolated after it, so the slash is added to its text.
 fn lock_path(folder: Path) -> Path { system.any_path("{folder.display()}/") }
 
-fn read_photo(photo: cli.FileOrDash) -> (Picture, Words) {
-  bytes = io.reader_or_stdin(photo.path()).read_all() catch e { fail Failure.bad_input("{e}") }
-  netpbm.decode(bytes) catch e { fail Failure.bad_input("{photo.text()}: {e.message}") }
+// A photograph that comes through - or a pipe can only be known by its bytes. So if there's a
+// preview to keep from it, this returns those too.
+fn read_photo(photo: cli.FileOrDash, preview: Preview) -> (Picture, Words, List<u8>?) {
+  input = io.reader_or_stdin(photo.path()) catch e { fail Failure.bad_input("{e}") }
+  is_piped = photo.path() is none or input.size() is none
+  bytes = input.read_all() catch e { fail Failure.bad_input("{e}") }
+  if is_piped { preview.spare(photo, bytes) }
+
+  (original, comments) = netpbm.decode(bytes) catch e {
+    fail Failure.bad_input("{photo.text()}: {e.message}")
+  }
+
+  (original, comments, if is_piped and preview.file is not none { bytes } else { none })
 }
 
 fn Wording.option(self, kind: Kind) -> read cli.AnyText? {
@@ -167,8 +177,13 @@ fn checked_words_in(given: Count?, attached: Words, allowance: Allowance) -> Cou
   words_in
 }
 
-fn is_photo(path: Path, photo: cli.FileOrDash) -> Bool {
-  photo.path() is some(named) and io.is_same_file(named, path)
+// `piped` is what was read, if the photograph came through - or a pipe.
+fn is_photo(path: Path, photo: cli.FileOrDash, piped: [u8]?) -> Bool {
+  if photo.path() is some(named) and io.is_same_file(named, path) { return true }
+
+  bytes = piped else return false
+  stat = io.stat(path) else return false
+  stat.kind == :file and stat.size == bytes.size and io.read(path) == bytes
 }
 
 // Says whether a file that's saved at the path would be the folder, or inside it. Neither has to
@@ -233,15 +248,23 @@ fn Preview.check(self, photo: cli.FileOrDash, packets: Count, folder: Path?) {
     fail Failure.bad_input("--arrivals has to be from 1 to the number of packets")
   }
 
-  // A file that can't be looked up mustn't cost the packets, so that's left to `save_preview`.
-  is_taken = is_photo(file.path(), photo) catch _ { false }
-  if is_taken {
-    fail Failure.bad_input("{file.text()}: --preview is the photograph")
-  }
+  @spare(photo, none)
 
+  // A file that can't be looked up mustn't cost the packets, so that's left to `save_preview`.
   is_stray = (folder is some(out) and is_inside(file.path(), out)) catch _ { false }
   if is_stray {
     fail Failure.bad_input("{file.text()}: --preview has to be outside --out")
+  }
+}
+
+// Refuses the photograph itself. As in `check`, a file that can't be looked at is left for later.
+fn Preview.spare(self, photo: cli.FileOrDash, piped: [u8]?) {
+  claim fails == (is_photo returned true)
+
+  file = @file else return
+  is_taken = is_photo(file.path(), photo, piped) catch _ { false }
+  if is_taken {
+    fail Failure.bad_input("{file.text()}: --preview is the photograph")
   }
 }
 
@@ -359,7 +382,7 @@ fn send(photo: cli.FileOrDash, link: Link, wording: Wording, preview: Preview, f
   }
 
   // It never replaces a packet or the photograph, which it looks for once every packet is written.
-  claim before save_preview(_, _, _, _) { folder is none or write_packets returned _ }
+  claim before save_preview(_, _, _, _, _) { folder is none or write_packets returned _ }
   claim before io.save_with(path, _, _) {
     last is_packet(path) returned false
       and if photo.path() is some(named) { last io.is_same_file(named, path) returned false }
@@ -393,13 +416,13 @@ fn send(photo: cli.FileOrDash, link: Link, wording: Wording, preview: Preview, f
       and count == drawn_from
   }
 
-  claim after save_preview(_, _, _, _) failed _ { print_table called }
+  claim after save_preview(_, _, _, _, _) failed _ { print_table called }
   claim save_preview never called or succeeds or fails :write_failed(_)
 
   preview.check(photo, link.packets, folder)
   odds = Odds.new(link.packets, link.loss)
   allowance = Allowance { count: link.packets, size: link.size }
-  (original, comments) = read_photo(photo)
+  (original, comments, piped) = read_photo(photo, preview)
   attached = wording.words(comments)
   words_in = checked_words_in(wording.words_in, attached, allowance)
   transmission = sender.prepare(original, allowance, odds, attached, words_in)
@@ -412,7 +435,7 @@ fn send(photo: cli.FileOrDash, link: Link, wording: Wording, preview: Preview, f
 
   // Printing to a closed pipe ends the program, so the table has to wait for the preview.
   file = preview.file else return print_table(transmission, odds)
-  save_preview(transmission.preview(arrivals), file.path(), photo, folder) catch failure {
+  save_preview(transmission.preview(arrivals), file.path(), photo, piped, folder) catch failure {
     print_table(transmission, odds)
     fail failure
   }
@@ -431,10 +454,16 @@ fn print_table(transmission: Transmission, odds: Odds) {
 
 // This looks at the file as it is once the packets are written. A folder that has just been made
 // may lead it to the photograph, to a packet or into --out.
-fn save_preview(reception: Reception, path: Path, photo: cli.FileOrDash, folder: Path?) {
+fn save_preview(
+  reception: Reception,
+  path: Path,
+  photo: cli.FileOrDash,
+  piped: [u8]?,
+  folder: Path?,
+) {
   {
-    if is_photo(path, photo) { fail no_preview("{path.display()} is the photograph") }
     if is_packet(path) { fail no_preview("{path.display()} is a packet") }
+    if is_photo(path, photo, piped) { fail no_preview("{path.display()} is the photograph") }
     if folder is some(out) and is_inside(path, out) {
       fail no_preview("{path.display()} has to be outside --out")
     }

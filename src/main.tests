@@ -1335,3 +1335,28 @@ test "with -, an earlier preview is replaced unless it's exactly what came in" w
     expect run_command(exact, input: one_file) == refusal(2, "d.pgm: --preview is the photograph")
   })
 }
+
+test "a file that differs from what came in is replaced, and so is a copy of a named photograph"
+    with scenarios {
+  (photo, held) = each(
+    ("-", one_file.replace("L", "M")),
+    ("-", one_file + "\n"),
+    ("-", ""),
+    ("one.pgm", copy one_file),
+  )
+  with_face(() => {
+    write_file("look", held)
+    expect run_command("plan {photo} -n 1 -s 32 -l 0 --preview look", input: one_file).exit_code
+      == 0
+    expect read_file_bytes("look") != held.bytes
+  })
+}
+
+test "a file that can't be read to compare it costs only the preview" with scenarios {
+  with_face(() => {
+    main_host().edit_disk(disk => { disk.denied = ["face.pgm"] })
+    expect run_command("send - -n 8 -s 48 -l 30 -o d --preview face.pgm", input: face_file)
+      == preview_not_saved("\"face.pgm\": access is denied")
+    expect names_in("d") == packet_names
+  })
+}
