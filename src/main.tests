@@ -739,11 +739,11 @@ test "words that don't fit are refused, with the smallest --words-in that would"
   })
 }
 
-test "comments that aren't words change nothing" with scenarios {
+test "comments that aren't words change neither the table nor the picture" with scenarios {
   with_two_sent(() => {
     write_file("noted.pgm", "P5\n# CREATOR: scanner\n# Date: last Tuesday{one_file[2..]}")
     expect run_command("send noted.pgm -n 4 -s 100 -l 10 -o c")
-      == CommandResult { stdout: sender_table(one_id) }
+      == CommandResult { stdout: sender_table(one_id), stderr: comment_warning("Date") }
     expect run_command("receive c/00002.pkt -o desk.pgm")
       == CommandResult { stdout: receiver_report(one_id, 1, 0, 0) }
     expect read_file("desk.pgm") == one_file
@@ -1358,5 +1358,34 @@ test "a file that can't be read to compare it costs only the preview" with scena
     expect run_command("send - -n 8 -s 48 -l 30 -o d --preview face.pgm", input: face_file)
       == preview_not_saved("\"face.pgm\": access is denied")
     expect names_in("d") == packet_names
+  })
+}
+
+fn comment_warning(heading: Str) -> Text {
+  "onepass: an invalid {heading} comment was ignored; give --{heading.lower_ascii()}\n"
+}
+
+test "an invalid comment is ignored with a warning, unless its option is given" with scenarios {
+  with_face(() => {
+    write_file(
+      "tab.pgm",
+      "P5\n# Credit: Pool\tWire\n# Place: Harbor\n# Date: last Tuesday{one_file[2..]}",
+    )
+    stdout = """
+      Photograph 1e7e591f: 4 x 4, gray, in 4 packets of 100 bytes
+      Place: Harbor
+      Date: 2027-01-09
+      Arrivals  Layer  Picture bytes  Repair bytes     Quality  This or better
+             0                                      no picture
+           1-4      1             40           168       exact          99.94%
+
+      """
+    stderr = "onepass: an invalid Credit comment was ignored; give --credit\n"
+    expect run_command("plan tab.pgm -n 4 -s 100 -l 10 --date 2027-01-09")
+      == CommandResult { stdout, stderr }
+
+    write_file("latin.pgm", concat(["P5\n# Credit: Jos", [0xe9], one_file[2..]]))
+    expect run_command("send latin.pgm -n 4 -s 100 -l 10 -o d")
+      == CommandResult { stdout: sender_table(one_id), stderr }
   })
 }
