@@ -1389,3 +1389,57 @@ test "an invalid comment is ignored with a warning, unless its option is given" 
       == CommandResult { stdout: sender_table(one_id), stderr }
   })
 }
+
+// What follows a comment's heading.
+type Remark = valid | empty | tabbed | latin | overlong | misspelled
+type Ending = table_alone | with_preview | preview_failed | refused
+
+fn Remark.line(self, kind: Kind) -> List<u8> {
+  text = if kind == :date { "2027-01-09" } else { "Pool" }
+  rest: List<u8> = match self {
+    :valid => concat([": ", text])
+    :empty => concat([": "])
+    :tabbed => concat([": ", text, "\t"])
+    :latin => concat([": ", text, [0xe9]])
+    :overlong => concat([": ", text.repeat(501)])
+    :misspelled => concat([":\t", text])
+  }
+
+  concat(["\n# ", kind.heading, rest])
+}
+
+test "with each table, every heading that lost words gets one warning, and nothing else changes" (
+  comments: List<(Kind, Remark)>,
+  options: List<Kind>,
+  is_sent: Bool,
+  ending: Ending,
+) with scenarios {
+  set_time_limit(120s)
+  var noted = concat(["P5"]), clean = concat(["P5"]), lost = List<Kind>()
+  for (kind, remark) in comments {
+    noted.append(remark.line(kind))
+    if remark == :valid { clean.append(remark.line(kind)) }
+    if remark is not :valid | :misspelled and not options.has(kind) { lost.push(kind) }
+  }
+
+  warnings = [(Kind.caption, "Caption"), (:credit, "Credit"), (:place, "Place"), (:date, "Date")]
+    .filter(((kind, _)) => lost.has(kind) and ending != :refused)
+    .map(((_, heading)) => comment_warning(heading))
+  arguments = options.map(kind => "--{kind.name} 2028-02-29 ").join("") + match ending {
+    :table_alone => "-n 1 -s 100 -l 0"
+    :with_preview => "-n 1 -s 100 -l 0 --preview look"
+    :preview_failed => "-n 1 -s 100 -l 0 --preview missing/look"
+    :refused => "-n 1 -s 100 -l 0 --words-in 2"
+  }
+
+  with_face(() => {
+    [without, result] = [("clean", clean), ("noted", noted)].map(((name, head)) => {
+      write_file("{name}.pgm", concat([head, one_file[2..]]))
+      run_command("{if is_sent { "send -o {name}" } else { "plan" }} {name}.pgm {arguments}")
+    }) else panic("there are two runs")
+
+    expect result == CommandResult { ..without, stderr: warnings.join("") + without.stderr }
+    expect result.stdout.is_empty() == (ending == :refused)
+    expect read_file_bytes("noted/00000.pkt") == read_file_bytes("clean/00000.pkt")
+  })
+}
