@@ -16,12 +16,13 @@ None.
 10. A picture is never saved without its own words, whole and exact, or with another photograph's. This rests on the checksum and the id, as rule 6 does.
 11. Whether the words arrive depends only on how many distinct intact packets do, just as the table says, and one more never loses them. The exceptions are those of rule 2.
 12. Words that `send` would have refused are never printed or saved.
-13. Without words, the packets, the output and the saved pictures are byte for byte what they were before there were words, and such packets are still received.
+13. Without words, the packets, the standard output and the saved pictures are byte for byte what they were before there were words, and such packets are still received.
 14. `send` writes only inside its `--out` and at `--preview`, and `plan` only at `--preview`. Nothing is read but the places that the command line names, and the pictures' names beside `--out`.
 15. A preview is exactly the file that `receive` saves from that many packets.
 16. Asking for a preview never changes the id, the table or the packets' bytes.
 17. A preview never replaces the photograph that it's made from, named or given through `-`. `send` saves it only once all the packets are written, and they stay if it can't be saved.
 18. `send` never leaves anything but its packets in `--out`, apart from a temporary file after a failure or a kill.
+19. Words in a rightly headed comment are never dropped as invalid without a warning, unless an option replaces them.
 
 ## Other rules
 - "Worse" means a larger sum of squared differences from the photograph's samples, which the table shows as PSNR.
@@ -34,7 +35,7 @@ None.
 - Words take 8 bytes more than their texts, and add 4 to each packet's header. Neither they nor their repair data are in the table's byte columns.
 - The words never need more packets than the first layer, so long ones can make that layer need more than it would without them.
 - The argument after `--caption`, `--credit` or `--place` is its text, even if it begins with a dash. There's no year 0000.
-- A comment only gives words if it's spelled as in a saved picture: `#`, a space, the heading with its capital, a colon and a space. Its text is all the rest of the line, up to a CR or LF, with any blanks.
+- A comment only gives words if it's spelled as in a saved picture: `#`, a space, the heading with its capital, a colon and a space. Its text is all the rest of the line, up to a CR or LF, with any blanks. An empty text is invalid, and so gets a warning. Any other spelling, such as a tab straight after the colon, gets none.
 - The counts in a `words only` report have commas from 1,000 up, as those in a picture's report do.
 - Words from comments count as words for `--words-in`, and are refused if they don't fit. An option can replace one, but can't leave it out.
 - Words that can't fit with any `--words-in` are refused by the names of their options, even if they came from comments.

@@ -64,7 +64,11 @@ a flat gray picture are refused, with the smallest `--words-in` that would fit i
 
 A saved picture has the same lines as comments, such as `# Caption: Dam breached`, below its first
 line. `plan` and `send` read them from a photograph's header, so it can be passed on with its credit.
-An option overrides its comment, the last valid one of repeats counts, and an invalid one is ignored.
+An option overrides its comment, and the last valid one of repeats counts. An invalid one is ignored,
+with a warning on standard error whenever there's a table. Each heading gets one at most, in the order
+Caption, Credit, Place, Date, even if it has a valid comment too, and none if its option was given.
+
+    onepass: an invalid Credit comment was ignored; give --credit
 
 If a photograph has enough packets for its words but not for a picture, `receive` prints them after
 any pictures' reports, in ascending order of id, unless `--id` rules it out. That changes neither
@@ -169,6 +173,9 @@ The rules below share these limits.
   shortened. They need as many packets as `--words-in` or the first layer, whichever is fewer. They're
   only refused for room if no number up to `--words-in` fits, and a refusal writes nothing. Which
   option is which, and reading the comments, are only tested.
+- **Invalid comments.** A comment's text is either taken or noted as invalid. Before any table, there's
+  a warning for each heading that was noted and has no option, and for no other. Finding the comments
+  in the header is only tested, as is that the warnings come once each, in order.
 - **The table.** Its ranges cover every number of arrivals once. For each number in a row, the quality
   comes from the measured error of the layer that the receiver draws, and is `exact` only if that's 0.
   Below the first layer, it's `words only` for just the numbers that give the words. The decibels and

@@ -12,7 +12,7 @@ import ./picture { Picture }
 import ./plan
 import ./receiver { Arrivals, Inbox, Reception, has_own_id, has_several, is_usable }
 import ./sender { Transmission }
-import ./words { Kind, Words }
+import ./words { Comments, Kind, Words }
 
 // Sends a photograph in a fixed allowance of packets, protecting its rough form most strongly.
 type Command =
@@ -95,7 +95,7 @@ fn lock_path(folder: Path) -> Path { system.any_path("{folder.display()}/") }
 
 // A photograph that comes through - or a pipe can only be known by its bytes. So if there's a
 // preview to keep from it, this returns those too.
-fn read_photo(photo: cli.FileOrDash, preview: Preview) -> (Picture, Words, List<u8>?) {
+fn read_photo(photo: cli.FileOrDash, preview: Preview) -> (Picture, Comments, List<u8>?) {
   input = io.reader_or_stdin(photo.path()) catch e { fail Failure.bad_input("{e}") }
   is_piped = photo.path() is none or input.size() is none
   bytes = input.read_all() catch e { fail Failure.bad_input("{e}") }
@@ -335,7 +335,7 @@ fn send(photo: cli.FileOrDash, link: Link, wording: Wording, preview: Preview, f
       and original == read.0
       and last Wording.words(options, comments) returned given
       and identical(options, wording)
-      and comments == read.1
+      and comments == read.1.words
       and attached == given
       and words_in == (wording.words_in else link.packets)
   }
@@ -345,6 +345,13 @@ fn send(photo: cli.FileOrDash, link: Link, wording: Wording, preview: Preview, f
     allowance == Allowance { count: link.packets, size: link.size }
       and last Odds.new returned estimated
       and identical(odds, estimated)
+  }
+
+  // With a table comes a warning for each kind of comment that was invalid and has no option.
+  claim before print_table(_, _) {
+    last read_photo returned read and every kind: Kind {
+      (warn_of_comment(kind) called) == (read.1.invalid.has(kind) and wording.option(kind) is none)
+    }
   }
 
   // A refusal writes nothing.
@@ -423,7 +430,7 @@ fn send(photo: cli.FileOrDash, link: Link, wording: Wording, preview: Preview, f
   odds = Odds.new(link.packets, link.loss)
   allowance = Allowance { count: link.packets, size: link.size }
   (original, comments, piped) = read_photo(photo, preview)
-  attached = wording.words(comments)
+  attached = wording.words(comments.words)
   words_in = checked_words_in(wording.words_in, attached, allowance)
   transmission = sender.prepare(original, allowance, odds, attached, words_in)
   arrivals = preview.count(transmission.label.first_need)
@@ -431,6 +438,10 @@ fn send(photo: cli.FileOrDash, link: Link, wording: Wording, preview: Preview, f
     write_packets(transmission, named) catch e {
       fail Failure.write_failed("couldn't write the packets: {e}")
     }
+  }
+
+  for kind in Kind.all {
+    if comments.invalid.has(kind) and wording.option(kind) is none { warn_of_comment(kind) }
   }
 
   // Printing to a closed pipe ends the program, so the table has to wait for the preview.
@@ -444,6 +455,10 @@ fn send(photo: cli.FileOrDash, link: Link, wording: Wording, preview: Preview, f
   Console.print(
     forecast.preview_line(transmission.manifest, transmission.label.words_need, arrivals)
   )
+}
+
+fn warn_of_comment(kind: Kind) {
+  Log.line("onepass: an invalid {kind.heading} comment was ignored; give --{kind.name}")
 }
 
 fn print_table(transmission: Transmission, odds: Odds) {

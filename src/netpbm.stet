@@ -2,7 +2,7 @@
 must not panic
 
 import ./picture { Color, Picture, Shape }
-import ./words { Words }
+import ./words { Comments, Words }
 
 pub table Problem | message: LogLine {
   wrong_format    | "it isn't a binary PGM or PPM picture"
@@ -15,8 +15,8 @@ pub table Problem | message: LogLine {
 
 const digits = ascii_set("0123456789")
 
-// Returns the picture, and the words in its header's comments.
-pub fn decode(file: [u8]) -> (Picture, Words) fails Problem {
+// Returns the picture, and what its header's comments give.
+pub fn decode(file: [u8]) -> (Picture, Comments) fails Problem {
   color: Color = match file {
     ['P', '5', ..] => :gray
     ['P', '6', ..] => :rgb
@@ -34,12 +34,12 @@ pub fn decode(file: [u8]) -> (Picture, Words) fails Problem {
   samples = rest[1..]
   if samples.size < shape.sample_count() { fail :cut_short }
   if samples.size > shape.sample_count() { fail :extra_data }
-  (Picture { shape, samples }, words_in(file[..file.size - rest.size]))
+  (Picture { shape, samples }, comments_in(file[..file.size - rest.size]))
 }
 
 // A comment runs from the first # on a line to its end.
-fn words_in(head: [u8]) -> Words {
-  var found = Words.new()
+fn comments_in(head: [u8]) -> Comments {
+  var found = Comments {}
   for line in head.split('\n') {
     for part in line.split('\r') {
       if part.cut('#').1?.strip_prefix(" ") is some(comment) { found.read_line(comment) }

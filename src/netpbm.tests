@@ -3,7 +3,8 @@ test "a picture reads back" (samples: List<u8>, color: Color, texts: List<(words
   original = Picture { shape, samples: samples[..shape.sample_count()] }
   var comments = Words.new()
   for (kind, text) in texts { _ = comments.set(kind, text) }
-  expect decode(concat([header(shape, comments), original.samples])) == (original, comments)
+  expect decode(concat([header(shape, comments), original.samples]))
+    == (original, Comments { words: comments })
 }
 
 test "comments are skipped, and samples that look like blanks aren't" {
@@ -11,12 +12,12 @@ test "comments are skipped, and samples that look like blanks aren't" {
     == Picture { shape: Shape { width: 2, height: 1, color: :gray }, samples: ['\n', '#'] }
 }
 
-fn lines_in(file: [u8]) -> Text { decode(file).1.lines() }
+fn lines_in(file: [u8]) -> Text { decode(file).1.words.lines() }
 
 test "words are read from anywhere in the header, and written below its first line" {
   (gray, found) =
     decode("P5# Date: 2028-02-29\r\n1 # Place: Ur\r1\n\t# Caption:  a # Credit: b \n255\nx")
-  expect header(gray.shape, found)
+  expect header(gray.shape, found.words)
     == "P5\n# Caption:  a # Credit: b \n# Place: Ur\n# Date: 2028-02-29\n1 1\n255\n"
 }
 

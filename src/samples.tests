@@ -1,7 +1,7 @@
 // Pictures and words for other modules' tests.
 import random
 import ./picture { Color, Picture, Shape, Side }
-import ./words { Words }
+import ./words { Comments, Words }
 
 pub type SmallSide = Int where 1 <= it <= 20
 pub type Subject = scene | noise | checks | white | middle_gray
@@ -32,8 +32,8 @@ pub fn painted(width: Side, height: Side, color: Color, subject: Subject, seed: 
 
 // Takes lines such as "Credit: Pool".
 pub fn words_of(lines: Str) -> Words {
-  var found = Words.new()
+  var found = Comments {}
   for line in lines.lines() { found.read_line(line) }
-  expect found.kinds().size == lines.lines().size
-  found
+  expect found.words.kinds().size == lines.lines().size
+  found.words
 }

@@ -89,13 +89,6 @@ pub fn Words.lines(self, prefix: Str = "") -> Text {
   @kinds().map(kind => "\n{prefix}{kind.heading}: {@text(kind)}").join("")
 }
 
-// Takes the text of a line such as "Credit: Pool". Any other line changes nothing.
-pub fn Words.read_line(edit self, line: [u8]) {
-  for kind in Kind.all {
-    if line.strip_prefix(kind.heading)?.strip_prefix(": ") is some(text) { _ = @set(kind, text) }
-  }
-}
-
 // How many bytes `encode` gives.
 pub fn Words.size(self) -> Size {
   sizes_size + @caption.size + @credit.size + @place.size + @date.size
@@ -147,4 +140,26 @@ pub fn decode(message: [u8]) -> Words? {
 // Words read back as they were written, whatever follows them.
 pub proof fn reads_back(sent: Words, message: [u8]) {
   claim if not sent.is_empty() and message.starts_with(sent.encode()) { decode(message) == sent }
+}
+
+// What a photograph's comments give. `invalid` has each kind that had a text which was ignored.
+pub data Comments { words: Words = Words.new(), invalid: Set<Kind> = Set() }
+
+// Returns the text of a line such as "Credit: Pool", if it has this kind's heading.
+fn Kind.text_in(self, line: [u8]) -> [u8]? { line.strip_prefix(@heading)?.strip_prefix(": ") }
+
+// A line without a heading changes nothing.
+pub fn Comments.read_line(edit self, line: [u8]) {
+  // A text is either taken or noted as invalid, and no such note is lost.
+  claim every kind: Kind {
+    if kind.text_in(line) is some(text) { @words.text(kind).bytes == text or @invalid.has(kind) }
+  }
+
+  claim every kind: Kind {
+    if (old @invalid).has(kind) { @invalid.has(kind) }
+  }
+
+  for kind in Kind.all {
+    if kind.text_in(line) is some(text) and not @words.set(kind, text) { @invalid.add(kind) }
+  }
 }
