@@ -97,3 +97,10 @@ for photo in - /dev/stdin; do
   cat photo.pgm | "$PROGRAM" plan "$photo" -n 8 -l 20 --preview packets/pipe > table 2>&1 || code=$?
   [ "$code" -eq 3 ]
 done
+
+# If the reports on several pictures can't be written, it says so, and the pictures are saved.
+code=0
+"$PROGRAM" receive plain placed -o desk.pgm > /dev/full 2> warnings || code=$?
+[ "$code" -eq 101 ]
+grep -qF 'standard output' warnings
+[ "$(ls desk-*.pgm | wc -l)" -eq 2 ]
