@@ -48,6 +48,7 @@ None.
 - Sending the same photograph with the same words and options gives the same packets, so two such passes can be received together. A `--words-in` that changes the packets changes the id too.
 - Another photograph's packets are ignored unless they're enough for a picture or words of their own. Those that only give words still count as "repeated or stray" in a picture's report. Two photographs that share an id are each reported as not saved, and with `--id` the exit code is 1.
 - With several photographs, the reports are printed once all the pictures are saved, so that a closed pipe can't cost one.
+- A run that has nothing to print loses nothing, so it doesn't say that standard output can't be written.
 - A link at one of several pictures' names is followed, as one at `--out` is. But that picture isn't saved if it would replace the file at `--out`, or a picture that this run has saved.
 - If `--out` ends in a slash, the file's own name is empty, so several pictures are saved as `FOLDER/-ID`.
 - Conflicting packets count as "repeated or stray" in the report. Their warnings come before any picture is saved, in ascending order of id, and two photographs that share an id each get their own.

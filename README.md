@@ -111,6 +111,11 @@ picture, so it's replaced without a warning.
 | 2 | An option or an input is bad, or the words don't fit |
 | 3 | The packets, the preview or the picture couldn't be written, or one of several photographs wasn't saved |
 | 4 | Several photographs were all saved, each under its own name |
+| 101 | Standard output couldn't be written, in a run that would have exited with 0 or 4. Or the program panicked, which is a bug |
+| 102 | Memory ran out |
+
+If standard output can't be written, standard error says so, whatever the exit code, and everything is
+still saved. A closed pipe, as with `| head`, ends the program quietly once it's saved (141 in a shell).
 
 The format carries up to 65,535 packets of 32 to 65,535 bytes, of which 16 are overhead, or 20 with
 words. A picture has up to 65,535 pixels a side and 268 million in all. The receiver accepts every
@@ -223,6 +228,9 @@ The rules below share these limits.
   sender's words.
 - **The preview.** It has the picture and the words that the receiver gets from that many packets,
   whichever they are, and its line is for that count. One function saves both files.
+
+**Lost output.** However a command ends, it's followed by a check that its output was written. If it
+wasn't, the exit code is neither 0 nor 4. The message and the exact code are only tested.
 
 **The files that each command touches**
 - `plan` looks only at the photograph and `--preview`, and writes only at `--preview`.

@@ -922,12 +922,23 @@ fn report_error(exit_code: u8, message: Str) -> u8 {
 }
 
 fn main() -> u8 {
+  // However a command ends, lost output is looked for, and is never passed off as a success.
+  claim after run(_) returned _ { Stdout.flush called }
+  claim after run(_) failed _ { Stdout.flush called }
+  claim if Stdout.flush returned :failed(_) { result != 0 and result != 4 }
+
   command = cli.read<Command>("onepass") catch e { return cli.report(e) }
-  run(command) catch failure {
-    return match failure {
+  exit_code = run(command) catch failure {
+    match failure {
       :no_picture(message) => report_error(1, message)
       :bad_input(message) => report_error(2, message)
       :write_failed(message) => report_error(3, message)
     }
   }
+
+  if Stdout.flush() is :done { return exit_code }
+
+  // The runtime says the same, as it does for --help, but only if the code is 0.
+  Log.line("The program couldn't write its standard output.")
+  if exit_code is 0 | 4 { 101 } else { exit_code }
 }
