@@ -1443,3 +1443,30 @@ test "with each table, every heading that lost words gets one warning, and nothi
     expect read_file_bytes("noted/00000.pkt") == read_file_bytes("clean/00000.pkt")
   })
 }
+
+test "a comment may touch the 255, and a line feed may follow the last pixel" with scenarios {
+  with_face(() => {
+    write_file("touch.pgm", "P5\n4 4\n255# Credit: A\nABCDEFGHIJKLMNcL")
+    stdout = """
+      Photograph 8368f377: 4 x 4, gray, in 4 packets of 100 bytes
+      Credit: A
+      Arrivals  Layer  Picture bytes  Repair bytes     Quality  This or better
+             0                                      no picture
+           1-4      1             54           210       exact          99.94%
+
+      """
+    expect run_command("plan touch.pgm -n 4 -s 100 -l 10") == CommandResult { stdout }
+
+    write_file("tail.pgm", one_file + "\n")
+    expect run_command("plan tail.pgm -n 4 -s 100 -l 10")
+      == CommandResult { stdout: sender_table(one_id) }
+  })
+}
+
+test "but a header that ends in CR LF doesn't shift the samples" with scenarios {
+  with_face(() => {
+    write_file("crlf.pgm", "P5\r\n4 4\r\n255\r\nABCDEFGHIJKLMNc\n")
+    expect run_command("plan crlf.pgm -n 4 -s 100 -l 10")
+      == refusal(2, "crlf.pgm: there's more data after its last pixel")
+  })
+}
