@@ -56,3 +56,49 @@ test "each problem is named" {
   expect decode("P6 1 1 255 ab") fails :cut_short
   expect decode("P5 1 1 255 ab") fails :extra_data
 }
+
+// What may stand between two parts of a header, or end it.
+table Gap   | text: Str        | credit: Str {
+  space     | " "              | ""
+  tab       | "\t"             | ""
+  lf        | "\n"             | ""
+  cr        | "\r"             | ""
+  note      | "#1 255\n"       | ""
+  credit_lf | "# Credit: A\n"  | "A"
+  credit_cr | "# Credit: B \r" | "B "
+}
+
+type Gaps = List<Gap> where 1 <= it.size <= 3
+
+// Samples, and what follows them, that look like parts of a header.
+table Byte | text: Str {
+  lf       | "\n"
+  cr       | "\r"
+  space    | " "
+  hash     | "#"
+  digit    | "5"
+}
+
+type Row = List<Byte> where it.size > 0
+type Tail = List<Byte> where it.size <= 2
+
+test "however a header is spaced and ended, just the right samples and words are read" (
+  gaps: [Gaps; 3],
+  end: Gap,
+  row: Row,
+  tail: Tail,
+) {
+  spaces = gaps.map(each => each.map(gap => gap.text).join(""))
+  head = "P5{spaces[0]}{row.size}{spaces[1]}1{spaces[2]}255{end.text}"
+  file = head + (row + tail).map(byte => byte.text).join("")
+  if not (tail.is_empty() or (tail == [Byte.lf] and head.ends_with("\n"))) {
+    expect decode(file) fails :extra_data
+    return
+  }
+
+  (found, comments) = decode(file)
+  credited = (gaps[0] + gaps[1] + gaps[2] + [end]).last_where(gap => gap.credit != "")
+  expect found.samples == row.map(byte => byte.text[0])
+  expect comments.words.lines() == (credited.map(gap => "\nCredit: {gap.credit}") else "")
+  expect decode(file[..head.size + row.size - 1]) fails :cut_short
+}
