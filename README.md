@@ -7,7 +7,9 @@ matter which ones they are. A caption, a credit, a place and a date can go with 
 
 ## Running it
 Build it with `stet build -o onepass`. A photograph is a binary PPM or PGM file with 8 bits a sample,
-which most picture tools can write, or `-` for standard input.
+which most picture tools can write, or `-` for standard input. A comment may touch the header's 255,
+and the CR or LF that ends it then ends the header. If the header's last byte is a line feed, one more
+after the last pixel is ignored. Anything else there is refused.
 
     ./onepass plan photo.ppm --packets 40 --size 200 --loss 15
     ./onepass send photo.ppm --packets 40 --size 200 --loss 15 --out packets

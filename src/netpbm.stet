@@ -14,6 +14,7 @@ pub table Problem | message: LogLine {
 }
 
 const digits = ascii_set("0123456789")
+const line_ends = ascii_set("\r\n")
 
 // Returns the picture, and what its header's comments give.
 pub fn decode(file: [u8]) -> (Picture, Comments) fails Problem {
@@ -29,12 +30,17 @@ pub fn decode(file: [u8]) -> (Picture, Comments) fails Problem {
   shape = Shape.checked(width, height, color) else fail :bad_size
   if white != 255 { fail :wrong_depth }
 
-  // Just one blank ends the header, since the first sample may look like another.
-  if rest.is_empty() or not rest[0].is_space() { fail :bad_header }
-  samples = rest[1..]
-  if samples.size < shape.sample_count() { fail :cut_short }
-  if samples.size > shape.sample_count() { fail :extra_data }
-  (Picture { shape, samples }, comments_in(file[..file.size - rest.size]))
+  // Just one blank ends the header, since the first sample may look like another. If a comment
+  // touches the 255, it's the one that ends the comment.
+  end = if rest.starts_with("#") { rest.find_in(line_ends) else rest.size } else { 0 }
+  if end == rest.size or not rest[end].is_space() { fail :bad_header }
+  body = rest[end + 1..]
+  if body.size < shape.sample_count() { fail :cut_short }
+
+  // After a header that ends in CR LF, a last line feed would be a sample that was pushed out.
+  (samples, extra) = (body[..shape.sample_count()], body[shape.sample_count()..])
+  if not (extra.is_empty() or (extra is ['\n'] and rest[end] == '\n')) { fail :extra_data }
+  (Picture { shape, samples }, comments_in(file[..file.size - body.size]))
 }
 
 // A comment runs from the first # on a line to its end.

@@ -50,11 +50,13 @@ test "each problem is named" {
   expect decode(
     each("P5", "P51 1 255 a", "P5 -1 1 255 a", "P5 1 1 255", "P5 1 1 255a")
   ) fails :bad_header
+  expect decode(each("P5 1 1 255#", "P5 1 1 255# a")) fails :bad_header
   expect decode("P5 99999999999999999999 1 255 a") fails :bad_header
   expect decode("P5 1 1 65535 aa") fails :wrong_depth
   expect decode(each("P5 0 1 255 ", "P5 65536 1 255 a", "P6 60000 60000 255 a")) fails :bad_size
   expect decode("P6 1 1 255 ab") fails :cut_short
   expect decode("P5 1 1 255 ab") fails :extra_data
+  expect decode(each("P5 1 1 255\na\n\n", "P5 1 1 255 a\n", "P5 1 1 255#\r\n\n")) fails :extra_data
 }
 
 // What may stand between two parts of a header, or end it.
