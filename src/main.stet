@@ -189,37 +189,34 @@ fn is_photo(path: Path, photo: cli.FileOrDash, piped: [u8]?) -> Bool {
 // Says whether a file that's saved at the path would be the folder, or inside it. Neither has to
 // exist yet.
 fn is_inside(path: Path, folder: Path) -> Bool {
-  claim never uses files except [io.is_within, io.stat_no_follow, file_details.link_target]
+  claim never uses files except [io.is_within, file_details.metadata, file_details.link_target]
 
-  io.is_within(without_links(path), without_links(folder))
+  io.is_within(past_broken_links(path), past_broken_links(folder))
 }
 
-// As many links as Linux follows in one path, before it takes them for a loop.
-const max_links = 40
-
-// Replaces each link in a path by its target. A save follows a link to a name that isn't there yet,
-// but `io.is_within` doesn't.
-fn without_links(path: Path) -> Path {
-  var rest = path.display(), links = 0
+// Replaces each link that leads nowhere yet by its target. A save follows such a link, but
+// `io.is_within` takes it for a plain name.
+fn past_broken_links(path: Path) -> Path {
+  var rest = path.display()
   var done = if rest.starts_with("/") { "/." } else { "." }
   while not rest.is_empty() {
     name = copy rest.cut('/').0
     rest = rest.cut('/').1 else ""
     if name is "" | "." { continue }
 
+    // A loop of links fails here, so the replacing comes to an end.
     next = system.any_path("{done}/{name}")
-    if io.stat_no_follow(next)?.kind != :link {
+    is_missing = file_details.metadata(next, follow: true) is none
+    if is_missing and name == ".." { fail io.error(path, :missing) }
+    if is_missing and file_details.metadata(next, follow: false) is not none {
+      rest = "{system.decode_file_name(file_details.link_target(next))}/{rest}"
+      if rest.starts_with("/") { done = "/." }
+    } else {
       done += "/{name}"
-      continue
     }
-
-    if links == max_links { fail io.error(path, :invalid) }
-    links += 1
-    rest = "{system.decode_file_name(file_details.link_target(next))}/{rest}"
-    if rest.starts_with("/") { done = "/." }
   }
 
-  system.any_path(done)
+  system.any_path(done.trim_prefix("./"))
 }
 
 spec fn may_hold(stat: io.Stat?, size: Int) -> Bool {

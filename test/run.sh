@@ -81,8 +81,11 @@ for file in "$out" "$out/." "$PWD/$out/look" ahead door/look; do
   grep -qF -e '--preview has to be outside --out' warnings
 done
 
-# A device is outside it, as any other file is.
-"$PROGRAM" send photo.pgm -o "$out" -n 4 -l 10 --preview /dev/null > table
+# A device is outside it, and so is a file behind a link that the program may follow but not read.
+for file in /dev/null /proc/self/cwd/look; do
+  "$PROGRAM" send photo.pgm -o "$out" -n 4 -l 10 --preview "$file" > table
+  rm -r "$out"
+done
 
 # A preview spares a photograph that's redirected or piped in, even if the pipe has a name.
 for photo in - /dev/stdin; do
