@@ -36,7 +36,7 @@ None.
 - The words never need more packets than the first layer, so long ones can make that layer need more than it would without them.
 - The argument after `--caption`, `--credit` or `--place` is its text, even if it begins with a dash. There's no year 0000.
 - A comment only gives words if it's spelled as in a saved picture: `#`, a space, the heading with its capital, a colon and a space. Its text is all the rest of the line, up to a CR or LF, with any blanks. An empty text is invalid, and so gets a warning. Any other spelling, such as a tab straight after the colon, gets none.
-- The counts in a `words only` report have commas from 1,000 up, as those in a picture's report do.
+- A report's counts of packets have commas from 1,000 up, apart from those that are damaged, or repeated or stray.
 - Words from comments count as words for `--words-in`, and are refused if they don't fit. An option can replace one, but can't leave it out.
 - Words that can't fit with any `--words-in` are refused by the names of their options, even if they came from comments.
 - Words that arrive without a picture are printed even if another photograph's picture fails. If `send` would have refused them, standard error says that the photograph's packets don't describe a picture, and the exit code is unchanged.

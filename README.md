@@ -267,6 +267,10 @@ they run, so a slip there is a panic and not a stray read or write.
 - A preview's file is the one that `receive` saves, and the table and the packets are those of a run
   without it. That's tried at every count of small allowances, and by test/preview.py at both ends of
   large ones.
+- A preview stays out of `--out` for generated paths of dots, folders and links, judged by where a
+  simulated disk puts the file.
+- Generated headers, with blanks and comments in every gap, give the right samples and words.
+- test/output.py runs each command to each of its exit codes with an output that can't be written.
 - Each of several photographs gives the picture that it would alone, and the report that `--id` prints.
   That's tried on generated mixes of sound, undrawable and contradicted ones.
   A script tries one photograph among the stray packets of 200 others.
