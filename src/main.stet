@@ -3,6 +3,7 @@ import cli
 import file_details
 import io
 import system
+import ./command/outcome { Exit, Failure }
 import ./counting
 import ./forecast
 import ./loss { Odds, Percent }
@@ -71,9 +72,6 @@ Wording is cli.Cli {
   date as "--date YYYY-MM-DD",
   words_in as "--words-in K"
 }
-
-// The ways that a run can fail. Each one holds the message for the user.
-type Failure = no_picture(Text) | bad_input(Text) | write_failed(Text)
 
 // Nothing else writes a file, so the claims on `send` and `receive` cover all that's written.
 claim never uses files except [files.read, write_packets, save_picture]
@@ -601,8 +599,7 @@ fn is_packet(path: Path) -> Bool {
 // How many files were read, and how many of those weren't intact packets.
 data Tally { files: Int, damaged: Int }
 
-// Returns the exit code.
-fn receive(sources: [cli.File], output: Output) -> u8 {
+fn receive(sources: [cli.File], output: Output) -> Exit {
   // It looks only at the sources and the pictures' names, and writes only at those names.
   claim never uses files except [
     io.exists,
@@ -639,13 +636,13 @@ fn receive(sources: [cli.File], output: Output) -> u8 {
   }
 
   // If it exits with 0, it has saved a picture where the editor asked.
-  claim if succeeds and result == 0 { save_picture(_, output.out.path()) returned _ }
+  claim if succeeds and result.code == 0 { save_picture(_, output.out.path()) returned _ }
 
   // Without --id, it never has to choose between two photographs. It hands them all to `save_each`.
   claim before Inbox.choose(inbox, id) { id is not none or not has_several(inbox.given) }
   claim read_packets never called or Inbox.choose called or save_each called
   claim if succeeds {
-    every save_each(_, _, _) returned exit_code { result == exit_code }
+    every save_each(_, _, _) returned exit { result == exit }
   }
 
   claim before save_each(inbox, out, _) {
@@ -714,22 +711,21 @@ fn receive(sources: [cli.File], output: Output) -> u8 {
   tally = Tally { files: files.size, damaged }
   id = output.id.map(digits => u32(digits.parse_digits(16) else panic("an Id is hex digits")))
   warn_of_conflicts(inbox, id)
-  exit_code = save_pictures(inbox, id, output, tally) catch failure {
+  exit = save_pictures(inbox, id, output, tally) catch failure {
     report_words_only(inbox, id)
     fail failure
   }
 
   report_words_only(inbox, id)
-  exit_code
+  exit
 }
 
-// Returns the exit code.
-fn save_pictures(inbox: Inbox, id: u32?, output: Output, tally: Tally) -> u8 {
+fn save_pictures(inbox: Inbox, id: u32?, output: Output, tally: Tally) -> Exit {
   if id is none and inbox.usable(none).size > 1 { return save_each(inbox, output.out, tally) }
 
   arrivals = inbox.choose(id) catch e { fail Failure.no_picture(e.message()) }
   Console.print(draw_and_save(arrivals, output.out.path(), tally))
-  0
+  :success
 }
 
 // This comes after the pictures, whatever became of those, so that it can't cost one.
@@ -760,10 +756,10 @@ fn warn_of_conflicts(inbox: Inbox, id: u32?) {
   }
 }
 
-// Saves every photograph that has enough packets, each under its own name, and returns the exit
-// code. It's never 0, so that a script doesn't take an old file at --out for the new picture.
-fn save_each(inbox: Inbox, out: cli.File, tally: Tally) -> u8 {
-  claim if succeeds { result == 3 or result == 4 } else { kept_at failed _ }
+// Saves every photograph that has enough packets, each under its own name. The exit code is never
+// 0, so that a script doesn't take an old file at --out for the new picture.
+fn save_each(inbox: Inbox, out: cli.File, tally: Tally) -> Exit {
+  claim if succeeds { result.code == 3 or result.code == 4 } else { kept_at failed _ }
 
   // Whatever becomes of the others, it tries every photograph that has an id of its own.
   claim if succeeds {
@@ -777,7 +773,7 @@ fn save_each(inbox: Inbox, out: cli.File, tally: Tally) -> u8 {
   claim before save_as(arrivals, _, _, _) { has_own_id(inbox.given, arrivals.label) }
 
   // The code is only 4 if every photograph was saved.
-  claim if succeeds and result == 4 {
+  claim if succeeds and result.code == 4 {
     every label: Label {
       if is_usable(inbox.given, label, none) {
         save_as(name: name_with_id(out.text(), label.id)) returned _
@@ -786,7 +782,7 @@ fn save_each(inbox: Inbox, out: cli.File, tally: Tally) -> u8 {
   }
 
   var kept = kept_at(out.path()) catch e { fail cant_save(e) }
-  var reports = List<List<u8>>(), exit_code: u8 = 4
+  var reports = List<List<u8>>(), exit = Exit.several_saved
   labels = inbox.usable(none)
   for at, label in labels {
     invariant every done in 0..at {
@@ -794,8 +790,8 @@ fn save_each(inbox: Inbox, out: cli.File, tally: Tally) -> u8 {
         or save_as(name: name_with_id(out.text(), labels[done].id)) called
     }
 
-    invariant exit_code == 3
-      or (exit_code == 4 and every done in 0..at {
+    invariant exit == :write_failed
+      or (exit == :several_saved and every done in 0..at {
         save_as(name: name_with_id(out.text(), labels[done].id)) returned _
       })
 
@@ -810,13 +806,13 @@ fn save_each(inbox: Inbox, out: cli.File, tally: Tally) -> u8 {
       // Only the name has escaped bytes. The words may have characters that look like those.
       reports.push(concat(["{report}\nSaved as ", system.raw_name_bytes(name), "\n"]))
     } catch :no_picture(why) | :bad_input(why) | :write_failed(why) {
-      exit_code = report_error(3, "photograph {label.id.hex(8)} wasn't saved: {why}")
+      exit = Failure.write_failed("photograph {label.id.hex(8)} wasn't saved: {why}").report()
     }
   }
 
   // Printing to a closed pipe ends the program, so it has to wait until every picture is saved.
   for report in reports { Stdout.write(report) }
-  exit_code
+  exit
 }
 
 // Returns the real path of the file at --out, if there is one. A link there is never replaced.
@@ -882,8 +878,7 @@ fn save_picture(reception: Reception, path: Path) {
   })
 }
 
-// Returns the exit code.
-fn run(command: Command) -> u8 {
+fn run(command: Command) -> Exit {
   // Each command gets the places that the command line names, and `plan` gets no folder to write
   // in.
   claim never uses files except [send, receive]
@@ -910,12 +905,7 @@ fn run(command: Command) -> u8 {
     :receive(sources, output) => return receive(sources, output)
   }
 
-  0
-}
-
-// Prints the message on standard error, with any control characters escaped, and returns the code.
-fn report_error(exit_code: u8, message: Str) -> u8 {
-  io.report(exit_code, "onepass: {system.unquoted_line(message)}")
+  :success
 }
 
 fn main() -> u8 {
@@ -925,17 +915,10 @@ fn main() -> u8 {
   claim if Stdout.flush returned :failed(_) { result != 0 and result != 4 }
 
   command = cli.read<Command>("onepass") catch e { return cli.report(e) }
-  exit_code = run(command) catch failure {
-    match failure {
-      :no_picture(message) => report_error(1, message)
-      :bad_input(message) => report_error(2, message)
-      :write_failed(message) => report_error(3, message)
-    }
-  }
-
-  if Stdout.flush() is :done { return exit_code }
+  exit = run(command) catch failure { failure.report() }
+  if Stdout.flush() is :done { return exit.code }
 
   // The runtime says the same, as it does for --help, but only if the code is 0.
   Log.line("The program couldn't write its standard output.")
-  if exit_code is 0 | 4 { 101 } else { exit_code }
+  if exit is :success | :several_saved { Exit.output_lost.code } else { exit.code }
 }
