@@ -3,14 +3,14 @@ import cli
 import file_details
 import io
 import system
+import ./command/options { Destination, Link, Output, Preview, Sources, Wording, checked_words_in }
 import ./command/outcome { Exit, Failure }
 import ./counting
 import ./forecast
-import ./loss { Odds, Percent }
+import ./loss { Odds }
 import ./netpbm
-import ./packet { Allowance, Count, Label, Packet, PacketSize }
+import ./packet { Allowance, Count, Label, Packet }
 import ./picture { Picture }
-import ./plan
 import ./receiver { Arrivals, Inbox, Reception, has_own_id, has_several, is_usable }
 import ./sender { Transmission }
 import ./words { Comments, Kind, Words }
@@ -24,54 +24,7 @@ type Command =
   // build the best picture from packet files or folders
   | receive(packets: Sources, Output)
 
-type Sources = List<cli.File> where it.size > 0
-
-data Link {
-  packets: Count,           // how many packets may be sent
-  size: PacketSize = 1200,  // the size of each, with its header
-  loss: Percent,            // how many in a hundred are likely to be lost
-}
-
-data Wording {
-  caption: cli.AnyText?,  // what the picture shows
-  credit: cli.AnyText?,   // whose it is
-  place: cli.AnyText?,    // where it was taken
-  date: cli.AnyText?,     // when it was taken
-  words_in: Count?,       // let any K packets give these words, even with no picture
-}
-
-data Preview {
-  file: cli.File?,   // save the roughest picture that the desk could get
-  arrivals: Count?,  // preview the picture from K packets instead
-}
-
-data Destination {
-  out: cli.File,  // a new or empty folder for the packets
-}
-
-data Output {
-  out: cli.File,  // where to save the picture, as PGM or PPM
-  id: Id?,        // the one photograph to build, if several arrived
-}
-
-type Id = Text where it.size == 8 and it.parse_digits(16) is not none, "has to be 8 hex digits"
-
 Command is cli.Cli
-Output is cli.Cli { out as "-o --out PICTURE", id as "--id HEX" }
-Preview is cli.Cli { file as "--preview FILE", arrivals as "--arrivals K" }
-Destination is cli.Cli { out as "-o --out FOLDER" }
-
-Link is cli.Cli {
-  packets as "-n --packets", size as "-s --size BYTES", loss as "-l --loss PERCENT"
-}
-
-Wording is cli.Cli {
-  caption as "--caption TEXT",
-  credit as "--credit TEXT",
-  place as "--place TEXT",
-  date as "--date YYYY-MM-DD",
-  words_in as "--words-in K"
-}
 
 // Nothing else writes a file, so the claims on `send` and `receive` cover all that's written.
 claim never uses files except [files.read, write_packets, save_picture]
@@ -97,82 +50,13 @@ fn read_photo(photo: cli.FileOrDash, preview: Preview) -> (Picture, Comments, Li
   input = io.reader_or_stdin(photo.path()) catch e { fail Failure.bad_input("{e}") }
   is_piped = photo.path() is none or input.size() is none
   bytes = input.read_all() catch e { fail Failure.bad_input("{e}") }
-  if is_piped { preview.spare(photo, bytes) }
+  if is_piped { spare_photo(preview, photo, bytes) }
 
   (original, comments) = netpbm.decode(bytes) catch e {
     fail Failure.bad_input("{photo.text()}: {e.message}")
   }
 
   (original, comments, if is_piped and preview.file is not none { bytes } else { none })
-}
-
-fn Wording.option(self, kind: Kind) -> read cli.AnyText? {
-  match kind {
-    :caption => @caption
-    :credit => @credit
-    :place => @place
-    :date => @date
-  }
-}
-
-// Each option takes the place of its comment.
-fn Wording.words(self, comments: Words) -> Words {
-  claim if succeeds {
-    every kind: Kind {
-      result.text(kind).bytes == match @option(kind) {
-        some(argument) => system.raw_name_bytes(argument.text())
-        none => comments.text(kind).bytes
-      }
-    }
-  }
-
-  var attached = copy comments
-  for kind in Kind.all {
-    argument = @option(kind) else continue
-    if not attached.set(kind, system.raw_name_bytes(argument.text())) {
-      fail Failure.bad_input("--{kind.name} has to be {kind.rule()}")
-    }
-  }
-
-  attached
-}
-
-// Returns the most packets that the words may need. Without --words-in that's all of them, which
-// leaves it to the first layer.
-fn checked_words_in(given: Count?, attached: Words, allowance: Allowance) -> Count {
-  // It refuses nothing that could be sent.
-  claim succeeds
-    == if attached.is_empty() {
-      given is none
-    } else {
-      (given else 1) <= allowance.count and any need in 1..=(given else allowance.count) {
-        plan.fits_words(allowance, attached.size(), need)
-      }
-    }
-
-  words_in = given else allowance.count
-  if attached.is_empty() {
-    if given is none { return words_in }
-    fail Failure.bad_input("--words-in needs a caption, a credit, a place or a date")
-  }
-
-  if words_in > allowance.count {
-    fail Failure.bad_input("--words-in has to be from 1 to the number of packets")
-  }
-
-  named = "the words ({attached.kinds().map(kind => "--{kind.name}").join(", ")})"
-  fewest = plan.fewest_for_words(allowance, attached.size()) else {
-    whatever = if given is none { "" } else { ", whatever --words-in is" }
-    fail Failure.bad_input("{named} don't fit beside even a flat gray picture{whatever}")
-  }
-
-  if words_in < fewest {
-    fail Failure.bad_input(
-      "{named} need more packets: the smallest that fits is --words-in {fewest}"
-    )
-  }
-
-  words_in
 }
 
 // `piped` is what was read, if the photograph came through - or a pipe.
@@ -221,29 +105,13 @@ spec fn may_hold(stat: io.Stat?, size: Int) -> Bool {
   stat is some(found) and found.kind == :file and found.size == size
 }
 
-spec fn Preview.is_at(self, path: Path) -> Bool {
-  @file is some(file) and identical(path, file.path())
-}
+// Refuses a file that can be seen to be wrong before the photograph is read.
+fn check_preview(preview: Preview, photo: cli.FileOrDash, folder: Path?) {
+  // It refuses nothing but the photograph itself, and a file that would go to the link.
+  claim fails == (is_photo returned true or is_inside returned true)
 
-// Refuses what can be known before there's a plan.
-fn Preview.check(self, photo: cli.FileOrDash, packets: Count, folder: Path?) {
-  // It refuses nothing but a count that's out of place or range, the photograph itself, and a file
-  // that would go to the link.
-  claim fails
-    == ((@arrivals is some(count) and (@file is none or count > packets))
-      or is_photo returned true
-      or is_inside returned true)
-
-  file = @file else {
-    if @arrivals is none { return }
-    fail Failure.bad_input("--arrivals needs --preview")
-  }
-
-  if @arrivals is some(count) and count > packets {
-    fail Failure.bad_input("--arrivals has to be from 1 to the number of packets")
-  }
-
-  @spare(photo, none)
+  file = preview.file else return
+  spare_photo(preview, photo, none)
 
   // A file that can't be looked up mustn't cost the packets, so that's left to `save_preview`.
   is_stray = (folder is some(out) and is_inside(file.path(), out)) catch _ { false }
@@ -252,33 +120,16 @@ fn Preview.check(self, photo: cli.FileOrDash, packets: Count, folder: Path?) {
   }
 }
 
-// Refuses the photograph itself. As in `check`, a file that can't be looked at is left for later.
-fn Preview.spare(self, photo: cli.FileOrDash, piped: [u8]?) {
+// Refuses the photograph itself. As in `check_preview`, a file that can't be looked at is left for
+// later.
+fn spare_photo(preview: Preview, photo: cli.FileOrDash, piped: [u8]?) {
   claim fails == (is_photo returned true)
 
-  file = @file else return
+  file = preview.file else return
   is_taken = is_photo(file.path(), photo, piped) catch _ { false }
   if is_taken {
     fail Failure.bad_input("{file.text()}: --preview is the photograph")
   }
-}
-
-// Returns how many packets the preview is from, if the picture needs `first_need`.
-fn Preview.count(self, first_need: Count) -> Count {
-  claim if (@arrivals else first_need) < first_need {
-    fails :bad_input(_)
-  } else {
-    succeeds and result == (@arrivals else first_need)
-  }
-
-  count = @arrivals else first_need
-  if count < first_need {
-    fail Failure.bad_input(
-      "--arrivals is too few: the picture needs {first_need.with_noun("packet", "packets")}"
-    )
-  }
-
-  count
 }
 
 // Without a folder, this writes no packets.
@@ -328,8 +179,8 @@ fn send(photo: cli.FileOrDash, link: Link, wording: Wording, preview: Preview, f
   claim before sender.prepare(original, _, _, attached, words_in) {
     last read_photo returned read
       and original == read.0
-      and last Wording.words(options, comments) returned given
-      and identical(options, wording)
+      and last Wording.words(asked, comments) returned given
+      and identical(asked, wording)
       and comments == read.1.words
       and attached == given
       and words_in == (wording.words_in else link.packets)
@@ -421,7 +272,8 @@ fn send(photo: cli.FileOrDash, link: Link, wording: Wording, preview: Preview, f
   claim after save_preview(_, _, _, _, _) failed _ { print_table called }
   claim save_preview never called or succeeds or fails :write_failed(_)
 
-  preview.check(photo, link.packets, folder)
+  preview.check_arrivals(link.packets)
+  check_preview(preview, photo, folder)
   odds = Odds.new(link.packets, link.loss)
   allowance = Allowance { count: link.packets, size: link.size }
   (original, comments, piped) = read_photo(photo, preview)
