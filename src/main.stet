@@ -1,15 +1,18 @@
 // The command line, and all the reading and writing of files.
 import cli
-import file_details
 import io
 import system
 import ./command/options { Destination, Link, Output, Preview, Sources, Wording, checked_words_in }
 import ./command/outcome { Exit, Failure }
 import ./counting
+import ./files/links { is_inside }
+import ./files/packet_files {
+  entry_path, is_packet, is_source, lock_path, read_packets, write_packets,
+}
 import ./forecast
 import ./loss { Odds }
 import ./netpbm
-import ./packet { Allowance, Count, Label, Packet }
+import ./packet { Allowance, Count, Label }
 import ./picture { Picture }
 import ./receiver { Arrivals, Inbox, Reception, has_own_id, has_several, is_usable }
 import ./sender { Transmission }
@@ -37,13 +40,6 @@ claim before run(command) {
   last cli.read<Command> returned read and identical(command, read)
 }
 
-// A name that's interpolated into a Path can't lead out of the folder before it.
-fn entry_path(folder: Path, name: Str) -> Path { "{folder}/{name}" }
-
-// With a slash, `io.lock` never creates a file. A Path that ends in /. can only have a name
-// interpolated after it, so the slash is added to its text.
-fn lock_path(folder: Path) -> Path { system.any_path("{folder.display()}/") }
-
 // A photograph that comes through - or a pipe can only be known by its bytes. So if there's a
 // preview to keep from it, this returns those too.
 fn read_photo(photo: cli.FileOrDash, preview: Preview) -> (Picture, Comments, List<u8>?) {
@@ -66,39 +62,6 @@ fn is_photo(path: Path, photo: cli.FileOrDash, piped: [u8]?) -> Bool {
   bytes = piped else return false
   stat = io.stat(path) else return false
   stat.kind == :file and stat.size == bytes.size and io.read(path) == bytes
-}
-
-// Says whether a file that's saved at the path would be the folder, or inside it. Neither has to
-// exist yet.
-fn is_inside(path: Path, folder: Path) -> Bool {
-  claim never uses files except [io.is_within, file_details.metadata, file_details.link_target]
-
-  io.is_within(past_broken_links(path), past_broken_links(folder))
-}
-
-// Replaces each link that leads nowhere yet by its target. A save follows such a link, but
-// `io.is_within` takes it for a plain name.
-fn past_broken_links(path: Path) -> Path {
-  var rest = path.display()
-  var done = if rest.starts_with("/") { "/." } else { "." }
-  while not rest.is_empty() {
-    name = copy rest.cut('/').0
-    rest = rest.cut('/').1 else ""
-    if name is "" | "." { continue }
-
-    // A loop of links fails here, so the replacing comes to an end.
-    next = system.any_path("{done}/{name}")
-    is_missing = file_details.metadata(next, follow: true) is none
-    if is_missing and name == ".." { fail io.error(path, :missing) }
-    if is_missing and file_details.metadata(next, follow: false) is not none {
-      rest = "{system.decode_file_name(file_details.link_target(next))}/{rest}"
-      if rest.starts_with("/") { done = "/." }
-    } else {
-      done += "/{name}"
-    }
-  }
-
-  system.any_path(done.trim_prefix("./"))
 }
 
 spec fn may_hold(stat: io.Stat?, size: Int) -> Bool {
@@ -338,114 +301,11 @@ fn save_preview(
 
 fn no_preview(why: Str) -> Failure { :write_failed("the preview wasn't saved: {why}") }
 
-// Whatever is in the folder will be sent, so anything that's already there would break the
-// allowance.
-fn write_packets(transmission: Transmission, folder: Path) {
-  claim io.save.calls.size <= transmission.label.allowance.count
-  claim before io.save(_, bytes, _) { bytes.size == transmission.label.allowance.size }
-  claim if succeeds { io.save.calls.size == transmission.label.allowance.count }
-
-  // Every one of the sender's packets is saved, as it is.
-  claim if succeeds {
-    last Transmission.packets(transmission) returned packets
-      and every bytes in packets { io.save(_, bytes, _) returned _ }
-  }
-
-  // The packets aren't synced one at a time, so they have to be at the end.
-  claim if succeeds {
-    after io.save(_, _, _) returned _ { io.sync_tree returned _ }
-  }
-
-  io.make_folders(folder)
-  _lock = io.lock(lock_path(folder))
-  if not io.list_names(folder).is_empty() { fail io.error(folder, :not_empty) }
-
-  for number, bytes in transmission.packets() {
-    io.save(entry_path(folder, "{number.zero_pad(5)}.pkt"), bytes, durable: false)
-  }
-
-  io.sync_tree(folder)
-}
-
-// Says that the path was given as a source, or is directly inside one.
-spec fn is_source(path: Path, sources: [cli.File]) -> Bool {
-  any source in sources {
-    identical(path, source.path())
-      or any name: Text { identical(path, entry_path(source.path(), name)) }
-  }
-}
-
 // Says that the path is --out, or a picture's name beside it.
 spec fn is_output(path: Path, out: cli.File) -> Bool {
   identical(path, out.path()) or any id: u32 {
     identical(path, system.any_path(name_with_id(out.text(), id)))
   }
-}
-
-// Lists the files that were named, and those directly inside the folders that were. A name that
-// can't be looked up is listed too, so that `read_packet` reports it and the others still count.
-fn packet_files(sources: [cli.File]) -> List<Path> {
-  claim if succeeds {
-    every file in result { is_source(file, sources) }
-  }
-
-  var files = List<Path>()
-  for source in sources {
-    path = source.path()
-    exists = io.exists(path) catch _ { true }
-    if not exists { fail io.error(path, :missing) }
-
-    is_folder = (io.stat(path)?.kind == :folder) catch _ { false }
-    if not is_folder {
-      files.push(path)
-      continue
-    }
-
-    for name in io.list_names(path) {
-      file = entry_path(path, name)
-      may_be_packet = (io.stat_no_follow(file)?.kind is some(:file | :link)) catch _ { true }
-      if may_be_packet { files.push(file) }
-    }
-  }
-
-  files
-}
-
-// Returns none for a damaged packet. One that can't be read is as good as lost, and shouldn't cost
-// the editor the whole picture.
-fn read_packet(file: Path) -> Packet? {
-  // Once the file is read, only its bytes decide whether it counts.
-  claim io.read(file, _) called
-  claim every io.read(_, _) returned bytes { result == packet.decode(bytes) }
-
-  bytes = io.read(file, max_bytes: packet.max_size) catch e {
-    if e.reason != :too_large { Log.line("onepass: counted as damaged: {e}") }
-    return none
-  }
-
-  packet.decode(bytes)
-}
-
-// Returns the intact packets, and how many files weren't.
-fn read_packets(files: [Path]) -> (Inbox, Int) {
-  // Every intact packet that is read goes in, and the other files are counted as damaged.
-  claim read_packet.calls.size == files.size and result.0.given.size + result.1 == files.size
-  claim every read_packet(_) returned read {
-    if read is some(intact) { result.0.given.has(intact) }
-  }
-
-  var inbox = Inbox.new(), damaged = 0
-  for file in files {
-    if read_packet(file) is some(intact) { inbox.add(intact) } else { damaged += 1 }
-  }
-
-  (inbox, damaged)
-}
-
-// This fails for a file that can't be read, since that may be a packet too.
-fn is_packet(path: Path) -> Bool {
-  stat = io.stat(path) else return false
-  stat.kind == :file and stat.size <= packet.max_size and packet.decode(io.read(path)) is not none
 }
 
 // How many files were read, and how many of those weren't intact packets.
@@ -553,7 +413,7 @@ fn receive(sources: [cli.File], output: Output) -> Exit {
       and count == arrivals.count()
   }
 
-  files = packet_files(sources) catch e { fail Failure.bad_input("{e}") }
+  files = packet_files.find_files(sources) catch e { fail Failure.bad_input("{e}") }
   is_taken = is_packet(output.out.path()) catch e { fail cant_save(e) }
   if is_taken {
     fail Failure.bad_input("{output.out.text()}: --out is one of the packets")

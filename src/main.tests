@@ -6,6 +6,7 @@ import server/scenarios {
 }
 import sim
 import unix { FileControl, FileInfo }
+import ./packet { Packet }
 import ./samples { Subject, painted, words_of }
 
 const link = "-n 8 -s 240 -l 30"
@@ -912,16 +913,6 @@ test "each number of packets gives the words if the sender's table says so" with
 
     expect checked == 8
   })
-}
-
-// The claims on what's read and written are in terms of these two.
-test "no name leads out of its folder" (name: Text) {
-  expect lock_path("out").display() == "out/"
-  expect not entry_path("out", each("", ".", "..", "../x", "/x", "a/b")).is_valid()
-  expect entry_path("out", "00000.pkt").display() == "out/00000.pkt"
-  if entry_path("out", name).is_valid() {
-    expect name != ".." and not name.has('/') and entry_path("out", name).display() == "out/{name}"
-  }
 }
 
 // Runs a command, and returns the names of the files that it made, changed or removed.
