@@ -6,4 +6,4 @@ limits src/main.stet
   // Several pictures are saved beside --out, and a limit can't name the folder that it's in.
   // The claims in src/main.stet say what each command reads and writes.
   may edit anything
-  only src/main, src/files/links, src/files/packet_files may use files, system.any_path
+  only src/main, src/files/ may use files, system.any_path

@@ -9,6 +9,7 @@ import ./files/links { is_inside }
 import ./files/packet_files {
   entry_path, is_packet, is_source, lock_path, read_packets, write_packets,
 }
+import ./files/picture_files { Kept, is_output, path_with_id, write_picture }
 import ./forecast
 import ./loss { Odds }
 import ./netpbm
@@ -30,7 +31,7 @@ type Command =
 Command is cli.Cli
 
 // Nothing else writes a file, so the claims on `send` and `receive` cover all that's written.
-claim never uses files except [files.read, write_packets, save_picture]
+claim never uses files except [files.read, write_packets, write_picture]
 
 // Nor does anything else read one. The limits can't say which files may be touched, so these claims
 // do, with those on `run`, `send` and `receive`.
@@ -164,7 +165,7 @@ fn send(photo: cli.FileOrDash, link: Link, wording: Wording, preview: Preview, f
   }
 
   // A refusal writes nothing.
-  claim if fails :bad_input(_) { write_packets never called and save_picture never called }
+  claim if fails :bad_input(_) { write_packets never called and write_picture never called }
 
   // The table is that of the packets that were written.
   claim before write_packets(written, _) {
@@ -182,7 +183,7 @@ fn send(photo: cli.FileOrDash, link: Link, wording: Wording, preview: Preview, f
   }
 
   // The preview is of this transmission, from as many packets as were asked for, or the fewest.
-  claim before save_picture(saved, _) {
+  claim before write_picture(saved, _) {
     last sender.prepare returned prepared
       and last Transmission.preview(sent, count) returned drawn
       and identical(sent, prepared)
@@ -224,7 +225,7 @@ fn send(photo: cli.FileOrDash, link: Link, wording: Wording, preview: Preview, f
   // Its line is only for a preview that was saved, and the table is printed even if it wasn't.
   claim if succeeds and preview.file is not none { forecast.preview_line called }
   claim before forecast.preview_line(described, words_need, count) {
-    save_picture returned _
+    write_picture returned _
       and print_table called
       and last Transmission.preview(sent, drawn_from) returned _
       and described == sent.manifest
@@ -293,20 +294,13 @@ fn save_preview(
       fail no_preview("{path.display()} has to be outside --out")
     }
 
-    save_picture(reception, path)
+    write_picture(reception, path)
   } catch io.Error(e) {
     fail no_preview("{e}")
   }
 }
 
 fn no_preview(why: Str) -> Failure { :write_failed("the preview wasn't saved: {why}") }
-
-// Says that the path is --out, or a picture's name beside it.
-spec fn is_output(path: Path, out: cli.File) -> Bool {
-  identical(path, out.path()) or any id: u32 {
-    identical(path, system.any_path(name_with_id(out.text(), id)))
-  }
-}
 
 // How many files were read, and how many of those weren't intact packets.
 data Tally { files: Int, damaged: Int }
@@ -334,7 +328,7 @@ fn receive(sources: [cli.File], output: Output) -> Exit {
   claim before io.save_with(path, _, _) { is_output(path, output.out) }
 
   // A packet can't be sent again, so it's never overwritten.
-  claim before save_picture(_, path) { is_packet(path) returned false }
+  claim before write_picture(_, path) { is_packet(path) returned false }
 
   // Only a packet that has passed its checksum can get into the picture.
   claim before Inbox.add(_, intact) { last packet.decode returned decoded and decoded == intact }
@@ -348,16 +342,17 @@ fn receive(sources: [cli.File], output: Output) -> Exit {
   }
 
   // If it exits with 0, it has saved a picture where the editor asked.
-  claim if succeeds and result.code == 0 { save_picture(_, output.out.path()) returned _ }
+  claim if succeeds and result.code == 0 { write_picture(_, output.out.path()) returned _ }
 
-  // Without --id, it never has to choose between two photographs. It hands them all to `save_each`.
+  // Without --id, it never has to choose between two photographs. It hands them all to
+  // `save_several`.
   claim before Inbox.choose(inbox, id) { id is not none or not has_several(inbox.given) }
-  claim read_packets never called or Inbox.choose called or save_each called
+  claim read_packets never called or Inbox.choose called or save_several called
   claim if succeeds {
-    every save_each(_, _, _) returned exit { result == exit }
+    every save_several(_, _, _) returned exit { result == exit }
   }
 
-  claim before save_each(inbox, out, _) {
+  claim before save_several(inbox, out, _) {
     last read_packets returned read
       and identical(inbox, read.0)
       and identical(out, output.out)
@@ -371,10 +366,10 @@ fn receive(sources: [cli.File], output: Output) -> Exit {
   }
 
   // A picture is saved at --out if it was chosen, and otherwise under its own id.
-  claim before save_picture(_, path) {
+  claim before write_picture(_, path) {
     last Arrivals.reconstruct(arrivals) returned _
       and if Inbox.choose never called {
-        identical(path, system.any_path(name_with_id(output.out.text(), arrivals.label.id)))
+        identical(path, path_with_id(output.out, arrivals.label.id))
       } else {
         identical(path, output.out.path())
           and last Inbox.choose returned chosen
@@ -382,7 +377,7 @@ fn receive(sources: [cli.File], output: Output) -> Exit {
       }
   }
 
-  claim before save_picture(saved, _) {
+  claim before write_picture(saved, _) {
     last Arrivals.reconstruct returned reception and saved == reception
   }
 
@@ -401,9 +396,11 @@ fn receive(sources: [cli.File], output: Output) -> Exit {
 
   // Words alone are reported however the pictures end, and only once those have been saved.
   claim read_packets never called or report_words_only called
-  claim before save_picture(_, _) { report_words_only never called }
+  claim before write_picture(_, _) { report_words_only never called }
   claim before report_words_only(inbox, id) {
-    last read_packets returned read and identical(inbox, read.0) and save_pictures(id: id) called
+    last read_packets returned read
+      and identical(inbox, read.0)
+      and save_one_or_several(id: id) called
   }
 
   claim before forecast.with_arrivals(described, words_need, count) {
@@ -423,7 +420,7 @@ fn receive(sources: [cli.File], output: Output) -> Exit {
   tally = Tally { files: files.size, damaged }
   id = output.id.map(digits => u32(digits.parse_digits(16) else panic("an Id is hex digits")))
   warn_of_conflicts(inbox, id)
-  exit = save_pictures(inbox, id, output, tally) catch failure {
+  exit = save_one_or_several(inbox, id, output.out, tally) catch failure {
     report_words_only(inbox, id)
     fail failure
   }
@@ -432,11 +429,11 @@ fn receive(sources: [cli.File], output: Output) -> Exit {
   exit
 }
 
-fn save_pictures(inbox: Inbox, id: u32?, output: Output, tally: Tally) -> Exit {
-  if id is none and inbox.usable(none).size > 1 { return save_each(inbox, output.out, tally) }
+fn save_one_or_several(inbox: Inbox, id: u32?, out: cli.File, tally: Tally) -> Exit {
+  if id is none and inbox.usable(none).size > 1 { return save_several(inbox, out, tally) }
 
   arrivals = inbox.choose(id) catch e { fail Failure.no_picture(e.message()) }
-  Console.print(draw_and_save(arrivals, output.out.path(), tally))
+  Console.print(draw_and_save(arrivals, out.path(), tally))
   :success
 }
 
@@ -470,53 +467,47 @@ fn warn_of_conflicts(inbox: Inbox, id: u32?) {
 
 // Saves every photograph that has enough packets, each under its own name. The exit code is never
 // 0, so that a script doesn't take an old file at --out for the new picture.
-fn save_each(inbox: Inbox, out: cli.File, tally: Tally) -> Exit {
-  claim if succeeds { result.code == 3 or result.code == 4 } else { kept_at failed _ }
+fn save_several(inbox: Inbox, out: cli.File, tally: Tally) -> Exit {
+  claim if succeeds { result.code == 3 or result.code == 4 } else { Kept.new failed _ }
 
   // Whatever becomes of the others, it tries every photograph that has an id of its own.
   claim if succeeds {
     every label: Label {
       if is_usable(inbox.given, label, none) and has_own_id(inbox.given, label) {
-        save_as(name: name_with_id(out.text(), label.id)) called
+        save_under_id(label: label) called
       }
     }
   }
 
-  claim before save_as(arrivals, _, _, _) { has_own_id(inbox.given, arrivals.label) }
+  claim before save_under_id(from, label, beside, _, _) {
+    identical(from, inbox) and identical(beside, out) and has_own_id(inbox.given, label)
+  }
 
   // The code is only 4 if every photograph was saved.
   claim if succeeds and result.code == 4 {
     every label: Label {
-      if is_usable(inbox.given, label, none) {
-        save_as(name: name_with_id(out.text(), label.id)) returned _
-      }
+      if is_usable(inbox.given, label, none) { save_under_id(label: label) returned _ }
     }
   }
 
-  var kept = kept_at(out.path()) catch e { fail cant_save(e) }
+  var kept = Kept.new(out.path()) catch e { fail cant_save(e) }
   var reports = List<List<u8>>(), exit = Exit.several_saved
   labels = inbox.usable(none)
   for at, label in labels {
     invariant every done in 0..at {
-      receiver.shares_id(labels, done)
-        or save_as(name: name_with_id(out.text(), labels[done].id)) called
+      receiver.shares_id(labels, done) or save_under_id(label: labels[done]) called
     }
 
     invariant exit == :write_failed
-      or (exit == :several_saved and every done in 0..at {
-        save_as(name: name_with_id(out.text(), labels[done].id)) returned _
-      })
+      or (exit == :several_saved
+        and every done in 0..at { save_under_id(label: labels[done]) returned _ })
 
-    name = name_with_id(out.text(), label.id)
     {
       if receiver.shares_id(labels, at) {
         fail Failure.no_picture("another photograph has the same id")
       }
 
-      report = save_as(inbox.arrivals_of(label), name, edit kept, tally)
-
-      // Only the name has escaped bytes. The words may have characters that look like those.
-      reports.push(concat(["{report}\nSaved as ", system.raw_name_bytes(name), "\n"]))
+      reports.push(save_under_id(inbox, label, out, edit kept, tally))
     } catch :no_picture(why) | :bad_input(why) | :write_failed(why) {
       exit = Failure.write_failed("photograph {label.id.hex(8)} wasn't saved: {why}").report()
     }
@@ -527,40 +518,28 @@ fn save_each(inbox: Inbox, out: cli.File, tally: Tally) -> Exit {
   exit
 }
 
-// Returns the real path of the file at --out, if there is one. A link there is never replaced.
-fn kept_at(out: Path) -> Set<Text> {
-  is_file = io.exists(out) and io.stat_no_follow(out)?.kind == :file
-  if is_file { Set.of([io.real_path(out)]) } else { Set() }
-}
+// Saves one of several pictures beside --out, adds it to `kept` and returns its report.
+fn save_under_id(
+  inbox: Inbox,
+  label: Label,
+  out: cli.File,
+  edit kept: Kept,
+  tally: Tally,
+) -> List<u8> {
+  claim if succeeds { write_picture(_, path_with_id(out, label.id)) returned _ }
 
-// Puts the id before the last dot of the file's own name, unless that only begins the name.
-fn name_with_id(out: Str, id: u32) -> Text {
-  // The name is in the same folder as --out.
-  claim result.find_last('/') == out.find_last('/')
-  claim if out.find_last('/') is some(slash) { result.bytes.starts_with(out.bytes[..slash]) }
-
-  name_start = (out.find_last('/') else -1) + 1
-  at = if out.find_last('.') is some(dot) and dot > name_start { dot } else { out.size }
-  "{out[..at]}-{id.hex(8)}{out[at..]}"
-}
-
-// Saves a picture under a name from `name_with_id`, and returns its report. A link may lead
-// anywhere, so `kept` has the real paths of --out and of the pictures saved so far, and gains this
-// one's.
-fn save_as(arrivals: Arrivals, name: Str, edit kept: Set<Text>, tally: Tally) -> Text {
-  claim if succeeds { save_picture(_, system.any_path(name)) returned _ }
-
-  // The editor chose all of the name but the id's digits, so it's trusted as --out is.
-  path = system.any_path(name)
+  (name, path) = (picture_files.name_with_id(out.text(), label.id), path_with_id(out, label.id))
   {
     if is_packet(path) { fail Failure.write_failed("{name} is a packet") }
-    if io.stat(path) is not none and kept.has(io.real_path(path)) {
+    if kept.has(path) {
       fail Failure.write_failed("{name} is the same file as --out or another picture")
     }
 
-    report = draw_and_save(arrivals, path, tally)
-    kept.add(io.real_path(path))
-    report
+    report = draw_and_save(inbox.arrivals_of(label), path, tally)
+    kept.add(path)
+
+    // Only the name has escaped bytes. The words may have characters that look like those.
+    concat(["{report}\nSaved as ", system.raw_name_bytes(name), "\n"])
   } catch io.Error(e) {
     fail cant_save(e)
   }
@@ -569,7 +548,7 @@ fn save_as(arrivals: Arrivals, name: Str, edit kept: Set<Text>, tally: Tally) ->
 // Returns the report for the editor.
 fn draw_and_save(arrivals: Arrivals, path: Path, tally: Tally) -> Text {
   reception = arrivals.reconstruct() catch e { fail Failure.no_picture(e.message()) }
-  save_picture(reception, path) catch e { fail cant_save(e) }
+  write_picture(reception, path) catch e { fail cant_save(e) }
 
   (described, words_need, used) = (reception.manifest, arrivals.label.words_need, arrivals.count())
   quality = forecast.quality(described, words_need, used)
@@ -582,13 +561,6 @@ fn draw_and_save(arrivals: Arrivals, path: Path, tally: Tally) -> Text {
 }
 
 fn cant_save(cause: io.Error) -> Failure { :write_failed("couldn't save the picture: {cause}") }
-
-fn save_picture(reception: Reception, path: Path) {
-  io.save_with(path, add => {
-    add(netpbm.header(reception.picture.shape, reception.words))
-    add(reception.picture.samples)
-  })
-}
 
 fn run(command: Command) -> Exit {
   // Each command gets the places that the command line names, and `plan` gets no folder to write
