@@ -5,6 +5,7 @@ import server/scenarios {
   remove_file, run_command, write_file,
 }
 import sim
+import system
 import unix { FileControl, FileInfo }
 import ./packet { Packet }
 import ./samples { Subject, painted, words_of }
