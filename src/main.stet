@@ -3,18 +3,18 @@ import cli
 import io
 import ./command/options { Destination, Link, Output, Preview, Sources, Wording, checked_words_in }
 import ./command/outcome { Exit, Failure }
+import ./command/preview { Site }
 import ./command/receiving { receive }
 import ./files/links { is_inside }
 import ./files/packet_files { entry_path, is_packet, lock_path, write_packets }
+import ./files/photo_file { Origin, PhotoFile }
 import ./files/picture_files { write_picture }
 import ./forecast
 import ./loss { Odds }
 import ./netpbm
 import ./packet { Allowance, Count }
-import ./picture { Picture }
-import ./receiver { Reception }
 import ./sender { Transmission }
-import ./words { Comments, Kind, Words }
+import ./words { Kind }
 
 // Sends a photograph in a fixed allowance of packets, protecting its rough form most strongly.
 type Command =
@@ -38,59 +38,8 @@ claim before run(command) {
   last cli.read<Command> returned read and identical(command, read)
 }
 
-// A photograph that comes through - or a pipe can only be known by its bytes. So if there's a
-// preview to keep from it, this returns those too.
-fn read_photo(photo: cli.FileOrDash, preview: Preview) -> (Picture, Comments, List<u8>?) {
-  input = io.reader_or_stdin(photo.path()) catch e { fail Failure.bad_input("{e}") }
-  is_piped = photo.path() is none or input.size() is none
-  bytes = input.read_all() catch e { fail Failure.bad_input("{e}") }
-  if is_piped { spare_photo(preview, photo, bytes) }
-
-  (original, comments) = netpbm.decode(bytes) catch e {
-    fail Failure.bad_input("{photo.text()}: {e.message}")
-  }
-
-  (original, comments, if is_piped and preview.file is not none { bytes } else { none })
-}
-
-// `piped` is what was read, if the photograph came through - or a pipe.
-fn is_photo(path: Path, photo: cli.FileOrDash, piped: [u8]?) -> Bool {
-  if photo.path() is some(named) and io.is_same_file(named, path) { return true }
-
-  bytes = piped else return false
-  stat = io.stat(path) else return false
-  stat.kind == :file and stat.size == bytes.size and io.read(path) == bytes
-}
-
 spec fn may_hold(stat: io.Stat?, size: Int) -> Bool {
   stat is some(found) and found.kind == :file and found.size == size
-}
-
-// Refuses a file that can be seen to be wrong before the photograph is read.
-fn check_preview(preview: Preview, photo: cli.FileOrDash, folder: Path?) {
-  // It refuses nothing but the photograph itself, and a file that would go to the link.
-  claim fails == (is_photo returned true or is_inside returned true)
-
-  file = preview.file else return
-  spare_photo(preview, photo, none)
-
-  // A file that can't be looked up mustn't cost the packets, so that's left to `save_preview`.
-  is_stray = (folder is some(out) and is_inside(file.path(), out)) catch _ { false }
-  if is_stray {
-    fail Failure.bad_input("{file.text()}: --preview has to be outside --out")
-  }
-}
-
-// Refuses the photograph itself. As in `check_preview`, a file that can't be looked at is left for
-// later.
-fn spare_photo(preview: Preview, photo: cli.FileOrDash, piped: [u8]?) {
-  claim fails == (is_photo returned true)
-
-  file = preview.file else return
-  is_taken = is_photo(file.path(), photo, piped) catch _ { false }
-  if is_taken {
-    fail Failure.bad_input("{file.text()}: --preview is the photograph")
-  }
 }
 
 // Without a folder, this writes no packets.
@@ -138,7 +87,7 @@ fn send(photo: cli.FileOrDash, link: Link, wording: Wording, preview: Preview, f
 
   // The words are those of the options and of this picture's comments, as soon as was asked for.
   claim before sender.prepare(original, _, _, attached, words_in) {
-    last read_photo returned read
+    last PhotoFile.decode returned read
       and original == read.0
       and last Wording.words(asked, comments) returned given
       and identical(asked, wording)
@@ -156,7 +105,7 @@ fn send(photo: cli.FileOrDash, link: Link, wording: Wording, preview: Preview, f
 
   // With a table comes a warning for each kind of comment that was invalid and has no option.
   claim before print_table(_, _) {
-    last read_photo returned read and every kind: Kind {
+    last PhotoFile.decode returned read and every kind: Kind {
       (warn_of_comment(kind) called) == (read.1.invalid.has(kind) and wording.option(kind) is none)
     }
   }
@@ -196,7 +145,7 @@ fn send(photo: cli.FileOrDash, link: Link, wording: Wording, preview: Preview, f
   }
 
   // It never replaces a packet or the photograph, which it looks for once every packet is written.
-  claim before save_preview(_, _, _, _, _) { folder is none or write_packets returned _ }
+  claim before Site.save(_, _) { folder is none or write_packets returned _ }
   claim before io.save_with(path, _, _) {
     last is_packet(path) returned false
       and if photo.path() is some(named) { last io.is_same_file(named, path) returned false }
@@ -230,14 +179,21 @@ fn send(photo: cli.FileOrDash, link: Link, wording: Wording, preview: Preview, f
       and count == drawn_from
   }
 
-  claim after save_preview(_, _, _, _, _) failed _ { print_table called }
-  claim save_preview never called or succeeds or fails :write_failed(_)
+  claim after Site.save(_, _) failed _ { print_table called }
+  claim Site.save never called or succeeds or fails :write_failed(_)
 
   preview.check_arrivals(link.packets)
-  check_preview(preview, photo, folder)
+  var site = preview.file.map(file => Site { file, photo: Origin { source: photo }, folder })
+  if site is some(each) { each.check() }
+
+  input = photo_file.read(photo) catch e { fail Failure.bad_input("{e}") }
+  if input.is_piped and edit site is some(each) { each.check_piped(input.bytes) }
+  (original, comments) = input.decode() catch e {
+    fail Failure.bad_input("{photo.text()}: {e.message}")
+  }
+
   odds = Odds.new(link.packets, link.loss)
   allowance = Allowance { count: link.packets, size: link.size }
-  (original, comments, piped) = read_photo(photo, preview)
   attached = wording.words(comments.words)
   words_in = checked_words_in(wording.words_in, attached, allowance)
   transmission = sender.prepare(original, allowance, odds, attached, words_in)
@@ -253,8 +209,8 @@ fn send(photo: cli.FileOrDash, link: Link, wording: Wording, preview: Preview, f
   }
 
   // Printing to a closed pipe ends the program, so the table has to wait for the preview.
-  file = preview.file else return print_table(transmission, odds)
-  save_preview(transmission.preview(arrivals), file.path(), photo, piped, folder) catch failure {
+  target = site else return print_table(transmission, odds)
+  target.save(transmission.preview(arrivals)) catch failure {
     print_table(transmission, odds)
     fail failure
   }
@@ -274,30 +230,6 @@ fn print_table(transmission: Transmission, odds: Odds) {
   Console.print(forecast.title(label.id, described, transmission.words))
   Console.print(forecast.with_odds(described, label.words_need, odds).trim_end())
 }
-
-// This looks at the file as it is once the packets are written. A folder that has just been made
-// may lead it to the photograph, to a packet or into --out.
-fn save_preview(
-  reception: Reception,
-  path: Path,
-  photo: cli.FileOrDash,
-  piped: [u8]?,
-  folder: Path?,
-) {
-  {
-    if is_packet(path) { fail no_preview("{path.display()} is a packet") }
-    if is_photo(path, photo, piped) { fail no_preview("{path.display()} is the photograph") }
-    if folder is some(out) and is_inside(path, out) {
-      fail no_preview("{path.display()} has to be outside --out")
-    }
-
-    write_picture(reception, path)
-  } catch io.Error(e) {
-    fail no_preview("{e}")
-  }
-}
-
-fn no_preview(why: Str) -> Failure { :write_failed("the preview wasn't saved: {why}") }
 
 fn run(command: Command) -> Exit {
   // Each command gets the places that the command line names, and `plan` gets no folder to write

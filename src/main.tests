@@ -8,7 +8,9 @@ import sim
 import system
 import unix { FileControl, FileInfo }
 import ./packet { Packet }
+import ./picture { Picture }
 import ./samples { Subject, painted, words_of }
+import ./words { Words }
 
 const link = "-n 8 -s 240 -l 30"
 

@@ -1,0 +1,88 @@
+// What a preview has to spare. It's refused at once if it can be seen to harm any of that, and is
+// judged again just before it's saved.
+import cli
+import io
+import /src/files/links { is_inside }
+import /src/files/packet_files { is_packet }
+import /src/files/photo_file { Origin }
+import /src/files/picture_files { write_picture }
+import /src/receiver { Reception }
+import ./outcome { Failure }
+
+// Whatever is in --out goes to the link with the packets, so a preview there would break the
+// allowance.
+table Spared | complaint: Str {
+  packet     | "is a packet"
+  photograph | "is the photograph"
+  out_folder | "has to be outside --out"
+}
+
+// Where a preview is to be saved, and what's around it. `folder` is --out, which `plan` hasn't got.
+pub data Site { file: cli.File, photo: Origin, folder: Path? }
+
+fn Site.harms(self, spared: Spared) -> Bool {
+  // It only looks, and only at the preview's file, the photograph and the folder.
+  claim never uses files except [io.is_same_file, is_inside, io.stat, io.read]
+  claim before io.is_same_file(named, path) {
+    identical(@photo.source.path(), some(named)) and identical(path, @file.path())
+  }
+
+  claim before is_inside(path, out) {
+    identical(path, @file.path()) and identical(@folder, some(out))
+  }
+
+  claim before io.stat(path) {
+    identical(path, @file.path()) or identical(@photo.source.path(), some(path))
+  }
+
+  claim before io.read(path, _) { identical(path, @file.path()) }
+
+  match spared {
+    :packet => is_packet(@file.path())
+    :photograph => @photo.is_at(@file.path())
+    :out_folder => @folder is some(out) and is_inside(@file.path(), out)
+  }
+}
+
+// A file that can't be looked at mustn't cost the packets, so that's left to `save`.
+fn Site.refuse_if_harms(self, spared: Spared) {
+  is_harmful = @harms(spared) catch _ { false }
+  if is_harmful {
+    fail Failure.bad_input("{@file.text()}: --preview {spared.complaint}")
+  }
+}
+
+// Refuses what can be known before the photograph is read. A packet is left to `save` too.
+pub fn Site.check(self) {
+  // It refuses nothing but the photograph itself, and a file that would go to the link.
+  claim fails == (Origin.is_at returned true or is_inside returned true)
+
+  @refuse_if_harms(:photograph)
+  @refuse_if_harms(:out_folder)
+}
+
+// From now on, any file that holds these bytes is the photograph too.
+pub fn Site.check_piped(edit self, bytes: Frozen<List<u8>>) {
+  claim fails == (Origin.is_at returned true)
+
+  @photo.piped = bytes
+  @refuse_if_harms(:photograph)
+}
+
+// This looks at the file as it is once the packets are written. A folder that has just been made
+// may lead it to a packet, to the photograph or into --out.
+pub fn Site.save(self, reception: Reception) {
+  {
+    for spared in Spared.all {
+      if @harms(spared) {
+        fail not_saved("{@file.path().display()} {spared.complaint}")
+      }
+    }
+
+    write_picture(reception, @file.path())
+  } catch io.Error(e) {
+    fail not_saved("{e}")
+  }
+}
+
+fn not_saved(why: Str) -> Failure { :write_failed("the preview wasn't saved: {why}") }
