@@ -1,5 +1,6 @@
 // These tests run the real main on a simulated machine.
 import file_details
+import io
 import server/scenarios {
   CommandResult, check_all_or_nothing, check_concurrent, main_host, read_file, read_file_bytes,
   remove_file, run_command, write_file,
@@ -7,10 +8,13 @@ import server/scenarios {
 import sim
 import system
 import unix { FileControl, FileInfo }
-import ./packet { Packet }
+import ./loss { Odds }
+import ./netpbm
+import ./packet { Allowance, Count, Packet }
 import ./picture { Picture }
 import ./samples { Subject, painted, words_of }
-import ./words { Words }
+import ./sender
+import ./words { Kind, Words }
 
 const link = "-n 8 -s 240 -l 30"
 

@@ -125,10 +125,6 @@ pub fn checked_words_in(given: Count?, attached: Words, allowance: Allowance) ->
   words_in
 }
 
-pub spec fn Preview.is_at(self, path: Path) -> Bool {
-  @file is some(file) and identical(path, file.path())
-}
-
 // Refuses what can be known of --arrivals before there's a plan.
 pub fn Preview.check_arrivals(self, packets: Count) {
   claim fails == (@arrivals is some(count) and (@file is none or count > packets))

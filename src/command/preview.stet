@@ -69,9 +69,38 @@ pub fn Site.check_piped(edit self, bytes: Frozen<List<u8>>) {
   @refuse_if_harms(:photograph)
 }
 
+spec fn may_hold(stat: io.Stat?, size: Int) -> Bool {
+  stat is some(found) and found.kind == :file and found.size == size
+}
+
 // This looks at the file as it is once the packets are written. A folder that has just been made
 // may lead it to a packet, to the photograph or into --out.
 pub fn Site.save(self, reception: Reception) {
+  // It looks only where `harms` does, and writes only the preview's file.
+  claim never uses files except [Site.harms, io.save_with]
+  claim before Site.harms(site, _) { identical(site, self) }
+  claim before io.save_with(path, _, _) { identical(path, @file.path()) }
+
+  // It never replaces a packet or the photograph.
+  claim before io.save_with(path, _, _) {
+    last is_packet(path) returned false
+      and if @photo.source.path() is some(named) {
+        last io.is_same_file(named, path) returned false
+      }
+  }
+
+  claim before io.save_with(path, _, _) {
+    if @photo.piped is some(bytes) {
+      (last io.stat(path) returned stat and not may_hold(stat, bytes.size))
+        or (last io.read(path, _) returned held and held != bytes[..])
+    }
+  }
+
+  // Nor is it ever saved where it would go to the link with the packets.
+  claim before io.save_with(path, _, _) {
+    if @folder is some(out) { last is_inside(path, out) returned false }
+  }
+
   {
     for spared in Spared.all {
       if @harms(spared) {

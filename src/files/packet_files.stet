@@ -7,15 +7,25 @@ import /src/receiver { Inbox }
 import /src/sender { Transmission }
 
 // A name that's interpolated into a Path can't lead out of the folder before it.
-pub fn entry_path(folder: Path, name: Str) -> Path { "{folder}/{name}" }
+fn entry_path(folder: Path, name: Str) -> Path { "{folder}/{name}" }
 
 // With a slash, `io.lock` never creates a file. A Path that ends in /. can only have a name
 // interpolated after it, so the slash is added to its text.
-pub fn lock_path(folder: Path) -> Path { system.any_path("{folder.display()}/") }
+fn lock_path(folder: Path) -> Path { system.any_path("{folder.display()}/") }
 
 // Whatever is in the folder will be sent, so anything that's already there would break the
 // allowance.
 pub fn write_packets(transmission: Transmission, folder: Path) {
+  // It touches only the folder, and the names directly inside it.
+  claim never uses files except [io.make_folders, io.lock, io.list_names, io.save, io.sync_tree]
+  claim before io.make_folders(path, _) { identical(path, folder) }
+  claim before io.lock(path, _, _) { identical(path, lock_path(folder)) }
+  claim before io.list_names(path) { identical(path, folder) }
+  claim before io.sync_tree(path) { identical(path, folder) }
+  claim before io.save(path, _, _) {
+    any name: Text { identical(path, entry_path(folder, name)) }
+  }
+
   claim io.save.calls.size <= transmission.label.allowance.count
   claim before io.save(_, bytes, _) { bytes.size == transmission.label.allowance.size }
   claim if succeeds { io.save.calls.size == transmission.label.allowance.count }

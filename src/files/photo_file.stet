@@ -10,7 +10,6 @@ pub data PhotoFile { bytes: Frozen<List<u8>>, is_piped: Bool }
 pub fn read(source: cli.FileOrDash) -> PhotoFile {
   claim never uses files except [io.reader_or_stdin, io.Reader.read_all]
   claim before io.reader_or_stdin(path) { identical(path, source.path()) }
-  claim before io.stat(path) { identical(source.path(), some(path)) }
 
   input = io.reader_or_stdin(source.path())
   is_piped = source.path() is none or input.size() is none
