@@ -1,7 +1,7 @@
 // Reads the command line, runs its command, and gives the exit code.
 import cli
 import ./command/options { Destination, Link, Output, Preview, Sources, Wording }
-import ./command/outcome { Exit }
+import ./command/outcome { Ending }
 import ./command/receiving { receive }
 import ./command/sending { Request, plan, send }
 import ./files/packet_files { write_packets }
@@ -29,7 +29,7 @@ claim before run(command) {
   last cli.read<Command> returned read and identical(command, read)
 }
 
-fn run(command: Command) -> Exit {
+fn run(command: Command) -> Ending {
   // Each command gets the places that the command line names.
   claim never uses files except [plan, send, receive]
   claim before plan(request) {
@@ -64,10 +64,10 @@ fn main() -> u8 {
   claim if Stdout.flush returned :failed(_) { result != 0 and result != 4 }
 
   command = cli.read<Command>("onepass") catch e { return cli.report(e) }
-  exit = run(command) catch failure { failure.report() }
-  if Stdout.flush() is :done { return exit.code }
+  ending = run(command) catch failure { failure.report() }
+  if Stdout.flush() is :done { return ending.exit_code }
 
   // The runtime says the same, as it does for --help, but only if the code is 0.
   Log.line("The program couldn't write its standard output.")
-  if exit is :success | :several_saved { Exit.output_lost.code } else { exit.code }
+  if ending is :success | :several_saved { Ending.output_lost.exit_code } else { ending.exit_code }
 }

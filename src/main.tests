@@ -1373,7 +1373,7 @@ test "an invalid comment is ignored with a warning, unless its option is given" 
 
 // What follows a comment's heading.
 type Remark = valid | empty | tabbed | latin | overlong | misspelled
-type Ending = table_alone | with_preview | preview_failed | refused
+type RunKind = table_alone | with_preview | preview_failed | refused
 
 fn Remark.line(self, kind: Kind) -> List<u8> {
   text = if kind == :date { "2027-01-09" } else { "Pool" }
@@ -1393,7 +1393,7 @@ test "with each table, every heading that lost words gets one warning, and nothi
   comments: List<(Kind, Remark)>,
   options: List<Kind>,
   is_sent: Bool,
-  ending: Ending,
+  ending: RunKind,
 ) with scenarios {
   set_time_limit(120s)
   var noted = concat(["P5"]), clean = concat(["P5"]), lost = List<Kind>()

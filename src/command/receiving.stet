@@ -10,12 +10,12 @@ import /src/netpbm
 import /src/packet { Label }
 import /src/receiver { Arrivals, Inbox, has_own_id, has_several, is_usable }
 import ./options { Output }
-import ./outcome { Exit, Failure }
+import ./outcome { Ending, Failure }
 
 // How many files were read, and how many of those weren't intact packets.
 data Tally { files: Int, damaged: Int }
 
-pub fn receive(sources: [cli.File], output: Output) -> Exit {
+pub fn receive(sources: [cli.File], output: Output) -> Ending {
   // It looks only at the sources and the pictures' names, and writes only at those names.
   claim never uses files except [
     io.exists,
@@ -52,14 +52,14 @@ pub fn receive(sources: [cli.File], output: Output) -> Exit {
   }
 
   // If it exits with 0, it has saved a picture where the editor asked.
-  claim if succeeds and result.code == 0 { write_picture(_, output.out.path()) returned _ }
+  claim if succeeds and result.exit_code == 0 { write_picture(_, output.out.path()) returned _ }
 
   // Without --id, it never has to choose between two photographs. It hands them all to
   // `save_several`.
   claim before Inbox.choose(inbox, id) { id is not none or not has_several(inbox.given) }
   claim read_packets never called or Inbox.choose called or save_several called
   claim if succeeds {
-    every save_several(_, _, _) returned exit { result == exit }
+    every save_several(_, _, _) returned ending { result == ending }
   }
 
   claim before save_several(inbox, out, _) {
@@ -130,13 +130,13 @@ pub fn receive(sources: [cli.File], output: Output) -> Exit {
   tally = Tally { files: files.size, damaged }
   id = output.id.map(digits => u32(digits.parse_digits(16) else panic("an Id is hex digits")))
   warn_of_conflicts(inbox, id)
-  exit = save_one_or_several(inbox, id, output.out, tally) catch failure {
+  ending = save_one_or_several(inbox, id, output.out, tally) catch failure {
     report_words_only(inbox, id)
     fail failure
   }
 
   report_words_only(inbox, id)
-  exit
+  ending
 }
 
 fn warn_of_conflicts(inbox: Inbox, id: u32?) {
@@ -145,7 +145,7 @@ fn warn_of_conflicts(inbox: Inbox, id: u32?) {
   }
 }
 
-fn save_one_or_several(inbox: Inbox, id: u32?, out: cli.File, tally: Tally) -> Exit {
+fn save_one_or_several(inbox: Inbox, id: u32?, out: cli.File, tally: Tally) -> Ending {
   if id is none and inbox.usable(none).size > 1 { return save_several(inbox, out, tally) }
 
   arrivals = inbox.choose(id) catch e { fail Failure.no_picture(e.message()) }
@@ -155,8 +155,8 @@ fn save_one_or_several(inbox: Inbox, id: u32?, out: cli.File, tally: Tally) -> E
 
 // Saves every photograph that has enough packets, each under its own name. The exit code is never
 // 0, so that a script doesn't take an old file at --out for the new picture.
-fn save_several(inbox: Inbox, out: cli.File, tally: Tally) -> Exit {
-  claim if succeeds { result.code == 3 or result.code == 4 } else { Kept.new failed _ }
+fn save_several(inbox: Inbox, out: cli.File, tally: Tally) -> Ending {
+  claim if succeeds { result.exit_code == 3 or result.exit_code == 4 } else { Kept.new failed _ }
 
   // Whatever becomes of the others, it tries every photograph that has an id of its own.
   claim if succeeds {
@@ -172,22 +172,22 @@ fn save_several(inbox: Inbox, out: cli.File, tally: Tally) -> Exit {
   }
 
   // The code is only 4 if every photograph was saved.
-  claim if succeeds and result.code == 4 {
+  claim if succeeds and result.exit_code == 4 {
     every label: Label {
       if is_usable(inbox.given, label, none) { save_under_id(label: label) returned _ }
     }
   }
 
   var kept = Kept.new(out.path()) catch e { fail cant_save(e) }
-  var reports = List<List<u8>>(), exit = Exit.several_saved
+  var reports = List<List<u8>>(), ending = Ending.several_saved
   labels = inbox.usable(none)
   for at, label in labels {
     invariant every done in 0..at {
       receiver.shares_id(labels, done) or save_under_id(label: labels[done]) called
     }
 
-    invariant exit == :write_failed
-      or (exit == :several_saved
+    invariant ending == :write_failed
+      or (ending == :several_saved
         and every done in 0..at { save_under_id(label: labels[done]) returned _ })
 
     {
@@ -197,13 +197,13 @@ fn save_several(inbox: Inbox, out: cli.File, tally: Tally) -> Exit {
 
       reports.push(save_under_id(inbox, label, out, edit kept, tally))
     } catch :no_picture(why) | :bad_input(why) | :write_failed(why) {
-      exit = Failure.write_failed("photograph {label.id.hex(8)} wasn't saved: {why}").report()
+      ending = Failure.write_failed("photograph {label.id.hex(8)} wasn't saved: {why}").report()
     }
   }
 
   // Printing to a closed pipe ends the program, so it has to wait until every picture is saved.
   for report in reports { Stdout.write(report) }
-  exit
+  ending
 }
 
 // Saves one of several pictures beside --out, adds it to `kept` and returns its report.
