@@ -1,5 +1,4 @@
 // These tests run the real main on a simulated machine.
-import file_details
 import io
 import server/scenarios {
   CommandResult, check_all_or_nothing, check_concurrent, main_host, read_file, read_file_bytes,
@@ -7,53 +6,22 @@ import server/scenarios {
 }
 import sim
 import system
-import unix { FileControl, FileInfo }
+import ./end_to_end/printouts {
+  face, face_packets, face_table, id_in, one_id, receiver_report, send_one_and_two, sender_table,
+  two_id,
+}
+import ./end_to_end/tool {
+  exists, expect_refusal, face_file, file_of, files_changed_by, make_link, names_in, one_file,
+  packet_at, packets_in, refusal, static_file, sun, two_file, with_each_failing_call, with_tool,
+}
 import ./loss { Odds }
 import ./netpbm
 import ./packet { Allowance, Count, Packet }
-import ./picture { Picture }
 import ./samples { Subject, painted, words_of }
 import ./sender
 import ./words { Kind, Words }
 
 const link = "-n 8 -s 240 -l 30"
-
-fn file_of(original: Picture) -> List<u8> {
-  concat([netpbm.header(original.shape, Words.new()), original.samples])
-}
-
-// Runs a test's commands on a machine that starts with two photographs.
-fn with_tool(scene: fn()) {
-  scenarios.run(main, autostart: false, () => {
-    write_file("sun.ppm", file_of(painted(48, 32, :rgb, :scene)))
-    write_file("static.pgm", file_of(painted(9, 7, :gray, :noise)))
-    scene()
-  })
-}
-
-fn make_link(target: Str, at: Str) {
-  main_host().edit_disk(disk => {
-    with Fs, Disk, FileInfo, FileControl = edit disk {
-      file_details.make_symlink(system.any_path(target), system.any_path(at))
-    }
-  })
-}
-
-fn exists(path: Str) -> Bool {
-  main_host().edit_disk(disk => {
-    with Fs, Disk, FileInfo, FileControl = edit disk { io.exists(system.any_path(path)) }
-  })
-}
-
-// Lists the files in a folder, and in those below it.
-fn names_in(folder: Str) -> List<Text> {
-  paths = main_host().edit_disk(disk => disk.files.keys())
-  paths.filter_map(path => path.strip_prefix("{folder}/").map(name => copy name)).sorted()
-}
-
-fn refusal(exit_code: u8, message: Str) -> CommandResult {
-  CommandResult { exit_code, stderr: "onepass: {message}\n" }
-}
 
 test "send writes exactly the allowance, and prints the table that plan does" with scenarios {
   with_tool(() => {
@@ -67,8 +35,7 @@ test "send writes exactly the allowance, and prints the table that plan does" wi
 
 test "the photograph can come from standard input" with scenarios {
   with_tool(() => {
-    expect run_command("plan - {link}", input: file_of(painted(9, 7, :gray, :noise)))
-      == run_command("plan static.pgm {link}")
+    expect run_command("plan - {link}", input: static_file) == run_command("plan static.pgm {link}")
   })
 }
 
@@ -126,8 +93,6 @@ test "so is an option that's missing or out of range" with scenarios {
     }
   })
 }
-
-fn packet_at(path: Str) -> List<u8> { read_file_bytes(path) else panic("the packet was sent") }
 
 test "a photograph comes back exactly, past damaged and repeated packets" with scenarios {
   with_tool(() => {
@@ -213,7 +178,6 @@ test "whatever became of the other files, the intact packets give their picture"
 }
 
 test "each number of packets gives the quality in the sender's table" with scenarios {
-  original = painted(48, 32, :rgb, :scene)
   with_tool(() => {
     sent = run_command("send sun.ppm -o out -n 8 -s 140 -l 10").stdout
     var files = "", checked = 0
@@ -231,7 +195,7 @@ test "each number of packets gives the quality in the sender's table" with scena
 
         drawn = netpbm.decode(read_file_bytes("got.ppm") else []).0
         error = List
-          .filled_by(4608, at => Int(drawn.samples[at]) - Int(original.samples[at]))
+          .filled_by(4608, at => Int(drawn.samples[at]) - Int(sun.samples[at]))
           .sum(gap => gap * gap)
         expect words[4] == (10.0 * (65_025.0 * 4608.0 / F64(error)).log10()).to_fixed(2)
         expect result.stdout.ends_with(": {words[4]} dB\n")
@@ -257,7 +221,7 @@ test "without enough packets, nothing is saved" with scenarios {
 test "--id chooses between two photographs" with scenarios {
   with_tool(() => {
     ids = [run_command("send sun.ppm -o a {link}"), run_command("send static.pgm -o b {link}")].map(
-      result => copy result.stdout[11..19]
+      result => id_in(result.stdout)
     )
     expect run_command("receive a b -o got --id {ids[1]}").stdout
       .ends_with("(0 damaged, 8 repeated or stray): exact\n")
@@ -292,22 +256,6 @@ test "nor one that it wasn't asked to read" with scenarios {
     expect packet_at("out/00000.pkt") == sent
     expect result == refusal(2, "out/00000.pkt: --out is one of the packets")
   })
-}
-
-// Runs a command once for each of its disk calls, with that call failing, and checks each run. It
-// stops at the first run that makes too few calls to meet its fault.
-fn with_each_failing_call(command: Str, check: fn()) {
-  var failing = 0
-  loop {
-    main_host().edit_disk(disk => { disk.failing_calls = [failing] })
-    _ = run_command(command)
-    left = main_host().edit_disk(disk => replace(edit disk.failing_calls, []))
-    check()
-    if not left.is_empty() { break }
-    failing += 1
-  }
-
-  expect failing > 0
 }
 
 test "whatever is named, and whichever disk call fails, every packet is kept" with scenarios {
@@ -345,49 +293,9 @@ test "an intact packet that describes no picture is refused" with scenarios {
   })
 }
 
-const one_id = "2c2c6f53"
-const two_id = "01c8b858"
-const one_file = "P5\n4 4\n255\nABCDEFGHIJKLMNcL"
-const two_file = "P5\n4 4\n255\nzzzzaaaazzzzaaaf"
-
-fn sender_table(id: Str) -> Text {
-  """
-    Photograph {id}: 4 x 4, gray, in 4 packets of 100 bytes
-    Arrivals  Layer  Picture bytes  Repair bytes     Quality  This or better
-           0                                      no picture
-         1-4      1             68           252       exact          99.94%
-
-    """
-}
-
-fn receiver_report(id: Str, used: Int, damaged: Int, stray: Int) -> Text {
-  packets = if used == 1 { "1 packet" } else { "{used} packets" }
-  """
-    Photograph {id}: 4 x 4, gray, in 4 packets of 100 bytes
-    Arrivals  Layer  Picture bytes  Repair bytes     Quality  Arrived
-           0                                      no picture
-         1-4      1             68           252       exact        {used}
-    Saved from {packets} ({damaged} damaged, {stray} repeated or stray): exact
-
-    """
-}
-
-// Runs a test's commands once two photographs have been sent, to a/ and b/. Any one of a
-// photograph's four packets gives it exactly.
-fn with_two_sent(scene: fn()) {
-  scenarios.run(main, autostart: false, () => {
-    write_file("one.pgm", one_file)
-    write_file("two.pgm", two_file)
-    expect run_command("send one.pgm -n 4 -s 100 -l 10 -o a")
-      == CommandResult { stdout: sender_table(one_id) }
-    expect run_command("send two.pgm -n 4 -s 100 -l 10 -o b")
-      == CommandResult { stdout: sender_table(two_id) }
-    scene()
-  })
-}
-
 test "one stray packet doesn't cost the picture, and both are saved" with scenarios {
-  with_two_sent(() => {
+  with_tool(() => {
+    send_one_and_two()
     stdout = "{receiver_report(two_id, 1, 0, 4)}Saved as desk-01c8b858.pgm\n"
       + "{receiver_report(one_id, 4, 0, 1)}Saved as desk-2c2c6f53.pgm\n"
     expect run_command("receive a b/00000.pkt -o desk.pgm")
@@ -426,7 +334,7 @@ fn Pass.arrive(self, number: Int) -> Text {
 test "whatever else arrived, each photograph gives the picture that it would alone" (passes: Passes)
     with scenarios {
   set_time_limit(120s)
-  scenarios.run(main, autostart: false, () => {
+  with_tool(() => {
     var ids = List<Text>(), folders = "", enough = List<Int>()
     for number, pass in passes {
       ids.push(pass.arrive(number))
@@ -476,7 +384,8 @@ test "whatever else arrived, each photograph gives the picture that it would alo
 }
 
 test "several pictures go in the folder of --out, and replace ordinary files" with scenarios {
-  with_two_sent(() => {
+  with_tool(() => {
+    send_one_and_two()
     for name in ["keep", "desk", "desk-{one_id}"] { write_file("v1.2/{name}", "x") }
     stdout = "{receiver_report(two_id, 4, 1, 2)}Saved as v1.2/desk-01c8b858\n"
       + "{receiver_report(one_id, 2, 1, 4)}Saved as v1.2/desk-2c2c6f53\n"
@@ -487,7 +396,8 @@ test "several pictures go in the folder of --out, and replace ordinary files" wi
 }
 
 test "with --id, the one picture is saved at --out" with scenarios {
-  with_two_sent(() => {
+  with_tool(() => {
+    send_one_and_two()
     expect run_command("receive a b --id 2c2c6f53 -o chosen.pgm")
       == CommandResult { stdout: receiver_report(one_id, 4, 0, 4) }
     expect read_file("chosen.pgm") == one_file and read_file("chosen-{one_id}.pgm") is none
@@ -503,7 +413,8 @@ fn first_not_saved(why: Str) -> CommandResult {
 }
 
 test "a picture that can't be saved doesn't stop the next" with scenarios {
-  with_two_sent(() => {
+  with_tool(() => {
+    send_one_and_two()
     write_file("busy-01c8b858.pgm/keep", "x")
     expect run_command("receive a b -o busy.pgm")
       == first_not_saved("couldn't save the picture: \"busy-01c8b858.pgm\": it's a folder")
@@ -513,7 +424,8 @@ test "a picture that can't be saved doesn't stop the next" with scenarios {
 
 test "if none can be saved, each is reported" with scenarios {
   folder = each("nowhere", "one.pgm")
-  with_two_sent(() => {
+  with_tool(() => {
+    send_one_and_two()
     result = run_command("receive a b -o {folder}/got")
     expect result.exit_code == 3 and result.stdout == ""
     expect result.stderr.lines().map(line => copy line.cut_text(" wasn't saved").0)
@@ -524,7 +436,8 @@ test "if none can be saved, each is reported" with scenarios {
 test "no packet is replaced by one of several pictures, whichever disk call fails" with scenarios {
   set_time_limit(120s)
   is_linked = each(false, true)
-  with_two_sent(() => {
+  with_tool(() => {
+    send_one_and_two()
     (name, sent) = ("busy-01c8b858.pgm", packet_at("a/00000.pkt"))
     if is_linked { make_link("a/00000.pkt", name) } else { write_file(name, sent) }
     expect run_command("receive a b -o busy.pgm") == first_not_saved("{name} is a packet")
@@ -535,7 +448,8 @@ test "no packet is replaced by one of several pictures, whichever disk call fail
 }
 
 test "a packet at --out stops all the pictures" with scenarios {
-  with_two_sent(() => {
+  with_tool(() => {
+    send_one_and_two()
     expect run_command("receive a b -o a/00000.pkt")
       == refusal(2, "a/00000.pkt: --out is one of the packets")
     for id in [one_id, two_id] { expect read_file("a/00000-{id}.pkt") is none }
@@ -543,7 +457,8 @@ test "a packet at --out stops all the pictures" with scenarios {
 }
 
 test "a link at a picture's name is followed, as one at --out is" with scenarios {
-  with_two_sent(() => {
+  with_tool(() => {
+    send_one_and_two()
     write_file("front/page", "old")
     make_link("front/page", "got-{two_id}")
 
@@ -556,7 +471,8 @@ test "a link at a picture's name is followed, as one at --out is" with scenarios
 }
 
 test "but not to --out" with scenarios {
-  with_two_sent(() => {
+  with_tool(() => {
+    send_one_and_two()
     write_file("busy.pgm", "old")
     make_link("busy.pgm", "busy-{two_id}.pgm")
     expect run_command("receive a b -o busy.pgm")
@@ -567,7 +483,8 @@ test "but not to --out" with scenarios {
 
 test "and one picture never replaces another" with scenarios {
   (target, at) = each((one_id, two_id), (two_id, one_id))
-  with_two_sent(() => {
+  with_tool(() => {
+    send_one_and_two()
     make_link("got-{target}", "got-{at}")
     why = "got-2c2c6f53 is the same file as --out or another picture"
     expect run_command("receive a b -o got") == CommandResult {
@@ -586,7 +503,8 @@ fn write_twin(id: u32, first_need: Count) {
 }
 
 test "photographs that share an id aren't saved, and don't stop the others" with scenarios {
-  with_two_sent(() => {
+  with_tool(() => {
+    send_one_and_two()
     write_twin(0x01c8b858, first_need: 1)
     stderr =
       "onepass: photograph 01c8b858 wasn't saved: another photograph has the same id\n".repeat(2)
@@ -605,7 +523,10 @@ test "photographs that share an id aren't saved, and don't stop the others" with
 }
 
 test "two desks can save the same pictures at once" with scenarios {
-  with_two_sent(() => check_concurrent("receive a b -o got", "receive b a/00000.pkt -o got"))
+  with_tool(() => {
+    send_one_and_two()
+    check_concurrent("receive a b -o got", "receive b a/00000.pkt -o got")
+  })
 }
 
 fn conflict_warning(id: Str) -> Text {
@@ -613,7 +534,8 @@ fn conflict_warning(id: Str) -> Text {
 }
 
 test "conflicting packets are reported, and neither is used" with scenarios {
-  with_two_sent(() => {
+  with_tool(() => {
+    send_one_and_two()
     write_file("other.pkt", concat(["P1,,oS", [0, 4, 0, 1, 0, 2], "x".repeat(81), "aqnKYRO"]))
     expect run_command("receive a other.pkt -o disputed.pgm") == CommandResult {
       stdout: receiver_report(one_id, 3, 0, 2),
@@ -625,7 +547,8 @@ test "conflicting packets are reported, and neither is used" with scenarios {
 }
 
 test "each photograph that may be wanted gets one warning, saved or not" with scenarios {
-  with_two_sent(() => {
+  with_tool(() => {
+    send_one_and_two()
     for name in ["a/00000.pkt", "a/00001.pkt", "b/00000.pkt"] {
       sent = packet.decode(packet_at(name)) else panic("the packet is intact")
       write_file("forged/{name}", Packet { ..sent, payload: sent.payload.reversed() }.encode())
@@ -654,7 +577,7 @@ test "each of several pictures is saved and reported with its own words" with sc
     sender.prepare(original, allowance, Odds.new(1, 0.0), words_of(lines))
   })
 
-  scenarios.run(main, autostart: false, () => {
+  with_tool(() => {
     for at, each in sent { write_file("in/{at}", each.packets()[0]) }
     result = run_command("receive in -o got")
     (first, second) = (sent[0].label.id.hex(8), sent[1].label.id.hex(8))
@@ -667,17 +590,9 @@ test "each of several pictures is saved and reported with its own words" with sc
   })
 }
 
-// Expects `send` and `plan` to refuse one.pgm with these options, and to write nothing.
-fn expect_refusal(options: Str, message: Str) {
-  for command in ["send -o refused", "plan"] {
-    expect run_command("{command} one.pgm -l 10 {options}") == refusal(2, message)
-  }
-
-  expect not exists("refused")
-}
-
 test "a bad text or date is refused by its option's name" with scenarios {
-  with_two_sent(() => {
+  with_tool(() => {
+    send_one_and_two()
     expect_refusal("-n 4 -s 100 --date 2027-02-29", "--date has to be a real date, as YYYY-MM-DD")
     for name in ["--caption", "--credit", "--place"] {
       for text in ["Flood\n9 9", "", "\u{85}", "x".repeat(2001)] {
@@ -691,7 +606,7 @@ test "a bad text or date is refused by its option's name" with scenarios {
 }
 
 test "--words-in needs words, and runs from 1 to the number of packets" with scenarios {
-  with_two_sent(() => {
+  with_tool(() => {
     expect_refusal("-n 4 --words-in 2", "--words-in needs a caption, a credit, a place or a date")
     expect_refusal(
       "-n 4 --credit Pool --words-in 5",
@@ -709,7 +624,7 @@ const long_caption = "Villagers carry sacks of grain across the last footbridge 
   + "valley from food, fuel and medicine."
 
 test "words that don't fit are refused, with the smallest --words-in that would" with scenarios {
-  with_two_sent(() => {
+  with_tool(() => {
     options = "-s 100 --caption '{long_caption}'"
     for words_in in 1..=2 {
       expect_refusal(
@@ -730,7 +645,7 @@ test "words that don't fit are refused, with the smallest --words-in that would"
 }
 
 test "comments that aren't words change neither the table nor the picture" with scenarios {
-  with_two_sent(() => {
+  with_tool(() => {
     write_file("noted.pgm", "P5\n# CREATOR: scanner\n# Date: last Tuesday{one_file[2..]}")
     expect run_command("send noted.pgm -n 4 -s 100 -l 10 -o c")
       == CommandResult { stdout: sender_table(one_id), stderr: comment_warning("Date") }
@@ -753,7 +668,7 @@ const flood_file = """
   """
 
 test "the words are shown, saved with the picture, and passed on with it" with scenarios {
-  with_two_sent(() => {
+  with_tool(() => {
     sent = run_command("send one.pgm {flood_link} {flood_words} -o c").stdout
     result = run_command("receive c -o desk.pgm")
     expect sent.lines()[1..4]
@@ -765,7 +680,7 @@ test "the words are shown, saved with the picture, and passed on with it" with s
 
     expect run_command("plan desk.pgm {flood_link}") == CommandResult { stdout: sent }
     staff = run_command("plan desk.pgm {flood_link} --credit Staff").stdout
-    expect staff[11..19] != sent[11..19]
+    expect id_in(staff) != id_in(sent)
     expect staff.lines()[1..4] == [sent.lines()[1], "Credit: Staff", sent.lines()[3]]
 
     // A comment is enough for --words-in, and doesn't excuse a bad option.
@@ -776,7 +691,7 @@ test "the words are shown, saved with the picture, and passed on with it" with s
 
 test "a text is carried exactly, whatever it looks like" with scenarios {
   text = each("-30 C", "--help", " a  b ", "# Credit: x", "\u{202e}\u{2028}\u{feff}")
-  with_two_sent(() => {
+  with_tool(() => {
     sent = run_command("send one.pgm {flood_link} --place '{text}' -o c").stdout
     expect sent.lines()[1] == "Place: {text}"
     expect run_command("receive c -o got").stdout.lines()[1] == "Place: {text}"
@@ -797,7 +712,7 @@ fn words_report(id: Str, used: Str, caption: Str) -> Text {
 }
 
 test "two packets give the words, though the picture needs forty" with scenarios {
-  with_two_sent(() => {
+  with_tool(() => {
     sent = send_noise("dam", "Dam breached", words_in: 2)
     [_, _, _, nothing, only_words, first] = sent.lines() else panic("there are three rows")
     expect nothing.words().list() == ["0-1", "no", "picture"]
@@ -809,7 +724,7 @@ test "two packets give the words, though the picture needs forty" with scenarios
         == refusal(1, "the roughest picture needs 40 packets, and only 1 arrived")
       expect run_command("receive dam/000{a}.pkt dam/000{b}.pkt -o got") == CommandResult {
         ..refusal(1, "the roughest picture needs 40 packets, and only 2 arrived"),
-        stdout: words_report(sent[11..19], "2 packets", "Dam breached"),
+        stdout: words_report(id_in(sent), "2 packets", "Dam breached"),
       }
     }
 
@@ -820,19 +735,19 @@ test "two packets give the words, though the picture needs forty" with scenarios
 }
 
 test "another photograph's words follow the report, unless --id rules them out" with scenarios {
-  with_two_sent(() => {
+  with_tool(() => {
     flood = run_command("send one.pgm {flood_link} {flood_words} -o flood").stdout
     dam = send_noise("dam", "Dam breached", words_in: 2)
     receive_both = "receive dam/00003.pkt flood dam/00021.pkt"
-    alone = run_command("{receive_both} -o chosen.pgm --id {flood[11..19]}")
+    alone = run_command("{receive_both} -o chosen.pgm --id {id_in(flood)}")
     expect alone.stdout.ends_with("(0 damaged, 2 repeated or stray): exact\n")
 
-    only_words = words_report(dam[11..19], "2 packets", "Dam breached")
+    only_words = words_report(id_in(dam), "2 packets", "Dam breached")
     expect run_command("{receive_both} -o desk.pgm")
       == CommandResult { stdout: alone.stdout + only_words }
     expect read_file("desk.pgm") == flood_file and read_file("chosen.pgm") == flood_file
 
-    other = run_command("{receive_both} -o none.pgm --id {dam[11..19]}")
+    other = run_command("{receive_both} -o none.pgm --id {id_in(dam)}")
     expect other.exit_code == 1 and other.stdout == only_words and read_file("none.pgm") is none
   })
 }
@@ -840,9 +755,10 @@ test "another photograph's words follow the report, unless --id rules them out" 
 test "whatever becomes of the pictures, words alone only add their reports, in order of id"
     with scenarios {
   set_time_limit(120s)
-  with_two_sent(() => {
+  with_tool(() => {
+    send_one_and_two()
     reports = ["A", "B", "C"].map(
-      caption => words_report(send_noise(caption, caption, 1)[11..19], "1 packet", caption)
+      caption => words_report(id_in(send_noise(caption, caption, 1)), "1 packet", caption)
     )
     write_twin(0x01c8b858, first_need: 1)
     write_file("busy-{two_id}/keep", "x")
@@ -867,8 +783,9 @@ test "whatever becomes of the pictures, words alone only add their reports, in o
 }
 
 test "words that send would refuse aren't printed, and don't cost another picture" with scenarios {
-  with_two_sent(() => {
-    id = copy send_noise("dam", "Dam breached", words_in: 1)[11..19]
+  with_tool(() => {
+    send_one_and_two()
+    id = id_in(send_noise("dam", "Dam breached", words_in: 1))
     sent = packet.decode(packet_at("dam/00000.pkt")) else panic("the packet is intact")
     write_file("forged", Packet { ..sent, payload: sent.payload.replace("m b", "m\nb") }.encode())
     stderr = "onepass: photograph {id} has packets that don't describe a picture\n"
@@ -904,19 +821,9 @@ test "each number of packets gives the words if the sender's table says so" with
   })
 }
 
-// Runs a command, and returns the names of the files that it made, changed or removed.
-fn files_changed_by(command: Str) -> List<Text> {
-  before = main_host().edit_disk(disk => copy disk.files)
-  _ = run_command(command)
-  after = main_host().edit_disk(disk => copy disk.files)
-  Set.of(before.keys() + after.keys())
-    .keys()
-    .filter(name => before.get(name) != after.get(name))
-    .sorted()
-}
-
 test "plan writes nothing, send only in its --out, and words alone nothing" with scenarios {
-  with_two_sent(() => {
+  with_tool(() => {
+    send_one_and_two()
     options = "one.pgm -n 2 -s 48 -l 0 --credit Al --words-in 1"
     expect files_changed_by("plan {options}").is_empty()
     expect files_changed_by("send {options} -o a").is_empty()
@@ -926,38 +833,8 @@ test "plan writes nothing, send only in its --out, and words alone nothing" with
   })
 }
 
-const face_file = "P5\n16 12\n255\n"
-  + "BBDECCGFFFIIJHIIDBBDCFDGHIIJJIJIBCFDFGGHIyIJIJIKCECEFGEqwwquHLJJ"
-  + "EFGDEEvyuxtxsILJCDDFHHytrpuuuKMNGGEGIstvtxtxupNMDHFFHJuuytwpyKKN"
-  + "GHHHHIruuyttvKLMGGHHIIKqqyuuLOMMHGJIIHIJLyLMNLONIIIKJLKMMKNMMMPQ"
-
-const face = "face.pgm -n 8 -s 48 -l 30"
-const face_table = """
-  Photograph 57629086: 16 x 12, gray, in 8 packets of 48 bytes
-  Arrivals  Layer  Picture bytes  Repair bytes     Quality  This or better
-       0-1                                      no picture
-       2-3      1             14           120    28.10 dB          99.44%
-       4-8      2             48            48    37.92 dB          90.90%
-
-  """
-
-fn with_face(scene: fn()) {
-  scenarios.run(main, autostart: false, () => {
-    write_file("face.pgm", face_file)
-    write_file("one.pgm", one_file)
-    scene()
-  })
-}
-
-const packet_names: List<Text> = List.filled_by(8, number => "0000{number}.pkt")
-
-fn packets_in(folder: Str) -> List<List<u8>> {
-  expect not names_in(folder).is_empty()
-  names_in(folder).map(name => packet_at("{folder}/{name}"))
-}
-
 test "a preview is the roughest picture, and replaces an earlier one" with scenarios {
-  with_face(() => {
+  with_tool(() => {
     expect run_command("plan one.pgm -n 4 -s 100 -l 10 --preview look.pgm")
       == CommandResult { stdout: sender_table(one_id) + "Preview from 1 packet: exact\n" }
     expect read_file("look.pgm") == one_file
@@ -975,7 +852,7 @@ test "a preview is the roughest picture, and replaces an earlier one" with scena
 
 test "a preview adds just its own file, and may be among the folders that send makes"
     with scenarios {
-  with_face(() => {
+  with_tool(() => {
     options = "one.pgm -n 2 -s 48 -l 0 --preview"
     expect files_changed_by("plan {options} look") == ["look"]
     expect files_changed_by("send {options} a/look -o a/b")
@@ -991,7 +868,7 @@ test "a preview at the photograph is refused, by any spelling or link" with scen
     ("face.pgm", "link"),
     ("link", "face.pgm"),
   )
-  with_face(() => {
+  with_tool(() => {
     make_link("face.pgm", "link")
     for command in ["send -o b", "plan"] {
       expect run_command("{command} {photo} -n 8 -s 48 -l 30 --preview {file}")
@@ -1016,7 +893,7 @@ test "a preview that can't be saved costs neither the packets nor the table" wit
     ("a/00003.pkt", "a/00003.pkt is a packet"),
     ("link", "link is a packet"),
   )
-  with_face(() => {
+  with_tool(() => {
     expect run_command("send {face} -o a") == CommandResult { stdout: face_table }
     sent = packets_in("a")
     make_link("loop", "loop")
@@ -1034,7 +911,7 @@ test "a preview that can't be saved costs neither the packets nor the table" wit
 test "a preview spares a packet or the photograph that its name only leads to after sending"
     with scenarios {
   (file, what) = each(("c/../c/00003.pkt", "a packet"), ("c/../face.pgm", "the photograph"))
-  with_face(() => {
+  with_tool(() => {
     _ = run_command("send {face} -o a")
     expect run_command("send {face} -o c --preview {file}") == preview_not_saved("{file} is {what}")
     expect packets_in("c") == packets_in("a") and read_file("face.pgm") == face_file
@@ -1042,7 +919,7 @@ test "a preview spares a packet or the photograph that its name only leads to af
 }
 
 test "there's no preview if the packets weren't written" with scenarios {
-  with_face(() => {
+  with_tool(() => {
     write_file("c/old", "")
     expect run_command("send {face} -o c --preview look.pgm")
       == refusal(3, "couldn't write the packets: \"c\": the folder isn't empty")
@@ -1052,7 +929,7 @@ test "there's no preview if the packets weren't written" with scenarios {
 
 test "whichever disk call fails, a preview spares the photograph and the packets" with scenarios {
   file = each("./face.pgm", "a/00000.pkt")
-  with_face(() => {
+  with_tool(() => {
     _ = run_command("send {face} -o a")
     sent = packets_in("a")
     with_each_failing_call("plan {face} --preview {file}", () => {
@@ -1062,14 +939,14 @@ test "whichever disk call fails, a preview spares the photograph and the packets
 }
 
 test "whatever fails, the preview is the old one or the new one" with scenarios {
-  with_face(() => {
+  with_tool(() => {
     write_file("look.pgm", "an earlier preview")
     check_all_or_nothing("plan {face} --preview look.pgm")
   })
 }
 
 test "two runs can save a preview under one name at once" with scenarios {
-  with_face(
+  with_tool(
     () => check_concurrent("plan {face} --preview look", "plan one.pgm -n 4 -l 10 --preview look")
   )
 }
@@ -1077,7 +954,7 @@ test "two runs can save a preview under one name at once" with scenarios {
 const pool = "face.pgm -n 8 -s 60 -l 25 --credit Pool --words-in 1"
 
 test "with --arrivals, the preview is the desk's file from that many packets" with scenarios {
-  with_face(() => {
+  with_tool(() => {
     write_file("look.pgm", "an earlier preview")
     sent = """
       Photograph 80e61b13: 16 x 12, gray, in 8 packets of 60 bytes
@@ -1146,7 +1023,7 @@ test "at every count, a preview is what receive saves, and changes no table or p
 }
 
 test "--arrivals needs --preview, and runs from 1 to the number of packets" with scenarios {
-  with_face(() => {
+  with_tool(() => {
     expect_refusal("-n 4 --arrivals 2", "--arrivals needs --preview")
     expect_refusal(
       "-n 4 --preview look --arrivals 5",
@@ -1163,7 +1040,7 @@ test "--arrivals needs --preview, and runs from 1 to the number of packets" with
 
 test "too few arrivals for a picture are refused, even if they give the words" with scenarios {
   command = each("plan {pool}", "send {pool} -o b", "send {face} -o b")
-  with_face(() => {
+  with_tool(() => {
     write_file("look.pgm", "an earlier preview")
     expect run_command("{command} --preview look.pgm --arrivals 1")
       == refusal(2, "--arrivals is too few: the picture needs 2 packets")
@@ -1172,22 +1049,22 @@ test "too few arrivals for a picture are refused, even if they give the words" w
 }
 
 test "a preview inside --out is refused, and one beside it isn't" with scenarios {
-  with_face(() => {
+  with_tool(() => {
     expect run_command("send {face} -o d --preview ./d/look.pgm")
       == refusal(2, "./d/look.pgm: --preview has to be outside --out")
     expect not exists("d")
 
     expect run_command("send {face} -o d --preview d/../d.pgm")
       == CommandResult { stdout: face_table + "Preview from 2 packets: 28.10 dB\n" }
-    expect names_in("d") == packet_names and exists("d.pgm")
+    expect names_in("d") == face_packets and exists("d.pgm")
   })
 }
 
 test "one that only leads inside once the folder is made isn't saved" with scenarios {
-  with_face(() => {
+  with_tool(() => {
     expect run_command("send {face} -o d --preview d/../d/look.pgm")
       == preview_not_saved("d/../d/look.pgm has to be outside --out")
-    expect names_in("d") == packet_names
+    expect names_in("d") == face_packets
   })
 }
 
@@ -1233,7 +1110,7 @@ test "wherever the preview's path leads, --out gets the packets or nothing" (
   set_time_limit(120s)
   file = steps.map(step => step.spelling).join("") + last.spelling
   out = sim.one_of(["d", "./d/", "d/.", "other/../d/.", "other/../d", "/here/d"])
-  with_face(() => {
+  with_tool(() => {
     write_file("other/kept", "")
     if is_made {
       write_file("d/made", "")
@@ -1255,7 +1132,7 @@ test "wherever the preview's path leads, --out gets the packets or nothing" (
     expect if exit_code == 2 {
       names_in("d").is_empty() and exists("d") == is_made
     } else {
-      names_in("d") == packet_names
+      names_in("d") == face_packets
     }
 
     // Only a path that climbs out of a missing folder has to wait for it to be made.
@@ -1269,18 +1146,18 @@ test "wherever the preview's path leads, --out gets the packets or nothing" (
 }
 
 test "nor does one get in on a disk that ignores case" with scenarios {
-  with_face(() => {
+  with_tool(() => {
     main_host().edit_disk(disk => { disk.ignores_case = true })
     expect run_command("send {face} -o d --preview D/look.pgm")
       == preview_not_saved("D/look.pgm has to be outside --out")
-    expect names_in("d") == packet_names
+    expect names_in("d") == face_packets
   })
 }
 
 test "whichever disk call fails, no preview is saved in --out" with scenarios {
   set_time_limit(120s)
   file = each("link", "d/../link")
-  with_face(() => {
+  with_tool(() => {
     make_link("d/look", "link")
     with_each_failing_call("send one.pgm -n 1 -s 48 -l 0 -o d --preview {file}", () => {
       expect not exists("d/look")
@@ -1290,7 +1167,7 @@ test "whichever disk call fails, no preview is saved in --out" with scenarios {
 }
 
 test "a preview never replaces a photograph that comes through -" with scenarios {
-  with_face(() => {
+  with_tool(() => {
     for command in ["send -o d", "plan"] {
       expect run_command("{command} - -n 8 -s 48 -l 30 --preview face.pgm", input: face_file)
         == refusal(2, "face.pgm: --preview is the photograph")
@@ -1300,12 +1177,12 @@ test "a preview never replaces a photograph that comes through -" with scenarios
 
     late = run_command("send - -n 8 -s 48 -l 30 -o d --preview d/../face.pgm", input: face_file)
     expect late == preview_not_saved("d/../face.pgm is the photograph")
-    expect read_file("face.pgm") == face_file and names_in("d") == packet_names
+    expect read_file("face.pgm") == face_file and names_in("d") == face_packets
   })
 }
 
 test "with -, an earlier preview is replaced unless it's exactly what came in" with scenarios {
-  with_face(() => {
+  with_tool(() => {
     piped = "plan - -n 8 -s 48 -l 30 --preview d.pgm"
     _ = run_command(piped, input: face_file)
     expect run_command("{piped} --arrivals 4", input: face_file)
@@ -1325,7 +1202,7 @@ test "a file that differs from what came in is replaced, and so is a copy of a n
     ("-", ""),
     ("one.pgm", copy one_file),
   )
-  with_face(() => {
+  with_tool(() => {
     write_file("look", held)
     expect run_command("plan {photo} -n 1 -s 32 -l 0 --preview look", input: one_file).exit_code
       == 0
@@ -1334,11 +1211,11 @@ test "a file that differs from what came in is replaced, and so is a copy of a n
 }
 
 test "a file that can't be read to compare it costs only the preview" with scenarios {
-  with_face(() => {
+  with_tool(() => {
     main_host().edit_disk(disk => { disk.denied = ["face.pgm"] })
     expect run_command("send - -n 8 -s 48 -l 30 -o d --preview face.pgm", input: face_file)
       == preview_not_saved("\"face.pgm\": access is denied")
-    expect names_in("d") == packet_names
+    expect names_in("d") == face_packets
   })
 }
 
@@ -1347,7 +1224,7 @@ fn comment_warning(heading: Str) -> Text {
 }
 
 test "an invalid comment is ignored with a warning, unless its option is given" with scenarios {
-  with_face(() => {
+  with_tool(() => {
     write_file(
       "tab.pgm",
       "P5\n# Credit: Pool\tWire\n# Place: Harbor\n# Date: last Tuesday{one_file[2..]}",
@@ -1413,7 +1290,7 @@ test "with each table, every heading that lost words gets one warning, and nothi
     :refused => "-n 1 -s 100 -l 0 --words-in 2"
   }
 
-  with_face(() => {
+  with_tool(() => {
     [without, result] = [("clean", clean), ("noted", noted)].map(((name, head)) => {
       write_file("{name}.pgm", concat([head, one_file[2..]]))
       run_command("{if is_sent { "send -o {name}" } else { "plan" }} {name}.pgm {arguments}")
@@ -1426,7 +1303,7 @@ test "with each table, every heading that lost words gets one warning, and nothi
 }
 
 test "a comment may touch the 255, and a line feed may follow the last pixel" with scenarios {
-  with_face(() => {
+  with_tool(() => {
     write_file("touch.pgm", "P5\n4 4\n255# Credit: A\nABCDEFGHIJKLMNcL")
     stdout = """
       Photograph 8368f377: 4 x 4, gray, in 4 packets of 100 bytes
@@ -1445,7 +1322,7 @@ test "a comment may touch the 255, and a line feed may follow the last pixel" wi
 }
 
 test "but a header that ends in CR LF doesn't shift the samples" with scenarios {
-  with_face(() => {
+  with_tool(() => {
     write_file("crlf.pgm", "P5\r\n4 4\r\n255\r\nABCDEFGHIJKLMNc\n")
     expect run_command("plan crlf.pgm -n 4 -s 100 -l 10")
       == refusal(2, "crlf.pgm: there's more data after its last pixel")
@@ -1461,7 +1338,7 @@ const harbor_file = "P6\n12 10\n255\n"
 
 // Each command works on the files that the earlier ones left.
 test "two photographs go from send to the desk, and one is passed on" with scenarios {
-  with_face(() => {
+  with_tool(() => {
     write_file("harbor.ppm", harbor_file)
     write_file("torn.pkt", "P2 torn on the way")
     harbor_table = """
