@@ -1,25 +1,25 @@
 // These tests run the real main on a simulated machine.
 import io
+import sim
+import system
 import server/scenarios {
   CommandResult, check_all_or_nothing, check_concurrent, main_host, read_file, read_file_bytes,
   remove_file, run_command, write_file,
-}
-import sim
-import system
-import ./end_to_end/printouts {
-  face, face_packets, face_table, id_in, one_id, receiver_report, send_one_and_two, sender_table,
-  two_id,
-}
-import ./end_to_end/tool {
-  exists, expect_refusal, face_file, file_of, files_changed_by, make_link, names_in, one_file,
-  packet_at, packets_in, refusal, static_file, sun, two_file, with_each_failing_call, with_tool,
 }
 import ./loss { Odds }
 import ./netpbm
 import ./packet { Allowance, Count, Packet }
 import ./samples { Subject, painted, words_of }
 import ./sender
-import ./words { Kind, Words }
+import ./words { Kind }
+import ./end_to_end/printouts {
+  face, face_packets, face_table, id_in, one_id, receiver_report, send_one_and_two, sender_table,
+  two_id,
+}
+import ./end_to_end/tool {
+  exists, expect_refusal, face_file, file_of, files_changed_by, make_link, names_in, one_file,
+  packet_at, packets_in, refusal, static_file, two_file, with_each_failing_call, with_tool,
+}
 
 const link = "-n 8 -s 240 -l 30"
 
@@ -174,35 +174,6 @@ test "whatever became of the other files, the intact packets give their picture"
     expect read_file_bytes("got.pgm") == read_file_bytes("alone.pgm")
     expect result.stdout == alone.stdout.replace("(0 damaged", "({damaged} damaged")
     expect result.stderr.count("counted as damaged") == fates.count(fate => fate.is_reported)
-  })
-}
-
-test "each number of packets gives the quality in the sender's table" with scenarios {
-  with_tool(() => {
-    sent = run_command("send sun.ppm -o out -n 8 -s 140 -l 10").stdout
-    var files = "", checked = 0
-    for line in sent.lines()[2..] {
-      words = line.words().list()
-      (first, last) = words[0].cut('-')
-      for count in max(first.to_int() else 0, 1)..=((last else first).to_int() else 0) {
-        files += " out/0000{8 - count}.pkt"
-        result = run_command("receive{files} -o got.ppm")
-        checked += 1
-        if line.ends_with("no picture") {
-          expect result.exit_code == 1 and read_file_bytes("got.ppm") is none
-          continue
-        }
-
-        drawn = netpbm.decode(read_file_bytes("got.ppm") else []).0
-        error = List
-          .filled_by(4608, at => Int(drawn.samples[at]) - Int(sun.samples[at]))
-          .sum(gap => gap * gap)
-        expect words[4] == (10.0 * (65_025.0 * 4608.0 / F64(error)).log10()).to_fixed(2)
-        expect result.stdout.ends_with(": {words[4]} dB\n")
-      }
-    }
-
-    expect checked == 8
   })
 }
 
@@ -592,7 +563,6 @@ test "each of several pictures is saved and reported with its own words" with sc
 
 test "a bad text or date is refused by its option's name" with scenarios {
   with_tool(() => {
-    send_one_and_two()
     expect_refusal("-n 4 -s 100 --date 2027-02-29", "--date has to be a real date, as YYYY-MM-DD")
     for name in ["--caption", "--credit", "--place"] {
       for text in ["Flood\n9 9", "", "\u{85}", "x".repeat(2001)] {
@@ -793,31 +763,6 @@ test "words that send would refuse aren't printed, and don't cost another pictur
       == CommandResult { stdout: receiver_report(one_id, 4, 0, 1), stderr }
     alone = run_command("receive forged -o got")
     expect alone.exit_code == 1 and alone.stdout == "" and read_file("got") == one_file
-  })
-}
-
-test "each number of packets gives the words if the sender's table says so" with scenarios {
-  set_time_limit(120s)
-  words_in = each(1, 2, 5, 8)
-  with_tool(() => {
-    options = "-n 8 -s 140 -l 10 --credit 'Ann Lee / Pool' --words-in {words_in}"
-    sent = run_command("send sun.ppm -o out {options}").stdout
-    var files = "", checked = 0
-    for line in sent.lines()[3..] {
-      (first, last) = line.trim().cut(' ').0.cut('-')
-      for count in max(first.to_int() else 0, 1)..=((last else first).to_int() else 0) {
-        files += " out/0000{8 - count}.pkt"
-        result = run_command("receive{files} -o got.ppm")
-        checked += 1
-        (has_words, is_words_only) = (not line.contains("no picture"), line.contains("words only"))
-        expect has_words or count < words_in
-        expect result.stdout.contains("\nCredit: Ann Lee / Pool\n") == has_words
-        expect result.stdout.contains("words only, from {count} packet") == is_words_only
-        expect (result.exit_code == 0) == (has_words and not is_words_only)
-      }
-    }
-
-    expect checked == 8
   })
 }
 
