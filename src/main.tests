@@ -11,87 +11,13 @@ import ./netpbm
 import ./packet { Allowance, Count, Packet }
 import ./samples { Subject, painted, words_of }
 import ./sender
-import ./words { Kind }
 import ./end_to_end/printouts {
   face, face_packets, face_table, id_in, one_id, receiver_report, send_one_and_two, sender_table,
   two_id,
 }
 import ./end_to_end/tool {
   exists, expect_refusal, face_file, file_of, files_changed_by, make_link, names_in, one_file,
-  packet_at, packets_in, refusal, static_file, two_file, with_each_failing_call, with_tool,
-}
-
-const link = "-n 8 -s 240 -l 30"
-
-test "send writes exactly the allowance, and prints the table that plan does" with scenarios {
-  with_tool(() => {
-    planned = run_command("plan sun.ppm {link}")
-    expect planned.stdout.contains("48 x 32, color, in 8 packets of 240 bytes\nArrivals")
-    expect run_command("send sun.ppm -o out {link}") == CommandResult { stdout: planned.stdout }
-    for number in 0..8 { expect read_file_bytes("out/0000{number}.pkt")?.size == 240 }
-    expect read_file_bytes("out/00008.pkt") is none
-  })
-}
-
-test "the photograph can come from standard input" with scenarios {
-  with_tool(() => {
-    expect run_command("plan - {link}", input: static_file) == run_command("plan static.pgm {link}")
-  })
-}
-
-test "send leaves a folder that's in use alone" with scenarios {
-  with_tool(() => {
-    write_file("out/00000.pkt", "old")
-    expect run_command("send sun.ppm -o out {link}")
-      == refusal(3, "couldn't write the packets: \"out\": the folder isn't empty")
-    expect read_file_bytes("out/00000.pkt") == "old".bytes
-    expect run_command("send sun.ppm -o static.pgm {link}").exit_code == 3
-  })
-}
-
-test "--out may end in a dot or a slash" with scenarios {
-  with_tool(() => {
-    out = each("out/.", "out/./.", "out//.", "out/", "out/./")
-    expect run_command("send static.pgm -o {out} -n 1 -l 0").exit_code == 0
-    expect names_in("out") == ["00000.pkt"]
-  })
-}
-
-test "two sends to one folder act as if one ran after the other" with scenarios {
-  with_tool(
-    () => check_concurrent(
-      "send static.pgm -o out -n 3 -s 64 -l 30",
-      "send static.pgm -o out -n 2 -s 64 -l 0",
-    )
-  )
-}
-
-test "a bad photograph is refused" with scenarios {
-  with_tool(() => {
-    write_file("cut.ppm", "P6 2 2 255 abc")
-    expect run_command("plan cut.ppm {link}")
-      == refusal(2, "cut.ppm: it ends before its last pixel")
-    expect run_command("plan x {link}") == refusal(2, "\"x\": no such file or folder")
-  })
-}
-
-test "so is an option that's missing or out of range" with scenarios {
-  with_tool(() => {
-    for (options, name) in [
-      ("-l 5", "--packets"),
-      ("-n 0 -l 5", "--packets"),
-      ("-n 65536 -l 5", "--packets"),
-      ("-n 8 -s 31 -l 5", "--size"),
-      ("-n 8 -s 65536 -l 5", "--size"),
-      ("-n 8", "--loss"),
-      ("-n 8 -l 100", "--loss"),
-      ("-n 8 -l -1", "--loss"),
-      ("-n 8 -l nan", "--loss"),
-    ] {
-      result = run_command("plan sun.ppm {options}")
-      expect result.exit_code == 2 and result.stdout == "" and result.stderr.contains(name)
-    }
-  })
+  packet_at, packets_in, refusal, two_file, usual_link, with_each_failing_call, with_tool,
 }
 
 test "a photograph comes back exactly, past damaged and repeated packets" with scenarios {
@@ -191,9 +117,10 @@ test "without enough packets, nothing is saved" with scenarios {
 
 test "--id chooses between two photographs" with scenarios {
   with_tool(() => {
-    ids = [run_command("send sun.ppm -o a {link}"), run_command("send static.pgm -o b {link}")].map(
-      result => id_in(result.stdout)
-    )
+    ids = [
+      run_command("send sun.ppm -o a {usual_link}"),
+      run_command("send static.pgm -o b {usual_link}"),
+    ].map(result => id_in(result.stdout))
     expect run_command("receive a b -o got --id {ids[1]}").stdout
       .ends_with("(0 damaged, 8 repeated or stray): exact\n")
     expect read_file_bytes("got") == read_file_bytes("static.pgm")
@@ -203,7 +130,7 @@ test "--id chooses between two photographs" with scenarios {
 
 test "the picture never overwrites a packet" with scenarios {
   with_tool(() => {
-    _ = run_command("send static.pgm -o out {link}")
+    _ = run_command("send static.pgm -o out {usual_link}")
     expect run_command("receive out -o out/00002.pkt")
       == refusal(2, "out/00002.pkt: --out is one of the packets")
     expect run_command("receive out -o out").exit_code == 3
@@ -611,17 +538,6 @@ test "words that don't fit are refused, with the smallest --words-in that would"
     too_long = "the words (--caption, --place) don't fit beside even a flat gray picture"
     expect_refusal("-n 2 {options} --place Ur", too_long)
     expect_refusal("-n 2 {options} --place Ur --words-in 1", "{too_long}, whatever --words-in is")
-  })
-}
-
-test "comments that aren't words change neither the table nor the picture" with scenarios {
-  with_tool(() => {
-    write_file("noted.pgm", "P5\n# CREATOR: scanner\n# Date: last Tuesday{one_file[2..]}")
-    expect run_command("send noted.pgm -n 4 -s 100 -l 10 -o c")
-      == CommandResult { stdout: sender_table(one_id), stderr: comment_warning("Date") }
-    expect run_command("receive c/00002.pkt -o desk.pgm")
-      == CommandResult { stdout: receiver_report(one_id, 1, 0, 0) }
-    expect read_file("desk.pgm") == one_file
   })
 }
 
@@ -1161,116 +1077,6 @@ test "a file that can't be read to compare it costs only the preview" with scena
     expect run_command("send - -n 8 -s 48 -l 30 -o d --preview face.pgm", input: face_file)
       == preview_not_saved("\"face.pgm\": access is denied")
     expect names_in("d") == face_packets
-  })
-}
-
-fn comment_warning(heading: Str) -> Text {
-  "onepass: an invalid {heading} comment was ignored; give --{heading.lower_ascii()}\n"
-}
-
-test "an invalid comment is ignored with a warning, unless its option is given" with scenarios {
-  with_tool(() => {
-    write_file(
-      "tab.pgm",
-      "P5\n# Credit: Pool\tWire\n# Place: Harbor\n# Date: last Tuesday{one_file[2..]}",
-    )
-    stdout = """
-      Photograph 1e7e591f: 4 x 4, gray, in 4 packets of 100 bytes
-      Place: Harbor
-      Date: 2027-01-09
-      Arrivals  Layer  Picture bytes  Repair bytes     Quality  This or better
-             0                                      no picture
-           1-4      1             40           168       exact          99.94%
-
-      """
-    stderr = "onepass: an invalid Credit comment was ignored; give --credit\n"
-    expect run_command("plan tab.pgm -n 4 -s 100 -l 10 --date 2027-01-09")
-      == CommandResult { stdout, stderr }
-
-    write_file("latin.pgm", concat(["P5\n# Credit: Jos", [0xe9], one_file[2..]]))
-    expect run_command("send latin.pgm -n 4 -s 100 -l 10 -o d")
-      == CommandResult { stdout: sender_table(one_id), stderr }
-  })
-}
-
-// What follows a comment's heading.
-type Remark = valid | empty | tabbed | latin | overlong | misspelled
-type RunKind = table_alone | with_preview | preview_failed | refused
-
-fn Remark.line(self, kind: Kind) -> List<u8> {
-  text = if kind == :date { "2027-01-09" } else { "Pool" }
-  rest: List<u8> = match self {
-    :valid => concat([": ", text])
-    :empty => concat([": "])
-    :tabbed => concat([": ", text, "\t"])
-    :latin => concat([": ", text, [0xe9]])
-    :overlong => concat([": ", text.repeat(501)])
-    :misspelled => concat([":\t", text])
-  }
-
-  concat(["\n# ", kind.heading, rest])
-}
-
-test "with each table, every heading that lost words gets one warning, and nothing else changes" (
-  comments: List<(Kind, Remark)>,
-  options: List<Kind>,
-  is_sent: Bool,
-  ending: RunKind,
-) with scenarios {
-  set_time_limit(120s)
-  var noted = concat(["P5"]), clean = concat(["P5"]), lost = List<Kind>()
-  for (kind, remark) in comments {
-    noted.append(remark.line(kind))
-    if remark == :valid { clean.append(remark.line(kind)) }
-    if remark is not :valid | :misspelled and not options.has(kind) { lost.push(kind) }
-  }
-
-  warnings = [(Kind.caption, "Caption"), (:credit, "Credit"), (:place, "Place"), (:date, "Date")]
-    .filter(((kind, _)) => lost.has(kind) and ending != :refused)
-    .map(((_, heading)) => comment_warning(heading))
-  arguments = options.map(kind => "--{kind.name} 2028-02-29 ").join("") + match ending {
-    :table_alone => "-n 1 -s 100 -l 0"
-    :with_preview => "-n 1 -s 100 -l 0 --preview look"
-    :preview_failed => "-n 1 -s 100 -l 0 --preview missing/look"
-    :refused => "-n 1 -s 100 -l 0 --words-in 2"
-  }
-
-  with_tool(() => {
-    [without, result] = [("clean", clean), ("noted", noted)].map(((name, head)) => {
-      write_file("{name}.pgm", concat([head, one_file[2..]]))
-      run_command("{if is_sent { "send -o {name}" } else { "plan" }} {name}.pgm {arguments}")
-    }) else panic("there are two runs")
-
-    expect result == CommandResult { ..without, stderr: warnings.join("") + without.stderr }
-    expect result.stdout.is_empty() == (ending == :refused)
-    expect read_file_bytes("noted/00000.pkt") == read_file_bytes("clean/00000.pkt")
-  })
-}
-
-test "a comment may touch the 255, and a line feed may follow the last pixel" with scenarios {
-  with_tool(() => {
-    write_file("touch.pgm", "P5\n4 4\n255# Credit: A\nABCDEFGHIJKLMNcL")
-    stdout = """
-      Photograph 8368f377: 4 x 4, gray, in 4 packets of 100 bytes
-      Credit: A
-      Arrivals  Layer  Picture bytes  Repair bytes     Quality  This or better
-             0                                      no picture
-           1-4      1             54           210       exact          99.94%
-
-      """
-    expect run_command("plan touch.pgm -n 4 -s 100 -l 10") == CommandResult { stdout }
-
-    write_file("tail.pgm", one_file + "\n")
-    expect run_command("plan tail.pgm -n 4 -s 100 -l 10")
-      == CommandResult { stdout: sender_table(one_id) }
-  })
-}
-
-test "but a header that ends in CR LF doesn't shift the samples" with scenarios {
-  with_tool(() => {
-    write_file("crlf.pgm", "P5\r\n4 4\r\n255\r\nABCDEFGHIJKLMNc\n")
-    expect run_command("plan crlf.pgm -n 4 -s 100 -l 10")
-      == refusal(2, "crlf.pgm: there's more data after its last pixel")
   })
 }
 

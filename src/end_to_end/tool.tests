@@ -26,6 +26,9 @@ pub fn file_of(original: Picture) -> List<u8> {
   concat([netpbm.header(original.shape, Words.new()), original.samples])
 }
 
+// For a test that doesn't mind what the allowance is.
+pub const usual_link = "-n 8 -s 240 -l 30"
+
 pub fn with_tool(scene: fn()) {
   scenarios.run(main.main, autostart: false, () => {
     write_file("sun.ppm", sun_file)
