@@ -8,8 +8,8 @@ import server/scenarios {
 }
 import ./loss { Odds }
 import ./netpbm
-import ./packet { Allowance, Count, Label, Packet }
-import ./samples { Subject, painted, words_of }
+import ./packet { Allowance, Packet }
+import ./samples { painted, words_of }
 import ./sender
 import ./end_to_end/printouts {
   face, face_packets, face_table, id_in, one_id, receiver_report, send_one_and_two, sender_table,
@@ -17,297 +17,7 @@ import ./end_to_end/printouts {
 }
 import ./end_to_end/tool {
   exists, expect_refusal, face_file, file_of, files_changed_by, make_link, names_in, one_file,
-  packet_at, packets_in, refusal, two_file, usual_link, with_each_failing_call, with_tool,
-}
-
-test "--id chooses between two photographs" with scenarios {
-  with_tool(() => {
-    ids = [
-      run_command("send sun.ppm -o a {usual_link}"),
-      run_command("send static.pgm -o b {usual_link}"),
-    ].map(result => id_in(result.stdout))
-    expect run_command("receive a b -o got --id {ids[1]}").stdout
-      .ends_with("(0 damaged, 8 repeated or stray): exact\n")
-    expect read_file_bytes("got") == read_file_bytes("static.pgm")
-    expect run_command("receive a b -o got --id 1234567g").exit_code == 2
-  })
-}
-
-test "one stray packet doesn't cost the picture, and both are saved" with scenarios {
-  with_tool(() => {
-    send_one_and_two()
-    stdout = "{receiver_report(two_id, 1, 0, 4)}Saved as desk-01c8b858.pgm\n"
-      + "{receiver_report(one_id, 4, 0, 1)}Saved as desk-2c2c6f53.pgm\n"
-    expect run_command("receive a b/00000.pkt -o desk.pgm")
-      == CommandResult { exit_code: 4, stdout }
-    expect read_file("desk-2c2c6f53.pgm") == one_file and read_file("desk-01c8b858.pgm") == two_file
-    expect read_file("desk.pgm") is none
-    expect run_command("plan desk-2c2c6f53.pgm -n 4 -s 100 -l 10")
-      == CommandResult { stdout: sender_table(one_id) }
-  })
-}
-
-// What became of one photograph's four packets. `arrived` has a bit for each.
-data Pass { subject: Subject, loss: Loss, arrived: Bits, flaw: Flaw }
-
-type Loss = Int where 0 <= it <= 60
-type Bits = Int where 0 <= it < 16
-type Flaw = sound | undrawable | contradicted
-type Passes = List<Pass> where 2 <= it.size <= 4
-
-// Puts the packets in the folder in`number`, and returns their id. Each number has its own width,
-// and so its own id.
-fn Pass.arrive(self, number: Int) -> Text {
-  original = painted(5 + number, 4, :gray, @subject)
-  sent = sender.prepare(original, Allowance { count: 4, size: 48 }, Odds.new(4, F64(@loss)))
-  write_file("in{number}/noise", "")
-  for at, bytes in sent.packets() {
-    if (@arrived >> at) & 1 == 0 { continue }
-    blank = Packet { label: sent.label, number: at, payload: List.filled(32, u8(0)) }.encode()
-    write_file("in{number}/{at}", if @flaw == :undrawable { blank } else { bytes })
-    if @flaw == :contradicted and at == 0 { write_file("in{number}/forged", blank) }
-  }
-
-  sent.label.id.hex(8)
-}
-
-test "whatever else arrived, each photograph gives the picture that it would alone" (passes: Passes)
-    with scenarios {
-  set_time_limit(120s)
-  with_tool(() => {
-    var ids = List<Text>(), folders = "", enough = List<Int>()
-    for number, pass in passes {
-      ids.push(pass.arrive(number))
-      folders += " in{number}"
-      alone = run_command("receive in{number} -o alone{number}")
-      if alone.exit_code == 0 or alone.stderr.contains("don't describe") { enough.push(number) }
-    }
-
-    write_file("got", "old")
-    result = run_command("receive{folders} -o got")
-    var stdout = "", failures = 0
-    for number in enough.sorted_by(number => ids[number][..]) {
-      picture = read_file_bytes("alone{number}")
-      name = if enough.size == 1 { "got" } else { "got-{ids[number]}" }
-      if picture is none {
-        failures += 1
-        expect enough.size == 1 or result.stderr.contains("photograph {ids[number]} wasn't saved")
-        continue
-      }
-
-      expect read_file_bytes(name) == picture
-      stdout += run_command("receive{folders} --id {ids[number]} -o chosen").stdout
-      expect read_file_bytes("chosen") == picture
-      if enough.size > 1 { stdout += "Saved as {name}\n" }
-    }
-
-    expect result.stdout == stdout
-    expect result.exit_code == match (enough.size, failures) {
-      (1, 0) => 0
-      (0 | 1, _) => 1
-      (_, 0) => 4
-      else => 3
-    }
-
-    // A forged packet is reported once, if the real one with its number arrived too.
-    for number, pass in passes {
-      is_conflicting = pass.flaw == :contradicted and pass.arrived & 1 == 1
-      expect result.stderr.count(conflict_warning(ids[number])) == Int(is_conflicting)
-    }
-
-    // Nothing else is written.
-    expect (read_file("got") == "old") == (result.exit_code != 0)
-    for id in ids {
-      expect (read_file_bytes("got-{id}") is none) != stdout.contains("as got-{id}")
-    }
-  })
-}
-
-test "several pictures go in the folder of --out, and replace ordinary files" with scenarios {
-  with_tool(() => {
-    send_one_and_two()
-    for name in ["keep", "desk", "desk-{one_id}"] { write_file("v1.2/{name}", "x") }
-    stdout = "{receiver_report(two_id, 4, 1, 2)}Saved as v1.2/desk-01c8b858\n"
-      + "{receiver_report(one_id, 2, 1, 4)}Saved as v1.2/desk-2c2c6f53\n"
-    expect run_command("receive b a/00003.pkt a/00001.pkt v1.2/keep -o v1.2/desk")
-      == CommandResult { exit_code: 4, stdout }
-    expect read_file("v1.2/desk-{one_id}") == one_file and read_file("v1.2/desk") == "x"
-  })
-}
-
-test "with --id, the one picture is saved at --out" with scenarios {
-  with_tool(() => {
-    send_one_and_two()
-    expect run_command("receive a b --id 2c2c6f53 -o chosen.pgm")
-      == CommandResult { stdout: receiver_report(one_id, 4, 0, 4) }
-    expect read_file("chosen.pgm") == one_file and read_file("chosen-{one_id}.pgm") is none
-  })
-}
-
-// What `receive a b -o busy.pgm` gives if only the second picture can be saved.
-fn first_not_saved(why: Str) -> CommandResult {
-  CommandResult {
-    ..refusal(3, "photograph {two_id} wasn't saved: {why}"),
-    stdout: "{receiver_report(one_id, 4, 0, 4)}Saved as busy-2c2c6f53.pgm\n",
-  }
-}
-
-test "a picture that can't be saved doesn't stop the next" with scenarios {
-  with_tool(() => {
-    send_one_and_two()
-    write_file("busy-01c8b858.pgm/keep", "x")
-    expect run_command("receive a b -o busy.pgm")
-      == first_not_saved("couldn't save the picture: \"busy-01c8b858.pgm\": it's a folder")
-    expect read_file("busy-{one_id}.pgm") == one_file
-  })
-}
-
-test "if none can be saved, each is reported" with scenarios {
-  folder = each("nowhere", "one.pgm")
-  with_tool(() => {
-    send_one_and_two()
-    result = run_command("receive a b -o {folder}/got")
-    expect result.exit_code == 3 and result.stdout == ""
-    expect result.stderr.lines().map(line => copy line.cut_text(" wasn't saved").0)
-      == ["onepass: photograph {two_id}", "onepass: photograph {one_id}"]
-  })
-}
-
-test "no packet is replaced by one of several pictures, whichever disk call fails" with scenarios {
-  set_time_limit(120s)
-  is_linked = each(false, true)
-  with_tool(() => {
-    send_one_and_two()
-    (name, sent) = ("busy-01c8b858.pgm", packet_at("a/00000.pkt"))
-    if is_linked { make_link("a/00000.pkt", name) } else { write_file(name, sent) }
-    expect run_command("receive a b -o busy.pgm") == first_not_saved("{name} is a packet")
-    with_each_failing_call("receive a b -o busy.pgm", () => {
-      expect packet_at(if is_linked { "a/00000.pkt" } else { name }) == sent
-    })
-  })
-}
-
-test "a packet at --out stops all the pictures" with scenarios {
-  with_tool(() => {
-    send_one_and_two()
-    expect run_command("receive a b -o a/00000.pkt")
-      == refusal(2, "a/00000.pkt: --out is one of the packets")
-    for id in [one_id, two_id] { expect read_file("a/00000-{id}.pkt") is none }
-  })
-}
-
-test "a link at a picture's name is followed, as one at --out is" with scenarios {
-  with_tool(() => {
-    send_one_and_two()
-    write_file("front/page", "old")
-    make_link("front/page", "got-{two_id}")
-
-    // The link that is --out is left alone, though the picture that it leads to is new.
-    write_file("got-{one_id}", "old")
-    make_link("got-{one_id}", "got")
-    expect run_command("receive a b -o got").exit_code == 4
-    expect read_file("front/page") == two_file and read_file("got-{one_id}") == one_file
-  })
-}
-
-test "but not to --out" with scenarios {
-  with_tool(() => {
-    send_one_and_two()
-    write_file("busy.pgm", "old")
-    make_link("busy.pgm", "busy-{two_id}.pgm")
-    expect run_command("receive a b -o busy.pgm")
-      == first_not_saved("busy-01c8b858.pgm is the same file as --out or another picture")
-    expect read_file("busy.pgm") == "old"
-  })
-}
-
-test "and one picture never replaces another" with scenarios {
-  (target, at) = each((one_id, two_id), (two_id, one_id))
-  with_tool(() => {
-    send_one_and_two()
-    make_link("got-{target}", "got-{at}")
-    why = "got-2c2c6f53 is the same file as --out or another picture"
-    expect run_command("receive a b -o got") == CommandResult {
-      ..refusal(3, "photograph {one_id} wasn't saved: {why}"),
-      stdout: "{receiver_report(two_id, 4, 0, 4)}Saved as got-01c8b858\n",
-    }
-
-    expect read_file("got-{target}") == two_file
-  })
-}
-
-// Writes a packet with this id that's all of another photograph, or half of what that needs.
-fn write_twin(id: u32, first_need: Count) {
-  label = Label { id, allowance: Allowance { count: 2, size: 32 }, first_need }
-  write_file("twin", Packet { label, number: 0, payload: List.filled(16, u8(0)) }.encode())
-}
-
-test "photographs that share an id aren't saved, and don't stop the others" with scenarios {
-  with_tool(() => {
-    send_one_and_two()
-    write_twin(0x01c8b858, first_need: 1)
-    stderr =
-      "onepass: photograph 01c8b858 wasn't saved: another photograph has the same id\n".repeat(2)
-    stdout = "{receiver_report(one_id, 4, 0, 5)}Saved as got-2c2c6f53\n"
-    expect run_command("receive b a twin -o got") == CommandResult { exit_code: 3, stdout, stderr }
-    expect run_command("receive b twin -o got") == CommandResult { exit_code: 3, stderr }
-    expect run_command("receive a b twin -o got --id 01c8b858")
-      == refusal(1, "several photographs arrived, and --id can't choose: 01c8b858, 01c8b858")
-    expect read_file("got-01c8b858") is none and read_file("got") is none
-
-    // One that hasn't enough packets is just a stray.
-    write_twin(0x01c8b858, first_need: 2)
-    expect run_command("receive a b twin -o got").exit_code == 4
-    expect read_file("got-01c8b858") == two_file
-  })
-}
-
-test "two desks can save the same pictures at once" with scenarios {
-  with_tool(() => {
-    send_one_and_two()
-    check_concurrent("receive a b -o got", "receive b a/00000.pkt -o got")
-  })
-}
-
-fn conflict_warning(id: Str) -> Text {
-  "onepass: photograph {id} has conflicting packets, which weren't used\n"
-}
-
-test "conflicting packets are reported, and neither is used" with scenarios {
-  with_tool(() => {
-    send_one_and_two()
-    write_file("other.pkt", concat(["P1,,oS", [0, 4, 0, 1, 0, 2], "x".repeat(81), "aqnKYRO"]))
-    expect run_command("receive a other.pkt -o disputed.pgm") == CommandResult {
-      stdout: receiver_report(one_id, 3, 0, 2),
-      stderr: conflict_warning(one_id),
-    }
-
-    expect read_file("disputed.pgm") == one_file
-  })
-}
-
-test "each photograph that may be wanted gets one warning, saved or not" with scenarios {
-  with_tool(() => {
-    send_one_and_two()
-    for name in ["a/00000.pkt", "a/00001.pkt", "b/00000.pkt"] {
-      sent = packet.decode(packet_at(name)) else panic("the packet is intact")
-      write_file("forged/{name}", Packet { ..sent, payload: sent.payload.reversed() }.encode())
-    }
-
-    (one, two) = (conflict_warning(one_id), conflict_warning(two_id))
-    no_packets = "onepass: no intact packet of the photograph arrived\n"
-    for (arguments, exit_code, stderr) in [
-      ("a b forged/a forged/b forged/a", 4, two + one),
-      ("a b forged/a forged/b --id {one_id}", 0, one),
-      ("a b forged/a --id {two_id}", 0, ""),
-      ("a b/00000.pkt forged/b", 0, two),
-      ("b/00000.pkt forged/b", 1, two + no_packets),
-      ("a a b b", 4, ""),
-    ] {
-      result = run_command("receive {arguments} -o got")
-      expect result.exit_code == exit_code and result.stderr == stderr
-    }
-  })
+  packet_at, packets_in, refusal, with_each_failing_call, with_tool, write_twin,
 }
 
 test "each of several pictures is saved and reported with its own words" with scenarios {
