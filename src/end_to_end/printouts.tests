@@ -1,5 +1,6 @@
 // What the commands print, and some transmissions whose printouts are known.
 import server/scenarios { CommandResult, run_command }
+import ./tool { refusal }
 
 // Returns the id from the title that a table or a report starts with.
 pub fn id_in(stdout: Str) -> Text {
@@ -52,3 +53,8 @@ pub const face_table = """
 
   """
 pub const face_packets: List<Text> = List.filled_by(8, number => "0000{number}.pkt")
+
+// What `plan` and `send` give for the face if its preview can't be saved.
+pub fn preview_not_saved(why: Str) -> CommandResult {
+  CommandResult { ..refusal(3, "the preview wasn't saved: {why}"), stdout: face_table }
+}
