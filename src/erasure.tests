@@ -68,7 +68,7 @@ test "every large enough subset of up to seven shards recovers the rest" {
   }
 }
 
-test "so does a random subset, with shards of several strips" (a: u8, b: u8, seed: u8) {
+test "a random subset recovers the rest, with shards of several strips" (a: u8, b: u8, seed: u8) {
   (need, count) = (1 + Int(min(a, b)), 1 + Int(max(a, b)))
   shards = encoded(count, need, 2 * strip_size + 2, seed)
   var is_known = List.filled_by(count, number => number < need), rng = random.new(seed)
@@ -77,7 +77,7 @@ test "so does a random subset, with shards of several strips" (a: u8, b: u8, see
 }
 
 // The transform's size is the next power of two, and each size has its own factors.
-test "so does a random subset, at both ends of each size of transform" {
+test "a random subset recovers the rest, at both ends of each size of transform" {
   set_time_limit(120s)
   count = (1 << each(8..=14)) + each(0, 1)
   shards = encoded(count, count * 2 / 3, 2, 1)

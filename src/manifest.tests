@@ -21,7 +21,7 @@ test "a manifest reads back, whatever follows it" (errors: Errors, shape: Shape,
   expect decode(allowance, manifest.encode() + stream) == manifest
 }
 
-test "one that's cut short or impossible is refused" {
+test "a manifest that's cut short or impossible is refused" {
   bytes = manifest_of([9, 5]).encode()
   for size in 0..bytes.size { expect decode(allowance, bytes[..size]) is none }
 

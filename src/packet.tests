@@ -22,12 +22,12 @@ test "a packet with any byte changed is refused" {
   }
 }
 
-test "so is one that's cut short or padded" {
+test "a packet that's cut short or padded is refused" {
   for size in 0..33 { expect decode(sample.encode()[..size]) is none }
   expect decode(sample.encode() + [0]) is none
 }
 
-test "so is an impossible header, even with the right checksum" {
+test "an impossible header is refused, even with the right checksum" {
   // Another version, a first layer that needs no packets or too many, and a number past the last.
   (at, value) = each((1, 51), (9, 0), (8, 2), (11, 44))
   var body = copy sample.encode()[..29]

@@ -101,7 +101,7 @@ test "a preview is what the receiver makes of that many packets" (
   expect_true_previews(prepare(sample.picture(), allowance, odds, attached, count), seed)
 }
 
-test "so it is with room for only a flat gray picture, or for far more than the stream" {
+test "a preview is true with room for only flat gray, or for far more than the stream" {
   allowance = Allowance { count: each(1, 2), size: each(32, 5001) }
   odds = Odds.new(allowance.count, 0.0)
   expect_true_previews(prepare(painted(9, 7, :rgb, :noise), allowance, odds), 0)

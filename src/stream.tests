@@ -9,7 +9,7 @@ test "a whole stream gives the picture, whatever follows it" (sample: Sample, pa
   expect decode(original.shape, encode(original, plenty).bytes + padding) == original
 }
 
-test "so it does for long pictures, which have the most levels" {
+test "a whole stream gives a long picture, which has the most levels" {
   (width, height) = each((65_535, 1), (2, 4000))
   original = painted(width, height, :rgb, :white)
   expect decode(original.shape, encode(original, plenty).bytes) == original
@@ -32,7 +32,7 @@ test "the sender measures exactly what the receiver draws" (sample: Sample, cuts
   })
 }
 
-test "so it does at every byte of one stream" {
+test "the sender measures what the receiver draws at every byte of one stream" {
   original = painted(7, 6, :rgb, :scene)
   coded = encode(original, plenty)
   errors = coded.measure(original, List.filled_by(coded.bytes.size + 1, size => size))

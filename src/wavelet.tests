@@ -5,7 +5,7 @@ test "drawing a picture's coefficients gives the picture" (sample: Sample) {
   expect pyramid.draw() == sample.picture()
 }
 
-test "so it does across strips, and for thin pictures" {
+test "drawing the coefficients gives the picture across strips, and if it's thin" {
   (width, height) = each((9, 261), (1, 129), (300, 1), (2, 64))
   original = painted(width, height, :rgb, :noise)
   var pyramid = Pyramid.of(original)
