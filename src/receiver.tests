@@ -1,17 +1,16 @@
 import crc
 import random
-import ./loss { Odds }
 import ./packet { Allowance }
 import ./picture { squared_error }
 import ./samples { Sample, painted, words_of }
-import ./sender
+import ./sender { Transmission }
+import ./transmissions { layered, prepared, with_worse_layer }
 
 type Few = Int where 1 <= it <= 14
 type SmallSize = Int where 32 <= it <= 120
 type WholePercent = Int where 0 <= it <= 99
 
-fn sent(original: Picture, count: Int, size: Int, percent: Int) -> (Manifest, List<Packet>) {
-  transmission = sender.prepare(original, Allowance { count, size }, Odds.new(count, F64(percent)))
+fn sent(transmission: Transmission) -> (Manifest, List<Packet>) {
   (transmission.manifest, transmission.packets().filter_map(bytes => packet.decode(bytes)))
 }
 
@@ -38,7 +37,7 @@ test "each number of arrivals gives one picture, as promised and no worse than t
   seed: u8,
 ) {
   original = sample.picture()
-  (described, packets) = sent(original, count, size, percent)
+  (described, packets) = sent(prepared(original, count, size, percent))
   var rng = random.new(seed), last_error: Int? = none
   for arrivals in 0..=count {
     var shuffled = copy packets
@@ -58,7 +57,7 @@ test "each number of arrivals gives one picture, as promised and no worse than t
 
 test "every subset of eight packets gives the picture for its size" {
   set_time_limit(120s)
-  (described, packets) = sent(painted(48, 32, :rgb, :scene), 8, 240, 30)
+  (described, packets) = sent(layered())
   expect described.plan.layers.size >= 3
   pictures = List.filled_by(9, arrivals => picture_from(packets[..arrivals]))
   for subset in 0..256 {
@@ -69,14 +68,14 @@ test "every subset of eight packets gives the picture for its size" {
 
 test "a generous allowance gives the photograph exactly, and its manifest" {
   original = painted(12, 9, :rgb, :noise)
-  (described, packets) = sent(original, 10, 200, 10)
+  (described, packets) = sent(prepared(original, 10, 200, 10))
   expect received(packets[3..])
     == Reception { manifest: described, picture: original, words: Words.new() }
 }
 
 // Each of these needs all four of its packets.
 fn noise_packets(seed: u8) -> List<Packet> {
-  sent(painted(16, 16, :gray, :noise, seed), 4, 64, 0).1
+  sent(prepared(painted(16, 16, :gray, :noise, seed), 4, 64, 0)).1
 }
 
 test "too few packets are reported, and repeats don't count" {
@@ -108,7 +107,7 @@ test "packets that contradict each other are both left out, in any order" {
 
 // The next two tests mark where "one more packet never hurts" stops. See README.md.
 test "a packet that contradicts another costs one arrival, and no more" {
-  (described, packets) = sent(painted(48, 32, :rgb, :scene), 8, 240, 30)
+  (described, packets) = sent(layered())
   forged = Packet { ..packets[0], payload: packets[0].payload.map(byte => ~byte) }
   for arrivals in 1..=8 {
     expect picture_from(packets[..arrivals] + [forged, forged])
@@ -120,7 +119,7 @@ test "a packet that contradicts another costs one arrival, and no more" {
 }
 
 test "a forged packet with a new number is believed" {
-  (_, packets) = sent(painted(48, 32, :rgb, :scene), 8, 240, 30)
+  (_, packets) = sent(layered())
   forged = Packet { ..packets[7], payload: packets[7].payload.map(byte => ~byte) }
   expect received(packets[1..7]) succeeds
   expect received(packets[1..7] + [forged]) fails :bad_manifest
@@ -143,25 +142,14 @@ test "intact packets with an impossible manifest are refused" {
   expect received(blank) fails :bad_manifest
 
   // The manifest is sound, but it isn't the one that the label describes.
-  (described, _) = sent(painted(16, 16, :gray, :noise), 4, 64, 0)
+  (described, _) = sent(prepared(painted(16, 16, :gray, :noise), 4, 64, 0))
   label = Label { ..packets[0].label, first_need: 1 }
   payload = described.encode() + List.filled(32, u8(0))
   expect received([Packet { label, number: 0, payload }]) fails :bad_manifest
 }
 
 test "a layer that was measured to be worse isn't drawn" {
-  allowance = Allowance { count: 8, size: 240 }
-  honest = sender.prepare(painted(48, 32, :rgb, :scene), allowance, Odds.new(8, 30.0))
-  var described = copy honest.manifest
-  described.errors[1] = described.errors[0] + 1
-  start = described.encode()
-  altered = sender.Transmission {
-    ..honest,
-    manifest: described,
-    message: concat([start, honest.message[start.size..]]),
-  }
-
-  packets = altered.packets().filter_map(bytes => packet.decode(bytes))
+  (described, packets) = sent(with_worse_layer())
   [first, second, third, ..] = described.plan.layers.map(
     layer => picture_from(packets[..layer.need])
   ) else panic("there are three layers")
@@ -183,8 +171,7 @@ test "the words come whole from as many packets as the label says, and with ever
   (original, allowance) = (sample.picture(), Allowance { count, size })
   attached = words_of("Caption: {"Sé, #2 ".repeat(20).first_bytes(caption_size)}\nCredit: {seed}")
   words_in = max(min(most, count), plan.fewest_for_words(allowance, attached.size()) else return)
-  transmission =
-    sender.prepare(original, allowance, Odds.new(count, F64(percent)), attached, words_in)
+  transmission = prepared(original, count, size, percent, attached, words_in)
   (label, described) = (transmission.label, transmission.manifest)
   expect label.words_need == min(words_in, described.plan.layers[0].need)
 
@@ -204,9 +191,7 @@ test "the words come whole from as many packets as the label says, and with ever
 
 test "packets with words that send would refuse don't describe a picture" {
   attached = words_of("Caption: Dam breached\nDate: 2028-02-29")
-  allowance = Allowance { count: 1, size: 200 }
-  bytes =
-    sender.prepare(painted(4, 4, :gray, :noise), allowance, Odds.new(1, 0.0), attached).packets()
+  bytes = prepared(painted(4, 4, :gray, :noise), 1, 200, 0, attached).packets()
   honest = packet.decode(bytes[0]) else panic("it's intact")
   expect received([honest]).words == attached
 

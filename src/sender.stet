@@ -27,8 +27,8 @@ pub fn prepare(
   original: Picture,
   allowance: Allowance,
   odds: Odds,
-  attached: Words = Words.new(),
-  words_in: Count = 1,
+  attached: Words,
+  words_in: Count,
 ) -> Transmission {
   proved require odds.covers(allowance.count) and allowance.word_rows == 0
   proved require attached.is_empty()

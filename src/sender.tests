@@ -1,6 +1,7 @@
 import random
 import ./receiver { Inbox }
 import ./samples { Sample, painted, words_of }
+import ./transmissions { prepared, with_worse_layer }
 
 type Few = Int where 1 <= it <= 40
 type SmallSize = Int where 32 <= it <= 120
@@ -12,7 +13,7 @@ test "the allowance is filled with distinct intact packets" (
   size: SmallSize,
   percent: WholePercent,
 ) {
-  transmission = prepare(sample.picture(), Allowance { count, size }, Odds.new(count, F64(percent)))
+  transmission = prepared(sample.picture(), count, size, percent)
   packets = transmission.packets()
   expect packets.size == count
   for number, bytes in packets {
@@ -24,18 +25,13 @@ test "the allowance is filled with distinct intact packets" (
 }
 
 test "a photograph gets several layers, each better than the last" {
-  described = prepare(
-    painted(96, 64, :rgb, :scene),
-    Allowance { count: 30, size: 200 },
-    Odds.new(30, 20.0),
-  ).manifest
+  described = prepared(painted(96, 64, :rgb, :scene), 30, 200, 20).manifest
   expect described.errors.size >= 3
   for at in 1..described.errors.size { expect described.errors[at] < described.errors[at - 1] }
 }
 
 fn id_for(seed: u8, size: Int) -> u32 {
-  original = painted(8, 8, :gray, :noise, seed)
-  prepare(original, Allowance { count: 4, size }, Odds.new(4, 10.0)).label.id
+  prepared(painted(8, 8, :gray, :noise, seed), 4, size, 10).label.id
 }
 
 test "another photograph or another allowance gets another id" {
@@ -56,7 +52,7 @@ test "the id depends on every byte of the message, and on the number of packets"
 }
 
 test "other words, or another number of packets for them, get another id" {
-  (original, allowance) = (painted(40, 40, :gray, :noise), Allowance { count: 12, size: 100 })
+  original = painted(40, 40, :gray, :noise)
   ids = [
     ("", 12),
     ("Caption: AB", 12),
@@ -68,7 +64,7 @@ test "other words, or another number of packets for them, get another id" {
     ("Caption: AB", 10),
     ("Caption: AB", 1),
   ].map(((lines, words_in)) => {
-    prepare(original, allowance, Odds.new(12, 0.0), words_of(lines), words_in).label.id
+    prepared(original, 12, 100, 0, words_of(lines), words_in).label.id
   })
 
   expect Set.of(ids).size == ids.size
@@ -97,25 +93,17 @@ test "a preview is what the receiver makes of that many packets" (
   seed: u8,
 ) {
   attached = words_of(if has_words { "Credit: Al" } else { "" })
-  (allowance, odds) = (Allowance { count, size }, Odds.new(count, F64(percent)))
-  expect_true_previews(prepare(sample.picture(), allowance, odds, attached, count), seed)
+  expect_true_previews(prepared(sample.picture(), count, size, percent, attached), seed)
 }
 
 test "a preview is true with room for only flat gray, or for far more than the stream" {
-  allowance = Allowance { count: each(1, 2), size: each(32, 5001) }
-  odds = Odds.new(allowance.count, 0.0)
-  expect_true_previews(prepare(painted(9, 7, :rgb, :noise), allowance, odds), 0)
+  (count, size) = (each(1, 2), each(32, 5001))
+  expect_true_previews(prepared(painted(9, 7, :rgb, :noise), count, size, 0), 0)
 }
 
 test "a preview passes over a layer that was measured to be worse, as the receiver does" {
-  sent =
-    prepare(painted(48, 32, :rgb, :scene), Allowance { count: 8, size: 240 }, Odds.new(8, 30.0))
-  var errors = copy sent.manifest.errors
-  errors[1] = errors[0] + 1
-  described = Manifest { ..sent.manifest, errors }
-  start = described.encode()
-  worse = Transmission { ..sent, manifest: described, message: start + sent.message[start.size..] }
-  layers = described.plan.layers
+  worse = with_worse_layer()
+  layers = worse.manifest.plan.layers
   expect worse.preview(layers[1].need).picture == worse.preview(layers[0].need).picture
   expect_true_previews(worse, 0)
 }

@@ -1,9 +1,8 @@
 // `receive` among other photographs' packets, and packets that conflict.
 import server/scenarios { CommandResult, read_file, read_file_bytes, run_command, write_file }
-import /src/loss { Odds }
-import /src/packet { Allowance, Packet }
+import /src/packet { Packet }
 import /src/samples { Subject, painted }
-import /src/sender
+import /src/transmissions { prepared }
 import ./printouts { id_in, one_id, receiver_report, send_one_and_two, sender_table, two_id }
 import ./tool { one_file, packet_at, refusal, two_file, usual_link, with_tool, write_twin }
 
@@ -116,7 +115,7 @@ type Passes = List<Pass> where 2 <= it.size <= 4
 // and so its own id.
 fn Pass.arrive(self, number: Int) -> Text {
   original = painted(5 + number, 4, :gray, @subject)
-  sent = sender.prepare(original, Allowance { count: 4, size: 48 }, Odds.new(4, F64(@loss)))
+  sent = prepared(original, 4, 48, @loss)
   write_file("in{number}/noise", "")
   for at, bytes in sent.packets() {
     if (@arrived >> at) & 1 == 0 { continue }

@@ -1,10 +1,9 @@
 // The words, from their options to the saved picture, and on their own.
 import server/scenarios { CommandResult, read_file, read_file_bytes, run_command, write_file }
-import /src/loss { Odds }
 import /src/netpbm
-import /src/packet { Allowance, Packet }
+import /src/packet { Packet }
 import /src/samples { painted, words_of }
-import /src/sender
+import /src/transmissions { prepared }
 import ./printouts { id_in, one_id, receiver_report, send_one_and_two, two_id }
 import ./tool { expect_refusal, file_of, one_file, packet_at, refusal, with_tool, write_twin }
 
@@ -120,8 +119,7 @@ test "a text is carried exactly, whatever it looks like" with scenarios {
 test "each of several pictures is saved and reported with its own words" with scenarios {
   // U+10FE80 is also how the byte 0x80 is escaped in a file's name.
   sent = ["Caption: \u{10fe80}", "Credit: Pool\nPlace: Ur "].map(lines => {
-    (original, allowance) = (netpbm.decode(one_file).0, Allowance { count: 1, size: 100 })
-    sender.prepare(original, allowance, Odds.new(1, 0.0), words_of(lines))
+    prepared(netpbm.decode(one_file).0, 1, 100, 0, words_of(lines))
   })
 
   with_tool(() => {
