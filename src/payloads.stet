@@ -75,17 +75,9 @@ pub fn Payloads.spread(chosen: Plan, message: [u8]) -> Payloads {
     invariant row == rows_before(chosen.layers, at) and position == bytes_before(chosen.layers, at)
 
     spec earlier = bytes
-    write_layer(edit bytes, width, row, layer, message, position)
-    spec written = bytes
-    is_message = List.filled_by(allowance.count, number => number < layer.need)
-    erasure.fill_missing(edit bytes, is_message, row_bytes * row, row_bytes * (row + layer.rows))
-    prove bytes.size / is_message.size == width
+    spread_layer(edit bytes, allowance.count, width, row, layer, message, position)
     prove every done in 0..at { has_layer(bytes, width, chosen.layers, done, message) } by {
       layer_is_kept(earlier, bytes, width, chosen.layers, done, message)
-    }
-
-    prove has_layer(bytes, width, chosen.layers, at, message) by {
-      layer_is_kept(written, bytes, width, chosen.layers, at, message)
     }
 
     row += layer.rows
@@ -93,6 +85,30 @@ pub fn Payloads.spread(chosen: Plan, message: [u8]) -> Payloads {
   }
 
   Payloads { allowance, bytes }
+}
+
+// Writes a layer's part of the message, from `start` on, to its rows of the first packets, and its
+// repair data to the same rows of the others.
+fn spread_layer(
+  edit bytes: [u8],
+  count: Count,
+  width: Size,
+  first_row: Size,
+  layer: Layer,
+  message: [u8],
+  start: Size,
+) {
+  proved require bytes.size == count * width and 2 * (first_row + layer.rows) <= width
+  claim has_part(bytes, width, first_row, layer.need, layer.message_bytes(), message, start)
+  claim same_above(old bytes, bytes, width, first_row)
+
+  write_layer(edit bytes, width, first_row, layer, message, start)
+  spec written = bytes
+  is_message = List.filled_by(count, number => number < layer.need)
+  (from, to) = (row_bytes * first_row, row_bytes * (first_row + layer.rows))
+  erasure.fill_missing(edit bytes, is_message, from, to)
+  prove bytes.size / is_message.size == width
+  proof part_is_kept(written, bytes, width, first_row, layer, message, start)
 }
 
 fn write_layer(
@@ -248,11 +264,7 @@ pub fn WordShares.spread(label: Label, message: [u8]) -> WordShares {
   layer = words_layer(label)
   width = row_bytes * layer.rows
   var bytes = List.filled(label.allowance.count * width, u8(0))
-  write_layer(edit bytes, width, 0, layer, message, 0)
-  spec written = bytes
-  is_message = List.filled_by(label.allowance.count, number => number < layer.need)
-  erasure.fill_missing(edit bytes, is_message, 0, width)
-  proof layer_is_kept(written, bytes, width, [layer], 0, message)
+  spread_layer(edit bytes, label.allowance.count, width, 0, layer, message, 0)
   WordShares { layer, bytes }
 }
 
