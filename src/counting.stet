@@ -22,7 +22,7 @@ pub spec fn counts(packets: [Packet], label: Label, number: Int) -> Bool {
 }
 
 pub spec fn arrival_count(packets: [Packet], label: Label) -> Int {
-  range_list(0, label.allowance.count).count(number => counts(packets, label, number))
+  range_list(0, label.layout.count).count(number => counts(packets, label, number))
 }
 
 // Order, repeats and other photographs' packets leave the count alone.
@@ -50,7 +50,7 @@ pub proof fn one_more(packets: [Packet], extra: Packet, label: Label) {
         }
 
   count_differs_at(
-    label.allowance.count,
+    label.layout.count,
     extra.number,
     number => counts(packets, label, number),
     number => counts(packets + [extra], label, number),

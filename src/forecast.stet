@@ -20,7 +20,7 @@ spec fn Span.is_unbroken(self, described: Manifest, words_need: Size) -> Bool {
 // Divides all the numbers of arrivals, from none to every packet, by the last layer that they
 // recover. Here and below, `words_need` is 0 if there are no words.
 fn spans(described: Manifest, words_need: Size) -> List<Span> {
-  claim result[0].fewest == 0 and result[result.size - 1].most == described.plan.allowance.count
+  claim result[0].fewest == 0 and result[result.size - 1].most == described.plan.layout.count
   claim every at in 1..result.size { result[at].fewest == result[at - 1].most + 1 }
 
   claim every span in result { span.is_unbroken(described, words_need) }
@@ -28,7 +28,7 @@ fn spans(described: Manifest, words_need: Size) -> List<Span> {
   layers = described.plan.layers
   var all = List.filled_by(layers.size + 1, at => Span {
     fewest: if at == 0 { 0 } else { layers[at - 1].need },
-    most: if at == layers.size { described.plan.allowance.count } else { layers[at].need - 1 },
+    most: if at == layers.size { described.plan.layout.count } else { layers[at].need - 1 },
     layer: if at == 0 { none } else { at - 1 },
   })
 
@@ -42,13 +42,13 @@ fn spans(described: Manifest, words_need: Size) -> List<Span> {
 
 // The lines of any words follow the title's own.
 pub fn title(id: u32, described: Manifest, attached: Words) -> Text {
-  (shape, allowance) = (described.shape, described.plan.allowance)
+  (shape, layout) = (described.shape, described.plan.layout)
   color = match shape.color {
     :gray => "gray"
     :rgb => "color"
   }
 
-  packets = "{allowance.count.with_noun("packet", "packets")} of {allowance.size} bytes"
+  packets = "{layout.count.with_noun("packet", "packets")} of {layout.size} bytes"
   "Photograph {id.hex(8)}: {shape.width} x {shape.height}, {color}, in {packets}" + attached.lines()
 }
 
@@ -105,7 +105,7 @@ fn cells(described: Manifest, words_need: Size, span: Span) -> List<Text> {
   if span.layer is some(layer) {
     sizes = plan.stream_sizes(described.plan.layers)
     added = sizes[layer] - if layer == 0 { 0 } else { sizes[layer - 1] }
-    repair = described.plan.layers[layer].repair_bytes(described.plan.allowance.count)
+    repair = described.plan.layers[layer].repair_bytes(described.plan.layout.count)
     row.append(["{layer + 1}", added.with_commas(), repair.with_commas()])
   } else {
     row.append(["", "", ""])

@@ -1,4 +1,4 @@
-import ./packet { Allowance }
+import ./packet { Layout }
 import ./plan { Layer, Plan }
 import ./samples { words_of }
 
@@ -7,7 +7,7 @@ fn sample() -> Manifest {
   layers = [(2, 50), (5, 100), (6, 10), (10, 340)].map(((need, rows)) => Layer { need, rows })
   Manifest {
     shape: Shape { width: 20, height: 5, color: :gray },
-    plan: Plan.checked(Allowance { count: 10, size: 1016 }, layers) else panic("it fits"),
+    plan: Plan.checked(Layout { count: 10, size: 1016 }, layers) else panic("it fits"),
     errors: [65_025, 100, 101, 0],
   }
 }
@@ -65,8 +65,8 @@ test "words that come with the first layer add no row" {
 }
 
 test "large counts have commas in the report on words alone, as in a picture's" {
-  allowance = Allowance { count: 3000, size: 32, word_rows: 1 }
-  label = Label { id: 0xbeef, allowance, first_need: 2000, words_need: 10 }
+  layout = Layout { count: 3000, size: 32, word_rows: 1 }
+  label = Label { id: 0xbeef, layout, first_need: 2000, words_need: 10 }
   expect words_only(label, 1500, words_of("Place: Ur"))
     == "Photograph 0000beef: words only, from 1,500 packets (the picture needs 2,000)\nPlace: Ur"
 }
@@ -75,7 +75,7 @@ test "a preview's line has the table's quality, and commas in a large count" {
   expect preview_line(sample(), 0, 7) == "Preview from 7 packets: 48.13 dB"
 
   layers = [(1, 20), (1000, 1), (2000, 1)].map(((need, rows)) => Layer { need, rows })
-  chosen = Plan.checked(Allowance { count: 3000, size: 64 }, layers) else panic("it fits")
+  chosen = Plan.checked(Layout { count: 3000, size: 64 }, layers) else panic("it fits")
   large = Manifest { ..sample(), plan: chosen, errors: [65_025, 100, 0] }
   expect preview_line(large, 0, 1) == "Preview from 1 packet: 20.00 dB"
   expect preview_line(large, 0, 1000) == "Preview from 1,000 packets: 48.13 dB"

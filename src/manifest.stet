@@ -9,7 +9,7 @@
 //     2 bytes   its rows
 //     6 bytes   the squared error of the picture that's drawn from the stream up to its end
 import cursor
-import ./packet { Allowance, Count }
+import ./packet { Count, Layout }
 import ./payloads
 import ./picture { Color, Shape }
 import ./plan { Layer, Plan, Rows }
@@ -111,21 +111,19 @@ pub fn Manifest.encode(self) -> List<u8> {
 }
 
 // Reads the manifest that a message starts with. Returns none if it isn't one that could be sent.
-pub fn decode(allowance: Allowance, message: [u8]) -> Manifest? {
+pub fn decode(layout: Layout, message: [u8]) -> Manifest? {
   claim never panics
   claim every sent: Manifest {
-    if sent.plan.allowance == allowance and sent.starts(message) { result == sent }
+    if sent.plan.layout == layout and sent.starts(message) { result == sent }
   }
 
   var input = cursor.new(message)
-  read(allowance, edit input) catch _ { none }  // The message ended too soon.
+  read(layout, edit input) catch _ { none }  // The message ended too soon.
 }
 
-fn read(allowance: Allowance, edit input: cursor.Cursor) -> Manifest? {
+fn read(layout: Layout, edit input: cursor.Cursor) -> Manifest? {
   claim every sent: Manifest {
-    if sent.plan.allowance == allowance and sent.starts(old input.rest) {
-      succeeds and result == sent
-    }
+    if sent.plan.layout == layout and sent.starts(old input.rest) { succeeds and result == sent }
   }
 
   (width, height, channels) = (input.be16(), input.be16(), input.u8())
@@ -157,10 +155,10 @@ fn read(allowance: Allowance, edit input: cursor.Cursor) -> Manifest? {
     errors.push(try SquaredError.of(error))
   }
 
-  Manifest { shape, plan: try Plan.checked(allowance, layers), errors }
+  Manifest { shape, plan: try Plan.checked(layout, layers), errors }
 }
 
 // A manifest reads back as it was written, whatever follows it.
 pub proof fn reads_back(sent: Manifest, message: [u8]) {
-  claim if message.starts_with(sent.encode()) { decode(sent.plan.allowance, message) == sent }
+  claim if message.starts_with(sent.encode()) { decode(sent.plan.layout, message) == sent }
 }

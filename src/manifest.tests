@@ -1,4 +1,4 @@
-const allowance = Allowance { count: 300, size: 1200 }
+const layout = Layout { count: 300, size: 1200 }
 
 type Errors = List<SquaredError> where 1 <= it.size <= plan.max_layers
 
@@ -8,7 +8,7 @@ fn manifest_of(
   shape: Shape = Shape { width: 640, height: 2, color: :rgb },
 ) -> Manifest {
   layers = List.filled_by(errors.size, at => Layer { need: 10 * (at + 1), rows: 20 })
-  Manifest { shape, plan: Plan.checked(allowance, layers) else panic("it fits"), errors }
+  Manifest { shape, plan: Plan.checked(layout, layers) else panic("it fits"), errors }
 }
 
 test "the format, worked by hand" {
@@ -18,18 +18,18 @@ test "the format, worked by hand" {
 
 test "a manifest reads back, whatever follows it" (errors: Errors, shape: Shape, stream: List<u8>) {
   manifest = manifest_of(errors, shape)
-  expect decode(allowance, manifest.encode() + stream) == manifest
+  expect decode(layout, manifest.encode() + stream) == manifest
 }
 
 test "a manifest that's cut short or impossible is refused" {
   bytes = manifest_of([9, 5]).encode()
-  for size in 0..bytes.size { expect decode(allowance, bytes[..size]) is none }
+  for size in 0..bytes.size { expect decode(layout, bytes[..size]) is none }
 
   // No height, two channels, no layers, no need, no rows, too many rows, and needs out of order.
   for (at, value) in [(3, 0), (4, 2), (5, 0), (7, 0), (9, 0), (8, 3), (17, 10)] {
     var damaged = copy bytes
     damaged[at] = u8(value)
-    expect decode(allowance, damaged) is none
+    expect decode(layout, damaged) is none
   }
 }
 

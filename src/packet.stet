@@ -29,39 +29,41 @@ pub type PacketSize = Int where min_size <= it <= max_size
 // The most is what it takes to put the longest words in every packet.
 pub type WordRows = Int where 0 <= it <= (words.max_size + 1) / 2
 
-// `word_rows` pairs of bytes in each packet are set aside for the words, if there are any. At least
-// one pair is left for the picture.
-pub data Allowance { count: Count, size: PacketSize, word_rows: WordRows = 0 }
+// What the user gave: how many packets may be sent, and the size of each.
+pub data Allowance { count: Count, size: PacketSize }
+
+// How an allowance's packets are divided. `word_rows` pairs of bytes in each are set aside for the
+// words, if there are any. At least one pair is left for the picture.
+pub data Layout { count: Count, size: PacketSize, word_rows: WordRows = 0 }
   where overhead + words_header_size + 2 * word_rows + 2 <= size
 
-pub fn Allowance.payload_size(self) -> Size {
+pub fn Layout.payload_size(self) -> Size {
   @size - overhead - if @word_rows == 0 { 0 } else { words_header_size }
 }
 
 // How many bytes of each payload are left for the picture.
-pub fn Allowance.picture_size(self) -> Size { @payload_size() - 2 * @word_rows }
+pub fn Layout.picture_size(self) -> Size { @payload_size() - 2 * @word_rows }
 
 // What all the packets of one transmission have in common. `words_need` is 0 if it has no words.
-pub data Label { id: u32, allowance: Allowance, first_need: Count, words_need: Size = 0 }
-  where words_need <= first_need <= allowance.count
-    and (words_need == 0) == (allowance.word_rows == 0)
+pub data Label { id: u32, layout: Layout, first_need: Count, words_need: Size = 0 }
+  where words_need <= first_need <= layout.count and (words_need == 0) == (layout.word_rows == 0)
 
 pub fn Label.has_words(self) -> Bool { @words_need > 0 }
 
 pub data Packet { label: Label, number: Size, payload: List<u8> }
-  where number < label.allowance.count and payload.size == label.allowance.payload_size()
+  where number < label.layout.count and payload.size == label.layout.payload_size()
 
 pub fn Packet.encode(self) -> List<u8> {
-  claim result.size == @label.allowance.size
+  claim result.size == @label.layout.size
 
   var bytes: List<u8> = ['P', if @label.has_words() { '2' } else { '1' }]
   bytes.put_be32(@label.id)
-  bytes.put_be16(u16(@label.allowance.count))
+  bytes.put_be16(u16(@label.layout.count))
   bytes.put_be16(u16(@label.first_need))
   bytes.put_be16(u16(@number))
   if @label.has_words() {
     bytes.put_be16(u16(@label.words_need))
-    bytes.put_be16(u16(@label.allowance.word_rows))
+    bytes.put_be16(u16(@label.layout.word_rows))
   }
 
   bytes.extend(@payload)
@@ -97,8 +99,8 @@ pub fn decode(bytes: [u8]) -> Packet? {
     if word_rows == 0 or start + 2 * word_rows + 2 > end { return none }
   }
 
-  allowance = Allowance { count, size, word_rows }
-  label = Label { id: bytes.load_be32(2), allowance, first_need, words_need }
+  layout = Layout { count, size, word_rows }
+  label = Label { id: bytes.load_be32(2), layout, first_need, words_need }
   Packet { label, number, payload: bytes[start..end] }
 }
 

@@ -1,5 +1,5 @@
 const sample = Packet {
-  label: Label { id: 0x0102_0304, allowance: Allowance { count: 300, size: 33 }, first_need: 7 },
+  label: Label { id: 0x0102_0304, layout: Layout { count: 300, size: 33 }, first_need: 7 },
   number: 258,
   payload: List.filled_by(17, at => u8(at)),
 }
@@ -38,7 +38,7 @@ test "an impossible header is refused, even with the right checksum" {
 const captioned = Packet {
   label: Label {
     ..sample.label,
-    allowance: Allowance { count: 300, size: 33, word_rows: 2 },
+    layout: Layout { count: 300, size: 33, word_rows: 2 },
     words_need: 5,
   },
   number: 258,
@@ -50,7 +50,7 @@ test "the format with words, worked by hand" {
   bytes = with_checksum(concat(["P2", header, captioned.payload]))
   expect captioned.encode() == bytes
   expect decode(bytes) == captioned
-  expect captioned.label.allowance.picture_size() == 9
+  expect captioned.label.layout.picture_size() == 9
 }
 
 test "words need 1 packet up to the first layer's number, and leave the picture a row" {

@@ -6,17 +6,15 @@
 part proofs/payloads
 
 import ./erasure
-import ./packet { Allowance, Count, Label }
+import ./packet { Count, Label, Layout }
 import ./plan { Layer, Plan, bytes_before, row_bytes, rows_before }
 
 // Each packet's rows, one packet after another.
-pub type Payloads { pub readonly allowance: Allowance, bytes: List<u8> }
+pub type Payloads { pub readonly layout: Layout, bytes: List<u8> }
 
-fn width_of(allowance: Allowance) -> Size { row_bytes * plan.rows_in(allowance) }
+fn width_of(layout: Layout) -> Size { row_bytes * plan.rows_in(layout) }
 
-fn blank_bytes(allowance: Allowance) -> List<u8> {
-  List.filled(allowance.count * width_of(allowance), u8(0))
-}
+fn blank_bytes(layout: Layout) -> List<u8> { List.filled(layout.count * width_of(layout), u8(0)) }
 
 // Where byte `at` of a layer's part of the message is in the payloads.
 spec fn place_of(width: Int, first_row: Int, need: Count, at: Int) -> Int {
@@ -46,7 +44,7 @@ pub spec fn padded(message: [u8], at: Int) -> u8 { message.get(at) else 0 }
 // Says that the first `count` of these layers hold their parts of the message.
 pub spec fn Payloads.carries(self, layers: [Layer], count: Int, message: [u8]) -> Bool {
   0 <= count <= layers.size
-    and every at in 0..count { has_layer(@bytes, width_of(@allowance), layers, at, message) }
+    and every at in 0..count { has_layer(@bytes, width_of(@layout), layers, at, message) }
 }
 
 spec fn has_layer(bytes: [u8], width: Int, layers: [Layer], at: Int, message: [u8]) -> Bool {
@@ -66,16 +64,16 @@ spec fn has_layer(bytes: [u8], width: Int, layers: [Layer], at: Int, message: [u
 pub fn Payloads.spread(chosen: Plan, message: [u8]) -> Payloads {
   require message.size <= chosen.layers.sum(layer => layer.message_bytes())
 
-  claim result.allowance == chosen.allowance
+  claim result.layout == chosen.layout
   claim result.carries(chosen.layers, chosen.layers.size, message)
 
-  (allowance, width) = (chosen.allowance, width_of(chosen.allowance))
-  var bytes = blank_bytes(allowance), row = 0, position = 0
+  (layout, width) = (chosen.layout, width_of(chosen.layout))
+  var bytes = blank_bytes(layout), row = 0, position = 0
   for at, layer in chosen.layers {
     invariant row == rows_before(chosen.layers, at) and position == bytes_before(chosen.layers, at)
 
     spec earlier = bytes
-    spread_layer(edit bytes, allowance.count, width, row, layer, message, position)
+    spread_layer(edit bytes, layout.count, width, row, layer, message, position)
     prove every done in 0..at { has_layer(bytes, width, chosen.layers, done, message) } by {
       layer_is_kept(earlier, bytes, width, chosen.layers, done, message)
     }
@@ -84,7 +82,7 @@ pub fn Payloads.spread(chosen: Plan, message: [u8]) -> Payloads {
     position += layer.message_bytes()
   }
 
-  Payloads { allowance, bytes }
+  Payloads { layout, bytes }
 }
 
 // Writes a layer's part of the message, from `start` on, to its rows of the first packets, and its
@@ -149,19 +147,19 @@ inline fn place_in_row(width: Size, row: Size, at: Size) -> Int {
 // Returns the picture's share of a payload. A packet of an odd size has a spare byte, which is
 // zero.
 pub fn Payloads.payload(self, number: Size) -> List<u8> {
-  var payload = copy @bytes.chunk(number, width_of(@allowance))
-  payload.grow_to(@allowance.picture_size(), 0)
+  var payload = copy @bytes.chunk(number, width_of(@layout))
+  payload.grow_to(@layout.picture_size(), 0)
   payload
 }
 
 // Rebuilds the payloads from those that arrived, by number. Only the layers that need no more than
 // that many come out right.
-pub fn Payloads.repaired(allowance: Allowance, arrived: Map<Int, List<u8>>) -> Payloads {
+pub fn Payloads.repaired(layout: Layout, arrived: Map<Int, List<u8>>) -> Payloads {
   require arrived.size > 0
 
-  claim result.allowance == allowance
+  claim result.layout == layout
 
-  Payloads { allowance, bytes: repair(allowance.count, arrived, 0, width_of(allowance)) }
+  Payloads { layout, bytes: repair(layout.count, arrived, 0, width_of(layout)) }
 }
 
 // Rebuilds the `width` bytes from `start` on of every payload, one packet after another.
@@ -179,25 +177,19 @@ fn repair(count: Count, arrived: Map<Int, List<u8>>, start: Size, width: Size) -
 // What `repaired` has to achieve: each layer that needs no more than `arrivals` packets is as it
 // was sent.
 pub spec fn Payloads.restores(self, sent: Payloads, chosen: Plan, arrivals: Int) -> Bool {
-  @allowance == sent.allowance and every at, layer in chosen.layers {
+  @layout == sent.layout and every at, layer in chosen.layers {
     layer.need > arrivals
-      or same_in_layer(
-        sent.bytes,
-        @bytes,
-        width_of(@allowance),
-        rows_before(chosen.layers, at),
-        layer,
-      )
+      or same_in_layer(sent.bytes, @bytes, width_of(@layout), rows_before(chosen.layers, at), layer)
   }
 }
 
 // Returns the part of the message that's in these layers, which have to be the first ones.
 pub fn Payloads.gather(self, layers: [Layer]) -> List<u8> {
-  require layers.sum(layer => layer.rows) <= plan.rows_in(@allowance)
+  require layers.sum(layer => layer.rows) <= plan.rows_in(@layout)
 
   claim result.size == bytes_before(layers, layers.size) and @carries(layers, layers.size, result)
 
-  width = width_of(@allowance)
+  width = width_of(@layout)
   var message = List<u8>(), row = 0
   for at, layer in layers {
     invariant row == rows_before(layers, at) and message.size == bytes_before(layers, at)
@@ -247,7 +239,7 @@ fn read_layer(bytes: [u8], width: Size, first_row: Size, layer: Layer, edit mess
 pub type WordShares { pub readonly layer: Layer, bytes: List<u8> }
 
 fn words_layer(label: Label) -> Layer {
-  Layer { need: label.words_need, rows: label.allowance.word_rows }
+  Layer { need: label.words_need, rows: label.layout.word_rows }
 }
 
 // Says that the shares hold this message, and zeros after it.
@@ -263,8 +255,8 @@ pub fn WordShares.spread(label: Label, message: [u8]) -> WordShares {
 
   layer = words_layer(label)
   width = row_bytes * layer.rows
-  var bytes = List.filled(label.allowance.count * width, u8(0))
-  spread_layer(edit bytes, label.allowance.count, width, 0, layer, message, 0)
+  var bytes = List.filled(label.layout.count * width, u8(0))
+  spread_layer(edit bytes, label.layout.count, width, 0, layer, message, 0)
   WordShares { layer, bytes }
 }
 
@@ -276,8 +268,8 @@ pub fn WordShares.share(self, number: Size) -> [u8] {
 pub fn WordShares.repaired(label: Label, arrived: Map<Int, List<u8>>) -> WordShares {
   require label.has_words(), arrived.size > 0
 
-  (allowance, layer) = (label.allowance, words_layer(label))
-  bytes = repair(allowance.count, arrived, allowance.picture_size(), row_bytes * layer.rows)
+  (layout, layer) = (label.layout, words_layer(label))
+  bytes = repair(layout.count, arrived, layout.picture_size(), row_bytes * layer.rows)
   WordShares { layer, bytes }
 }
 

@@ -1,10 +1,10 @@
 import random
 
-const allowance = Allowance { count: 5, size: 16 + 2 * 24 + 1 }
+const layout = Layout { count: 5, size: 16 + 2 * 24 + 1 }
 const layers = [Layer { need: 1, rows: 18 }, Layer { need: 3, rows: 4 }, Layer { need: 5, rows: 2 }]
 
 fn spread_out(message: [u8]) -> Payloads {
-  Payloads.spread(Plan.checked(allowance, layers) else panic("it fits"), message)
+  Payloads.spread(Plan.checked(layout, layers) else panic("it fits"), message)
 }
 
 test "the layout, worked by hand" {
@@ -26,7 +26,7 @@ test "any packets give back each layer that needs no more than that many" (messa
 
     recovered = layers.filter(layer => layer.need <= arrived.size)
     size = [36, 60, 80][recovered.size - 1]
-    expect Payloads.repaired(allowance, arrived).gather(recovered) == message[..size]
+    expect Payloads.repaired(layout, arrived).gather(recovered) == message[..size]
   }
 }
 
@@ -48,14 +48,14 @@ test "for any plan, any packets restore each layer that needs no more than that 
   planned[0].rows = max(planned[0].rows, 33)  // This holds the manifest of six layers.
 
   size = packet.overhead + 2 * planned.sum(layer => layer.rows) + Int(is_odd)
-  chosen = Plan.checked(Allowance { count, size }, planned) else panic("it fits")
+  chosen = Plan.checked(Layout { count, size }, planned) else panic("it fits")
   var rng = random.new(seed), numbers = List.filled_by(count, number => number)
   message = List.filled_by(planned.sum(layer => layer.message_bytes()), _ => u8(rng.below(256)))
   sent = Payloads.spread(chosen, message)
   for arrivals in planned.map(layer => layer.need) + [1 + rng.below(count)] {
     rng.shuffle(edit numbers)
     arrived = Map.of(numbers[..arrivals], number => (number, sent.payload(number)))
-    repaired = Payloads.repaired(chosen.allowance, arrived)
+    repaired = Payloads.repaired(chosen.layout, arrived)
     end = 2 * planned.filter(layer => layer.need <= arrivals).sum(layer => layer.rows)
     for number in 0..count {
       expect repaired.payload(number)[..end] == sent.payload(number)[..end]
@@ -64,7 +64,7 @@ test "for any plan, any packets restore each layer that needs no more than that 
 }
 
 fn label_for(count: Count, words_need: Count, word_rows: SmallRows, size: Int) -> Label {
-  Label { id: 0, allowance: Allowance { count, size, word_rows }, first_need: count, words_need }
+  Label { id: 0, layout: Layout { count, size, word_rows }, first_need: count, words_need }
 }
 
 test "the words' layout, worked by hand" {

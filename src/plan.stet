@@ -6,7 +6,7 @@
 // manifest, and then the picture's stream.
 //
 // Any words have rows of their own below those, and the plan divides what's left.
-import ./packet { Allowance, Count, WordRows }
+import ./packet { Allowance, Count, Layout, WordRows }
 import ./words
 
 pub const row_bytes = 2
@@ -20,15 +20,15 @@ pub fn manifest_size(layer_count: Size) -> Int {
   manifest_header_size + manifest_entry_size * layer_count
 }
 
-pub fn rows_in(allowance: Allowance) -> Size {
+pub fn rows_in(layout: Layout) -> Size {
   claim result >= 1
 
-  allowance.picture_size() / row_bytes
+  layout.picture_size() / row_bytes
 }
 
 // Says that all the packets together can describe a picture of one layer, if only a flat gray one.
-pub spec fn holds_picture(allowance: Allowance) -> Bool {
-  2 * rows_in(allowance) * allowance.count >= manifest_size(1)
+pub spec fn holds_picture(layout: Layout) -> Bool {
+  2 * rows_in(layout) * layout.count >= manifest_size(1)
 }
 
 pub type WordsSize = Int where 1 <= it <= words.max_size
@@ -40,7 +40,7 @@ pub spec fn fits_words(allowance: Allowance, size: WordsSize, need: Count) -> Bo
 }
 
 // Sets aside the fewest rows with which any `need` packets give the words, if they fit.
-pub fn beside_words(allowance: Allowance, size: WordsSize, need: Count) -> Allowance? {
+pub fn beside_words(allowance: Allowance, size: WordsSize, need: Count) -> Layout? {
   claim (result is not none) == fits_words(allowance, size, need)
   claim if result is some(left) {
     left.count == allowance.count
@@ -52,7 +52,7 @@ pub fn beside_words(allowance: Allowance, size: WordsSize, need: Count) -> Allow
   word_rows = WordRows(size.ceil_div(row_bytes * need))
   rows = (allowance.size - packet.overhead - packet.words_header_size) / row_bytes - word_rows
   if row_bytes * rows * allowance.count < manifest_size(1) { return none }
-  Allowance { ..allowance, word_rows }
+  Layout { count: allowance.count, size: allowance.size, word_rows }
 }
 
 // Returns the fewest packets that the words can be made to need, or none if they can't fit at all.
@@ -113,40 +113,40 @@ pub fn stream_sizes(layers: [Layer]) -> List<Int> {
   sizes
 }
 
-pub type Plan { pub readonly allowance: Allowance, pub readonly layers: List<Layer> }
+pub type Plan { pub readonly layout: Layout, pub readonly layers: List<Layer> }
   claim 1 <= @layers.size <= max_layers and holds_manifest(@layers)
 
   // An earlier layer needs fewer packets than a later one, and none needs more than are sent.
   claim every later in 0..@layers.size {
     every earlier in 0..later { @layers[earlier].need < @layers[later].need }
   }
-  claim every layer in @layers { layer.need <= @allowance.count }
+  claim every layer in @layers { layer.need <= @layout.count }
 
   // The layers fit in a packet, beside any words.
   claim packet.overhead + 2 * @layers.sum(layer => layer.rows)
-    <= @allowance.size - if @allowance.word_rows == 0 { 0 } else { 4 + 2 * @allowance.word_rows }
+    <= @layout.size - if @layout.word_rows == 0 { 0 } else { 4 + 2 * @layout.word_rows }
 
 // Plan's rules, for layers that aren't in one yet.
-pub spec fn is_valid(allowance: Allowance, layers: [Layer]) -> Bool {
+pub spec fn is_valid(layout: Layout, layers: [Layer]) -> Bool {
   1 <= layers.size <= max_layers
     and layers[0].message_bytes() >= manifest_size(layers.size)
     and every at in 1..layers.size { layers[at - 1].need < layers[at].need }
-    and every layer in layers { layer.need <= allowance.count }
-    and layers.sum(layer => layer.rows) <= rows_in(allowance)
+    and every layer in layers { layer.need <= layout.count }
+    and layers.sum(layer => layer.rows) <= rows_in(layout)
 }
 
 // Returns none if the layers break a rule. Both the planner's proposals and the manifests that are
 // received come through here.
-pub fn Plan.checked(allowance: Allowance, layers: [Layer]) -> Plan? {
-  claim (result is not none) == is_valid(allowance, layers)
-  claim if result is some(plan) { plan.allowance == allowance and plan.layers == layers }
+pub fn Plan.checked(layout: Layout, layers: [Layer]) -> Plan? {
+  claim (result is not none) == is_valid(layout, layers)
+  claim if result is some(plan) { plan.layout == layout and plan.layers == layers }
 
   if layers.size > max_layers or not holds_manifest(layers) { return none }
   for at in 1..layers.size {
     if layers[at - 1].need >= layers[at].need { return none }
   }
 
-  if layers.any(layer => layer.need > allowance.count) { return none }
-  if layers.sum(layer => layer.rows) > rows_in(allowance) { return none }
-  Plan { allowance, layers }
+  if layers.any(layer => layer.need > layout.count) { return none }
+  if layers.sum(layer => layer.rows) > rows_in(layout) { return none }
+  Plan { layout, layers }
 }

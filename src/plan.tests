@@ -1,5 +1,5 @@
 // Each of these packets has 50 rows.
-const ten_packets = Allowance { count: 10, size: 117 }
+const ten_packets = Layout { count: 10, size: 117 }
 
 fn is_accepted(layers: [(Count, Rows)]) -> Bool {
   Plan.checked(ten_packets, layers.map(((need, rows)) => Layer { need, rows })) is not none
@@ -22,7 +22,7 @@ test "the first layer holds the manifest" {
 }
 
 test "the smallest allowance has a plan" {
-  expect Plan.checked(Allowance { count: 1, size: packet.min_size }, [Layer { need: 1, rows: 8 }])
+  expect Plan.checked(Layout { count: 1, size: packet.min_size }, [Layer { need: 1, rows: 8 }])
     is not none
 }
 
@@ -33,18 +33,20 @@ test "a layer's bytes are message or repair data" {
 }
 
 test "words take their rows, and two for their header, from the picture" {
-  allowance = Allowance { ..ten_packets, word_rows: 8 }
-  expect Plan.checked(allowance, [Layer { need: 2, rows: 40 }]) is not none
-  expect Plan.checked(allowance, [Layer { need: 2, rows: 41 }]) is none
+  layout = Layout { ..ten_packets, word_rows: 8 }
+  expect Plan.checked(layout, [Layer { need: 2, rows: 40 }]) is not none
+  expect Plan.checked(layout, [Layer { need: 2, rows: 41 }]) is none
 }
 
 test "words fit if they leave the 16 bytes of a flat gray picture" {
+  allowance = Allowance { count: 10, size: 117 }
+
   // Beside the header there are 48 rows, and the picture needs one of them.
   for (size, fewest) in [(94, 1), (95, 2), (188, 2), (189, 3), (940, 10)] {
-    expect fewest_for_words(ten_packets, size) == fewest
+    expect fewest_for_words(allowance, size) == fewest
   }
 
-  expect fewest_for_words(ten_packets, 941) is none
+  expect fewest_for_words(allowance, 941) is none
   expect fewest_for_words(Allowance { count: 1, size: 46 }, 10) == 1
   expect fewest_for_words(Allowance { count: 1, size: each(32, 45) }, 10) is none
 }

@@ -5,43 +5,43 @@
 // a ladder of other needs, and moves rows between the rungs for as long as that helps. Each rung
 // that ends up with rows is a layer.
 import ./loss { Odds }
-import ./packet { Allowance, Count }
+import ./packet { Allowance, Count, Layout }
 import ./plan { Layer, Plan, WordsSize }
 
 // `gains[n]` is how much the stream's first n bytes improve the picture. The last is for all of it.
 // No layer needs fewer packets than `least_need`.
-pub fn choose(allowance: Allowance, odds: Odds, gains: [F64], least_need: Count = 1) -> Plan {
+pub fn choose(layout: Layout, odds: Odds, gains: [F64], least_need: Count = 1) -> Plan {
   require gains.size > 0
-  proved require odds.covers(allowance.count) and plan.holds_picture(allowance)
-  proved require least_need <= allowance.count
+  proved require odds.covers(layout.count) and plan.holds_picture(layout)
+  proved require least_need <= layout.count
 
   // There's only one chance to send, so no gains or odds, even NaNs, may leave it without a plan.
   claim never panics
   claim terminates
-  claim result.allowance == allowance
-  claim result.layers.sum(layer => layer.rows) == plan.rows_in(allowance)
+  claim result.layout == layout
+  claim result.layers.sum(layer => layer.rows) == plan.rows_in(layout)
   claim result.layers[0].need >= least_need
 
   // Words may have left too few rows for one packet to hold a manifest.
-  rows = plan.rows_in(allowance)
+  rows = plan.rows_in(layout)
   bottom = max(least_need, plan.manifest_size(1).ceil_div(plan.row_bytes * rows))
-  all_needs = List.filled_by(allowance.count - bottom + 1, at => bottom + at)
+  all_needs = List.filled_by(layout.count - bottom + 1, at => bottom + at)
   equal_need = all_needs.min_by(need => expected_shortfall([Layer { need, rows }], odds, gains))
     else panic("there's at least one packet")
 
-  prove every need in all_needs { bottom <= need <= allowance.count }
+  prove every need in all_needs { bottom <= need <= layout.count }
 
   // Past this need, a row is expected to deliver fewer bytes, and less surely too.
   fullest_need = all_needs.max_by(need => F64(need) * odds.of_at_least(need))
     else panic("there's at least one packet")
 
   var ladder = Ladder.new(bottom, equal_need, max(equal_need, fullest_need), rows)
-  while ladder.improve(allowance, odds, gains) {
-    invariant ladder.is_valid(allowance)
+  while ladder.improve(layout, odds, gains) {
+    invariant ladder.is_valid(layout)
     decreases rank(expected_shortfall(ladder.layers(), odds, gains))
   }
 
-  Plan.checked(allowance, ladder.layers()) else panic("the search only moves between valid plans")
+  Plan.checked(layout, ladder.layers()) else panic("the search only moves between valid plans")
 }
 
 // Plans the picture beside `size` bytes of words, which its first layer's packets have to give, and
@@ -60,17 +60,17 @@ pub fn choose_with_words(
 
   claim never panics
   claim terminates
-  claim result.allowance.count == allowance.count and result.allowance.size == allowance.size
-  claim 2 * result.allowance.word_rows * min(words_in, result.layers[0].need) >= size
+  claim result.layout.count == allowance.count and result.layout.size == allowance.size
+  claim 2 * result.layout.word_rows * min(words_in, result.layers[0].need) >= size
 
   var plans = List<Plan>()
   for need in 1..=words_in {
     invariant every each in plans {
-      2 * each.allowance.word_rows * min(words_in, each.layers[0].need) >= size
+      2 * each.layout.word_rows * min(words_in, each.layers[0].need) >= size
     }
 
     left = plan.beside_words(allowance, size, need) else continue
-    if plans.last()?.allowance != left { plans.push(choose(left, odds, gains, least_need: need)) }
+    if plans.last()?.layout != left { plans.push(choose(left, odds, gains, least_need: need)) }
   }
 
   plans.min_by(each => (expected_shortfall(each.layers, odds, gains), each.layers[0].need))
@@ -112,13 +112,13 @@ type Ladder { rungs: List<Rung> }
   }
 
 // Says that the rungs share out all of a packet's rows.
-spec fn Ladder.fills(self, allowance: Allowance) -> Bool {
-  @rungs.sum(rung => rung.rows) == plan.rows_in(allowance)
-    and every rung in @rungs { rung.need <= allowance.count }
+spec fn Ladder.fills(self, layout: Layout) -> Bool {
+  @rungs.sum(rung => rung.rows) == plan.rows_in(layout)
+    and every rung in @rungs { rung.need <= layout.count }
 }
 
-spec fn Ladder.is_valid(self, allowance: Allowance) -> Bool {
-  @fills(allowance) and plan.holds_manifest(@layers())
+spec fn Ladder.is_valid(self, layout: Layout) -> Bool {
+  @fills(layout) and plan.holds_manifest(@layers())
 }
 
 // Spaces the rungs evenly from `bottom` to `top`, with one at `start`, which gets all the rows.
@@ -158,25 +158,25 @@ fn Ladder.layers(self) -> List<Layer> {
 }
 
 // Makes every move that helps, large ones first, and returns whether there was any.
-fn Ladder.improve(edit self, allowance: Allowance, odds: Odds, gains: [F64]) -> Bool {
-  proved require @is_valid(allowance) and odds.covers(allowance.count) and gains.size > 0
+fn Ladder.improve(edit self, layout: Layout, odds: Odds, gains: [F64]) -> Bool {
+  proved require @is_valid(layout) and odds.covers(layout.count) and gains.size > 0
   claim never panics
-  claim @is_valid(allowance)
+  claim @is_valid(layout)
   claim if result {
     rank(expected_shortfall(@layers(), odds, gains))
       < rank(expected_shortfall((old self).layers(), odds, gains))
   }
 
   start = expected_shortfall(@layers(), odds, gains)
-  var best = start, step = plan.rows_in(allowance)
+  var best = start, step = plan.rows_in(layout)
   while step > 0 {
     // The ladder is always a valid plan, and `best` is its shortfall.
-    invariant @is_valid(allowance)
+    invariant @is_valid(layout)
     invariant identical(best, expected_shortfall(@layers(), odds, gains))
 
     for from in 0..@rungs.size {
       for to in 0..@rungs.size {
-        invariant @is_valid(allowance) and @rungs.size == old @rungs.size
+        invariant @is_valid(layout) and @rungs.size == old @rungs.size
         invariant identical(best, expected_shortfall(@layers(), odds, gains))
 
         moved = min(step, @rungs[from].rows)

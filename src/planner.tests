@@ -32,7 +32,7 @@ test "for any gains, the plan is as good as every equal protection" (
   }
 
   odds = Odds.new(count, F64(percent))
-  layers = choose(Allowance { count, size }, odds, gains).layers
+  layers = choose(Layout { count, size }, odds, gains).layers
   rows = (size - 16) / 2
   expect layers.sum(layer => layer.rows) == rows
   gain = expected_gain(layers, count, odds, gains)
@@ -43,7 +43,7 @@ test "for any gains, the plan is as good as every equal protection" (
 
 test "on four packets, the expected error is within 1% of the best of all plans" {
   set_time_limit(120s)
-  allowance = Allowance { count: 4, size: 96 }
+  layout = Layout { count: 4, size: 96 }
   (odds, gains) = (Odds.new(4, each(2.0, 10.0, 30.0, 60.0)), falling_gains(320))
   var best = 0.0
   for a in 0..=40 {
@@ -59,13 +59,13 @@ test "on four packets, the expected error is within 1% of the best of all plans"
     }
   }
 
-  chosen = expected_gain(choose(allowance, odds, gains).layers, 4, odds, gains)
+  chosen = expected_gain(choose(layout, odds, gains).layers, 4, odds, gains)
   expect 1000.0 - chosen <= 1.01 * (1000.0 - best)
 }
 
 fn layers_for(percent: F64, stream_size: Int) -> List<Layer> {
   choose(
-    Allowance { count: 100, size: 516 },
+    Layout { count: 100, size: 516 },
     Odds.new(100, percent),
     falling_gains(stream_size),
   ).layers
@@ -103,7 +103,7 @@ test "the search ends, for any estimate and any floats as gains" (
 ) {
   odd = each(0.0, F64.infinity(), -F64.infinity(), F64.infinity() * 0.0)
   gains = (steps + [odd] + steps).flat_map(gain => List.filled(20, gain))
-  expect choose(Allowance { count, size }, Odds.new(count, percent), gains).layers.size > 0
+  expect choose(Layout { count, size }, Odds.new(count, percent), gains).layers.size > 0
 }
 
 type ShortWords = Int where 9 <= it <= 300
@@ -121,7 +121,7 @@ test "beside words, the plan is as good as every equal protection that lets them
 
   (odds, gains) = (Odds.new(count, F64(percent)), falling_gains(2000))
   chosen = choose_with_words(allowance, odds, gains, words_size, words_in)
-  word_rows = chosen.allowance.word_rows
+  word_rows = chosen.layout.word_rows
   expect 2 * word_rows * min(words_in, chosen.layers[0].need) >= words_size
   expect chosen.layers.sum(layer => layer.rows) + word_rows == (size - 20) / 2
 

@@ -18,10 +18,10 @@ pub type Arrivals {
   disputed: Set<Int> = Set(),
 }
   claim every number, payload in @payloads {
-    0 <= number < @label.allowance.count and payload.size == @label.allowance.payload_size()
+    0 <= number < @label.layout.count and payload.size == @label.layout.payload_size()
   }
   claim every number in @disputed { not @payloads.has(number) }
-  claim @payloads.size == range_list(0, @label.allowance.count).count(each => @payloads.has(each))
+  claim @payloads.size == range_list(0, @label.layout.count).count(each => @payloads.has(each))
 
 // Says that these are the packets that count, of those with this label.
 pub spec fn Arrivals.are_from(self, packets: [Packet]) -> Bool {
@@ -58,8 +58,7 @@ spec fn Arrivals.follows(self, before: Arrivals, number: Int, payload: [u8]) -> 
 }
 
 fn Arrivals.add(edit self, number: Int, take payload: List<u8>) {
-  proved require 0 <= number < @label.allowance.count
-    and payload.size == @label.allowance.payload_size()
+  proved require 0 <= number < @label.layout.count and payload.size == @label.layout.payload_size()
   claim @follows(old self, number, old payload)
 
   if @disputed.has(number) { return }
@@ -72,7 +71,7 @@ fn Arrivals.add(edit self, number: Int, take payload: List<u8>) {
   }
 
   proof counting.count_differs_at(
-    @label.allowance.count,
+    @label.layout.count,
     number,
     each => (old @payloads).has(each),
     each => @payloads.has(each),
@@ -312,7 +311,7 @@ pub fn Arrivals.repaired_words(self) -> WordShares? {
 pub fn Arrivals.repaired(self) -> Payloads {
   require @count() > 0
 
-  Payloads.repaired(@label.allowance, @payloads)
+  Payloads.repaired(@label.layout, @payloads)
 }
 
 // Says that the payloads have this message, in each layer that this many packets should recover.
@@ -324,7 +323,7 @@ pub spec fn recovers(
   message: [u8],
 ) -> Bool {
   sent.starts(message)
-    and sent.plan.allowance == label.allowance
+    and sent.plan.layout == label.layout
     and sent.plan.layers[0].need == label.first_need
     and every at, layer in sent.plan.layers {
       layer.need > arrivals or repaired.carries(sent.plan.layers, at + 1, message)
@@ -381,7 +380,7 @@ pub fn Arrivals.reconstruct(self) -> Reception fails Problem {
 // This reads enough rows for the longest manifest. Any past the first layer are noise, but a valid
 // manifest ends before them.
 fn read_manifest(label: Label, repaired: Payloads) -> Manifest? {
-  proved require repaired.allowance == label.allowance
+  proved require repaired.layout == label.layout
   claim every sent: Manifest {
     every message: List<u8> {
       if recovers(repaired, label, label.first_need, sent, message) { result == sent }
@@ -389,7 +388,7 @@ fn read_manifest(label: Label, repaired: Payloads) -> Manifest? {
   }
 
   enough = plan.manifest_size(plan.max_layers).ceil_div(plan.row_bytes * label.first_need)
-  start = Layer { need: label.first_need, rows: min(enough, plan.rows_in(label.allowance)) }
+  start = Layer { need: label.first_need, rows: min(enough, plan.rows_in(label.layout)) }
   gathered = repaired.gather([start])
   prove every sent: Manifest {
     every message: List<u8> {
@@ -399,7 +398,7 @@ fn read_manifest(label: Label, repaired: Payloads) -> Manifest? {
     manifest_is_gathered(repaired, start, gathered, sent, message)
   }
 
-  described = try manifest.decode(label.allowance, gathered)
+  described = try manifest.decode(label.layout, gathered)
   if described.plan.layers[0].need != label.first_need { return none }
   described
 }

@@ -2,7 +2,7 @@
 import crc
 import ./loss { Odds }
 import ./manifest { Manifest, SquaredError }
-import ./packet { Allowance, Count, Label, Packet }
+import ./packet { Allowance, Count, Label, Layout, Packet }
 import ./payloads { Payloads, WordShares }
 import ./picture { Picture }
 import ./plan
@@ -13,7 +13,7 @@ import ./words { Words }
 
 // The message is the manifest, and then as much of the picture's stream as the layers hold.
 pub data Transmission { label: Label, manifest: Manifest, message: List<u8>, words: Words }
-  where label.allowance == manifest.plan.allowance and label.has_words() != words.is_empty()
+  where label.layout == manifest.plan.layout and label.has_words() != words.is_empty()
 
 // Says that the label, the manifest and the message belong together.
 pub spec fn Transmission.is_whole(self) -> Bool {
@@ -30,25 +30,25 @@ pub fn prepare(
   attached: Words,
   words_in: Count,
 ) -> Transmission {
-  proved require odds.covers(allowance.count) and allowance.word_rows == 0
+  proved require odds.covers(allowance.count)
   proved require attached.is_empty()
     or (words_in <= allowance.count
       and any need in 1..=words_in { plan.fits_words(allowance, attached.size(), need) })
-  claim result.label.allowance.count == allowance.count
-    and result.label.allowance.size == allowance.size
+  claim result.label.layout.count == allowance.count and result.label.layout.size == allowance.size
   claim result.label.id
-    == id_of(result.label.allowance, result.label.words_need, attached, result.message)
+    == id_of(result.label.layout, result.label.words_need, attached, result.message)
   claim result.is_whole() and result.manifest.shape == original.shape
 
   // The words are never shortened, and need just the packets that were asked for.
   claim result.words == attached
   claim attached.is_empty()
-    or attached.size() <= 2 * result.label.allowance.word_rows * result.label.words_need
+    or attached.size() <= 2 * result.label.layout.word_rows * result.label.words_need
   claim attached.is_empty() or result.label.words_need == min(words_in, result.label.first_need)
 
-  coded = stream.encode(original, allowance.count * allowance.payload_size())
+  without_words = Layout { count: allowance.count, size: allowance.size }
+  coded = stream.encode(original, allowance.count * without_words.payload_size())
   chosen = if attached.is_empty() {
-    planner.choose(allowance, odds, coded.gains)
+    planner.choose(without_words, odds, coded.gains)
   } else {
     planner.choose_with_words(allowance, odds, coded.gains, attached.size(), words_in)
   }
@@ -61,17 +61,17 @@ pub fn prepare(
 
   first_need = chosen.layers[0].need
   words_need = if attached.is_empty() { 0 } else { min(words_in, first_need) }
-  id = id_of(chosen.allowance, words_need, attached, message)
-  label = Label { id, allowance: chosen.allowance, first_need, words_need }
+  id = id_of(chosen.layout, words_need, attached, message)
+  label = Label { id, layout: chosen.layout, first_need, words_need }
   Transmission { label, manifest: described, message, words: attached }
 }
 
 // The id depends on all that the packets do, so the receiver only mixes identical transmissions.
-fn id_of(allowance: Allowance, words_need: Size, attached: Words, message: [u8]) -> u32 {
-  var start = concat([u16(allowance.count).be_bytes(), u16(allowance.size).be_bytes()])
+fn id_of(layout: Layout, words_need: Size, attached: Words, message: [u8]) -> u32 {
+  var start = concat([u16(layout.count).be_bytes(), u16(layout.size).be_bytes()])
   if not attached.is_empty() {
     start.put_be16(u16(words_need))
-    start.put_be16(u16(allowance.word_rows))
+    start.put_be16(u16(layout.word_rows))
     start.extend(attached.encode())
   }
 
@@ -94,8 +94,8 @@ fn payload_of(spread: Payloads, shares: WordShares?, number: Size) -> List<u8> {
 
 pub fn Transmission.packets(self) -> List<List<u8>> {
   // The allowance is never exceeded, and the packets are all the same size.
-  claim result.size == @label.allowance.count
-  claim every bytes in result { bytes.size == @label.allowance.size }
+  claim result.size == @label.layout.count
+  claim every bytes in result { bytes.size == @label.layout.size }
 
   // Each is intact, and has its own number and that number's payload.
   claim every number, bytes in result {
@@ -106,7 +106,7 @@ pub fn Transmission.packets(self) -> List<List<u8>> {
   }
 
   (spread, shares) = (@payloads(), @word_shares())
-  List.filled_by(@label.allowance.count, number => {
+  List.filled_by(@label.layout.count, number => {
     whole = Packet { label: @label, number, payload: payload_of(spread, shares, number) }
     proof packet.reads_back(whole)
     whole.encode()

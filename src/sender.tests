@@ -40,14 +40,14 @@ test "another photograph or another allowance gets another id" {
 }
 
 test "the id depends on every byte of the message, and on the number of packets" {
-  allowance = Allowance { count: 4, size: 200 }
+  layout = Layout { count: 4, size: 200 }
   message = List.filled_by(700, at => u8.wrap(at))
-  id = id_of(allowance, 0, Words.new(), message)
-  expect id_of(Allowance { ..allowance, count: 5 }, 0, Words.new(), message) != id
+  id = id_of(layout, 0, Words.new(), message)
+  expect id_of(Layout { ..layout, count: 5 }, 0, Words.new(), message) != id
   for at in 0..message.size {
     var changed = copy message
     changed[at] ^= 1
-    expect id_of(allowance, 0, Words.new(), changed) != id
+    expect id_of(layout, 0, Words.new(), changed) != id
   }
 }
 

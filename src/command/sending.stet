@@ -116,8 +116,8 @@ fn prepare(request: Request, folder: Path?) -> Draft {
   claim if succeeds {
     last sender.prepare returned prepared
       and identical(result.transmission, prepared)
-      and result.transmission.label.allowance.count == request.link.packets
-      and result.transmission.label.allowance.size == request.link.size
+      and result.transmission.label.layout.count == request.link.packets
+      and result.transmission.label.layout.size == request.link.size
   }
 
   // There's a warning for each kind of comment that was invalid and has no option.

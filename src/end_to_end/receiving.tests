@@ -3,7 +3,7 @@ import server/scenarios {
   CommandResult, check_all_or_nothing, main_host, read_file_bytes, remove_file, run_command,
   write_file,
 }
-import /src/packet { Allowance, Label, Packet }
+import /src/packet { Label, Layout, Packet }
 import ./tool { make_link, packet_at, refusal, usual_link, with_each_failing_call, with_tool }
 
 test "a photograph comes back exactly, past damaged and repeated packets" with scenarios {
@@ -39,7 +39,7 @@ test "without enough packets, nothing is saved" with scenarios {
 }
 
 test "an intact packet that describes no picture is refused" with scenarios {
-  label = Label { id: 1, allowance: Allowance { count: 1, size: 32 }, first_need: 1 }
+  label = Label { id: 1, layout: Layout { count: 1, size: 32 }, first_need: 1 }
   with_tool(() => {
     write_file("odd.pkt", Packet { label, number: 0, payload: List.filled(16, u8(0)) }.encode())
     expect run_command("receive odd.pkt -o got")

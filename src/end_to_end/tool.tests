@@ -6,7 +6,7 @@ import unix { FileControl, FileInfo }
 import server/scenarios { CommandResult, main_host, read_file_bytes, run_command, write_file }
 import /src/main
 import /src/netpbm
-import /src/packet { Allowance, Count, Label, Packet }
+import /src/packet { Count, Label, Layout, Packet }
 import /src/picture { Picture }
 import /src/samples { painted }
 import /src/words { Words }
@@ -110,6 +110,6 @@ pub fn expect_refusal(options: Str, message: Str) {
 
 // Writes a packet with this id that's all of another photograph, or half of what that needs.
 pub fn write_twin(id: u32, first_need: Count) {
-  label = Label { id, allowance: Allowance { count: 2, size: 32 }, first_need }
+  label = Label { id, layout: Layout { count: 2, size: 32 }, first_need }
   write_file("twin", Packet { label, number: 0, payload: List.filled(16, u8(0)) }.encode())
 }

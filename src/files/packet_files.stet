@@ -26,9 +26,9 @@ pub fn write_packets(transmission: Transmission, folder: Path) {
     any name: Text { identical(path, entry_path(folder, name)) }
   }
 
-  claim io.save.calls.size <= transmission.label.allowance.count
-  claim before io.save(_, bytes, _) { bytes.size == transmission.label.allowance.size }
-  claim if succeeds { io.save.calls.size == transmission.label.allowance.count }
+  claim io.save.calls.size <= transmission.label.layout.count
+  claim before io.save(_, bytes, _) { bytes.size == transmission.label.layout.size }
+  claim if succeeds { io.save.calls.size == transmission.label.layout.count }
 
   // Every one of the sender's packets is saved, as it is.
   claim if succeeds {

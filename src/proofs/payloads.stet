@@ -73,15 +73,14 @@ pub proof fn restored_layers_carry(
   arrivals: Int,
   message: [u8],
 ) {
-  require sent.allowance == chosen.allowance,
-    sent.carries(chosen.layers, chosen.layers.size, message)
+  require sent.layout == chosen.layout, sent.carries(chosen.layers, chosen.layers.size, message)
   require repaired.restores(sent, chosen, arrivals)
 
   claim every at, layer in chosen.layers {
     layer.need > arrivals or repaired.carries(chosen.layers, at + 1, message)
   }
 
-  spec width = width_of(chosen.allowance)
+  spec width = width_of(chosen.layout)
   prove every at in 0..chosen.layers.size {
     if chosen.layers[at].need <= arrivals {
       has_layer(repaired.bytes, width, chosen.layers, at, message)

@@ -23,7 +23,7 @@ proof fn manifest_is_gathered(
   require sent.starts(message), repaired.carries(sent.plan.layers, 1, message)
   require start.need == sent.plan.layers[0].need
   require start.message_bytes() >= plan.manifest_size(plan.max_layers)
-    or start.rows == plan.rows_in(sent.plan.allowance)
+    or start.rows == plan.rows_in(sent.plan.layout)
   require gathered.size == start.message_bytes(), repaired.carries([start], 1, gathered)
 
   claim sent.starts(gathered)
