@@ -293,7 +293,7 @@ fn Inbox.shortfall(self, id: u32?) -> Problem {
   problem
 }
 
-pub data Reception { manifest: Manifest, picture: Picture, words: Words }
+pub data Reception { label: Label, manifest: Manifest, picture: Picture, words: Words }
 
 // Returns the photograph's words, which are empty if it has none. Returns none if it has words that
 // `send` would have refused.
@@ -353,8 +353,8 @@ pub fn Arrivals.reconstruct(self) -> Reception fails Problem {
     }
   }
 
-  // There's no picture without its own words.
-  claim if succeeds { result.words == @words() }
+  // There's no picture without its own label and words.
+  claim if succeeds { result.label == @label and result.words == @words() }
 
   attached = @words() else fail :bad_manifest
   repaired = @repaired()
@@ -371,6 +371,7 @@ pub fn Arrivals.reconstruct(self) -> Reception fails Problem {
   }
 
   Reception {
+    label: @label,
     manifest: described,
     picture: stream.decode(described.shape, prefix),
     words: attached,

@@ -69,8 +69,12 @@ test "every subset of eight packets gives the picture for its size" {
 test "a generous allowance gives the photograph exactly, and its manifest" {
   original = painted(12, 9, :rgb, :noise)
   (described, packets) = sent(prepared(original, 10, 200, 10))
-  expect received(packets[3..])
-    == Reception { manifest: described, picture: original, words: Words.new() }
+  expect received(packets[3..]) == Reception {
+    label: packets[0].label,
+    manifest: described,
+    picture: original,
+    words: Words.new(),
+  }
 }
 
 // Each of these needs all four of its packets.

@@ -118,7 +118,7 @@ pub fn Transmission.packets(self) -> List<List<u8>> {
 pub fn Transmission.preview(self, arrivals: Int) -> Reception {
   require arrivals >= @label.first_need
 
-  claim result.manifest == @manifest and result.words == @words
+  claim result.label == @label and result.manifest == @manifest and result.words == @words
   claim @manifest.shown_layer(arrivals) is some(layer)
     and result.picture == stream.decode(@manifest.shape, @manifest.stream_up_to(layer, @message))
 
@@ -129,5 +129,6 @@ pub fn Transmission.preview(self, arrivals: Int) -> Reception {
   // The packets have zeros where a layer is longer than the message.
   var prefix = copy @message[start..].first_items(size)
   prefix.grow_to(size, 0)
-  Reception { manifest: @manifest, picture: stream.decode(@manifest.shape, prefix), words: @words }
+  drawn = stream.decode(@manifest.shape, prefix)
+  Reception { label: @label, manifest: @manifest, picture: drawn, words: @words }
 }

@@ -5,7 +5,7 @@ import system
 import /src/counting
 import /src/files/packet_files { is_packet, is_source, read_packets }
 import /src/files/picture_files { Kept, is_output, path_with_id, write_picture }
-import /src/forecast
+import /src/forecast { Forecast }
 import /src/netpbm
 import /src/packet { Label }
 import /src/receiver { Arrivals, Inbox, has_own_id, has_several, is_usable }
@@ -98,10 +98,15 @@ pub fn receive(sources: [cli.File], output: Output) -> Ending {
       and comments == reception.words
   }
 
-  claim before forecast.title(id, _, attached) {
+  claim before Forecast.title(told) {
     last Arrivals.reconstruct(arrivals) returned reception
-      and id == arrivals.label.id
-      and attached == reception.words
+      and told.is_for(arrivals.label, reception.manifest, reception.words)
+  }
+
+  claim before Forecast.with_arrivals(told, count) {
+    last Arrivals.reconstruct(arrivals) returned reception
+      and told.is_for(arrivals.label, reception.manifest, reception.words)
+      and count == arrivals.count()
   }
 
   // Words alone are reported however the pictures end, and only once those have been saved.
@@ -111,13 +116,6 @@ pub fn receive(sources: [cli.File], output: Output) -> Ending {
     last read_packets returned read
       and identical(inbox, read.0)
       and save_one_or_several(id: id) called
-  }
-
-  claim before forecast.with_arrivals(described, words_need, count) {
-    last Arrivals.reconstruct(arrivals) returned reception
-      and described == reception.manifest
-      and words_need == arrivals.label.words_need
-      and count == arrivals.count()
   }
 
   files = packet_files.find_files(sources) catch e { fail Failure.bad_input("{e}") }
@@ -238,13 +236,12 @@ fn draw_and_save(arrivals: Arrivals, path: Path, tally: Tally) -> Text {
   reception = arrivals.reconstruct() catch e { fail Failure.no_picture(e.message()) }
   write_picture(reception, path) catch e { fail cant_save(e) }
 
-  (described, words_need, used) = (reception.manifest, arrivals.label.words_need, arrivals.count())
-  quality = forecast.quality(described, words_need, used)
+  (told, used) = (Forecast.of_reception(reception), arrivals.count())
   unused = "{tally.damaged} damaged, {tally.files - tally.damaged - used} repeated or stray"
   """
-    {forecast.title(arrivals.label.id, described, reception.words)}
-    {forecast.with_arrivals(described, words_need, used).trim_end()}
-    Saved from {used.with_noun("packet", "packets")} ({unused}): {quality}
+    {told.title()}
+    {told.with_arrivals(used).trim_end()}
+    Saved from {used.with_noun("packet", "packets")} ({unused}): {told.quality(used)}
     """
 }
 

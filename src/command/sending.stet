@@ -5,7 +5,7 @@ import io
 import /src/files/packet_files { write_packets }
 import /src/files/photo_file { Origin, PhotoFile }
 import /src/files/picture_files { write_picture }
-import /src/forecast
+import /src/forecast { Forecast }
 import /src/loss { Odds }
 import /src/netpbm
 import /src/packet { Allowance, Count }
@@ -170,6 +170,10 @@ fn prepare(request: Request, folder: Path?) -> Draft {
   Draft { transmission, odds, ignored, site, arrivals }
 }
 
+spec fn is_forecast_of(told: Forecast, sent: Transmission) -> Bool {
+  told.is_for(sent.label, sent.manifest, sent.words)
+}
+
 // Saves any preview, and prints the warnings and the table.
 fn present(draft: Draft) {
   claim never uses files except [Site.save]
@@ -177,14 +181,8 @@ fn present(draft: Draft) {
   claim succeeds or fails :write_failed(_)
 
   // The table is this transmission's, and comes with its warnings.
-  claim before forecast.title(id, _, attached) {
-    id == draft.transmission.label.id and attached == draft.transmission.words
-  }
-
-  claim before forecast.with_odds(described, words_need, _) {
-    described == draft.transmission.manifest and words_need == draft.transmission.label.words_need
-  }
-
+  claim before Forecast.title(told) { is_forecast_of(told, draft.transmission) }
+  claim before Forecast.with_odds(told, _) { is_forecast_of(told, draft.transmission) }
   claim before print_table(_, _) {
     every kind: Kind { (warn_of_comment(kind) called) == draft.ignored.has(kind) }
   }
@@ -204,13 +202,12 @@ fn present(draft: Draft) {
   }
 
   // Its line is only for a preview that was saved, and the table is printed even if it wasn't.
-  claim if succeeds and draft.site is not none { forecast.preview_line called }
-  claim before forecast.preview_line(described, words_need, count) {
+  claim if succeeds and draft.site is not none { Forecast.preview_line called }
+  claim before Forecast.preview_line(told, count) {
     write_picture returned _
       and print_table called
       and last Transmission.preview(sent, drawn_from) returned _
-      and described == sent.manifest
-      and words_need == sent.label.words_need
+      and is_forecast_of(told, sent)
       and count == drawn_from
   }
 
@@ -225,21 +222,17 @@ fn present(draft: Draft) {
     asked.save(transmission.preview(arrivals)) catch e { failure = e }
   }
 
-  print_table(transmission, odds)
+  told = Forecast.of_transmission(transmission)
+  print_table(told, odds)
   if failure is some(e) { fail e }
-  if site is not none {
-    Console.print(
-      forecast.preview_line(transmission.manifest, transmission.label.words_need, arrivals)
-    )
-  }
+  if site is not none { Console.print(told.preview_line(arrivals)) }
 }
 
 fn warn_of_comment(kind: Kind) {
   Log.line("onepass: an invalid {kind.heading} comment was ignored; give --{kind.name}")
 }
 
-fn print_table(transmission: Transmission, odds: Odds) {
-  (label, described) = (transmission.label, transmission.manifest)
-  Console.print(forecast.title(label.id, described, transmission.words))
-  Console.print(forecast.with_odds(described, label.words_need, odds).trim_end())
+fn print_table(told: Forecast, odds: Odds) {
+  Console.print(told.title())
+  Console.print(told.with_odds(odds).trim_end())
 }
