@@ -11,7 +11,7 @@ import ./words
 
 // From as many packets as the words need, and from any more, the editor gets the sender's own.
 pub proof fn gets_the_words(sent: Transmission, arrivals: Arrivals) {
-  require arrivals.label == sent.label, arrivals.count() >= sent.label.words_need
+  require arrivals.label == sent.label, arrivals.count() >= (sent.label.words_need else 0)
 
   claim if sent.word_shares() returns shares
       and arrivals.repaired_words() returns restored

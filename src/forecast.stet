@@ -19,24 +19,19 @@ pub fn Forecast.of_transmission(sent: Transmission) -> Forecast {
     id: label.id,
     manifest: sent.manifest,
     words: sent.words,
-    words_need: Count.of(label.words_need),
+    words_need: label.words_need,
   }
 }
 
 pub fn Forecast.of_reception(got: Reception) -> Forecast {
   label = got.label
-  Forecast {
-    id: label.id,
-    manifest: got.manifest,
-    words: got.words,
-    words_need: Count.of(label.words_need),
-  }
+  Forecast { id: label.id, manifest: got.manifest, words: got.words, words_need: label.words_need }
 }
 
 // Says that this is the forecast for the photograph that has these.
 pub spec fn Forecast.is_for(self, label: Label, described: Manifest, attached: Words) -> Bool {
   @id == label.id
-    and (@words_need else 0) == label.words_need
+    and @words_need == label.words_need
     and @manifest == described
     and @words == attached
 }

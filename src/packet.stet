@@ -44,11 +44,15 @@ pub fn Layout.payload_size(self) -> Size {
 // How many bytes of each payload are left for the picture.
 pub fn Layout.picture_size(self) -> Size { @payload_size() - 2 * @word_rows }
 
-// What all the packets of one transmission have in common. `words_need` is 0 if it has no words.
-pub data Label { id: u32, layout: Layout, first_need: Count, words_need: Size = 0 }
-  where words_need <= first_need <= layout.count and (words_need == 0) == (layout.word_rows == 0)
+// What all the packets of one transmission have in common. Any `first_need` of them give its first
+// layer, and any `words_need` its words, if it has any.
+pub data Label { id: u32, layout: Layout, first_need: Count, words_need: Count? = none }
+  where first_need <= layout.count and match words_need {
+    some(need) => need <= first_need and layout.word_rows > 0
+    none => layout.word_rows == 0
+  }
 
-pub fn Label.has_words(self) -> Bool { @words_need > 0 }
+pub fn Label.has_words(self) -> Bool { @words_need is not none }
 
 pub data Packet { label: Label, number: Size, payload: List<u8> }
   where number < label.layout.count and payload.size == label.layout.payload_size()
@@ -61,8 +65,8 @@ pub fn Packet.encode(self) -> List<u8> {
   bytes.put_be16(u16(@label.layout.count))
   bytes.put_be16(u16(@label.first_need))
   bytes.put_be16(u16(@number))
-  if @label.has_words() {
-    bytes.put_be16(u16(@label.words_need))
+  if @label.words_need is some(need) {
+    bytes.put_be16(u16(need))
     bytes.put_be16(u16(@label.layout.word_rows))
   }
 
@@ -90,12 +94,13 @@ pub fn decode(bytes: [u8]) -> Packet? {
   number = Int(bytes.load_be16(10))
   if first_need > count or number >= count { return none }
 
-  var words_need: Size = 0, word_rows: WordRows = 0, start = header_size
+  var words_need: Count? = none, word_rows: WordRows = 0, start = header_size
   if bytes[1] == '2' {
-    words_need = Int(bytes.load_be16(12))
+    need = try Count.of(Int(bytes.load_be16(12)))
+    words_need = need
     word_rows = try WordRows.of(Int(bytes.load_be16(14)))
     start += words_header_size
-    if words_need == 0 or words_need > first_need { return none }
+    if need > first_need { return none }
     if word_rows == 0 or start + 2 * word_rows + 2 > end { return none }
   }
 

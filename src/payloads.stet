@@ -239,7 +239,8 @@ fn read_layer(bytes: [u8], width: Size, first_row: Size, layer: Layer, edit mess
 pub type WordShares { pub readonly layer: Layer, bytes: List<u8> }
 
 fn words_layer(label: Label) -> Layer {
-  Layer { need: label.words_need, rows: label.layout.word_rows }
+  need = label.words_need else panic("the photograph has words")
+  Layer { need, rows: label.layout.word_rows }
 }
 
 // Says that the shares hold this message, and zeros after it.

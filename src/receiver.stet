@@ -136,7 +136,8 @@ pub spec fn is_usable(packets: [Packet], label: Label, id: u32?) -> Bool {
 // Says that the editor may want this photograph, and that only its words' packets are there.
 pub spec fn has_only_words(packets: [Packet], label: Label, id: u32?) -> Bool {
   (id is none or id == label.id)
-    and 0 < label.words_need <= arrival_count(packets, label) < label.first_need
+    and label.words_need is some(need)
+    and need <= arrival_count(packets, label) < label.first_need
 }
 
 pub spec fn has_several(packets: [Packet]) -> Bool {
@@ -197,7 +198,7 @@ pub fn Inbox.words_only(self, id: u32?) -> List<Label> {
 
     invariant labels.all_distinct(each => each)
 
-    has_words = label.has_words() and arrivals.count() >= label.words_need
+    has_words = label.words_need is some(need) and arrivals.count() >= need
     if is_wanted(label, id) and has_words and not arrivals.is_enough() { labels.push(label) }
   }
 
@@ -298,7 +299,7 @@ pub data Reception { label: Label, manifest: Manifest, picture: Picture, words: 
 // Returns the photograph's words, which are empty if it has none. Returns none if it has words that
 // `send` would have refused.
 pub fn Arrivals.words(self) -> Words? {
-  require @count() >= @label.words_need
+  require @count() >= (@label.words_need else 0)
 
   shares = @repaired_words() else return Words.new()
   words.decode(shares.gather())

@@ -177,15 +177,16 @@ test "the words come whole from as many packets as the label says, and with ever
   words_in = max(min(most, count), plan.fewest_for_words(allowance, attached.size()) else return)
   transmission = prepared(original, count, size, percent, attached, words_in)
   (label, described) = (transmission.label, transmission.manifest)
-  expect label.words_need == min(words_in, described.plan.layers[0].need)
+  words_need = min(words_in, described.plan.layers[0].need)
+  expect label.words_need == words_need
 
   var rng = random.new(seed), packets = transmission.packets(), inbox = Inbox.new()
   expect packets.size == count and packets.all(bytes => bytes.size == size)
   rng.shuffle(edit packets)
   for at, bytes in packets {
     for _ in 0..=at % 2 { inbox.add(packet.decode(bytes) else panic("it's intact")) }
-    if at + 1 >= label.words_need { expect inbox.arrivals_of(label).words() == attached }
-    expect inbox.words_only(none).has(label) == (label.words_need <= at + 1 < label.first_need)
+    if at + 1 >= words_need { expect inbox.arrivals_of(label).words() == attached }
+    expect inbox.words_only(none).has(label) == (words_need <= at + 1 < label.first_need)
     layer = described.shown_layer(at + 1) else continue
     reception = inbox.choose(none).reconstruct()
     expect reception.words == attached and reception.manifest == described

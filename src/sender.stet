@@ -42,8 +42,9 @@ pub fn prepare(
   // The words are never shortened, and need just the packets that were asked for.
   claim result.words == attached
   claim attached.is_empty()
-    or attached.size() <= 2 * result.label.layout.word_rows * result.label.words_need
-  claim attached.is_empty() or result.label.words_need == min(words_in, result.label.first_need)
+    or (result.label.words_need is some(need)
+      and need == min(words_in, result.label.first_need)
+      and attached.size() <= 2 * result.label.layout.word_rows * need)
 
   without_words = Layout { count: allowance.count, size: allowance.size }
   coded = stream.encode(original, allowance.count * without_words.payload_size())
@@ -60,17 +61,17 @@ pub fn prepare(
   message = concat([described.encode(), coded.bytes.first_items(sizes[sizes.size - 1])])
 
   first_need = chosen.layers[0].need
-  words_need = if attached.is_empty() { 0 } else { min(words_in, first_need) }
+  words_need: Count? = if attached.is_empty() { none } else { min(words_in, first_need) }
   id = id_of(chosen.layout, words_need, attached, message)
   label = Label { id, layout: chosen.layout, first_need, words_need }
   Transmission { label, manifest: described, message, words: attached }
 }
 
 // The id depends on all that the packets do, so the receiver only mixes identical transmissions.
-fn id_of(layout: Layout, words_need: Size, attached: Words, message: [u8]) -> u32 {
+fn id_of(layout: Layout, words_need: Count?, attached: Words, message: [u8]) -> u32 {
   var start = concat([u16(layout.count).be_bytes(), u16(layout.size).be_bytes()])
-  if not attached.is_empty() {
-    start.put_be16(u16(words_need))
+  if words_need is some(need) {
+    start.put_be16(u16(need))
     start.put_be16(u16(layout.word_rows))
     start.extend(attached.encode())
   }

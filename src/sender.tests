@@ -42,12 +42,12 @@ test "another photograph or another allowance gets another id" {
 test "the id depends on every byte of the message, and on the number of packets" {
   layout = Layout { count: 4, size: 200 }
   message = List.filled_by(700, at => u8.wrap(at))
-  id = id_of(layout, 0, Words.new(), message)
-  expect id_of(Layout { ..layout, count: 5 }, 0, Words.new(), message) != id
+  id = id_of(layout, none, Words.new(), message)
+  expect id_of(Layout { ..layout, count: 5 }, none, Words.new(), message) != id
   for at in 0..message.size {
     var changed = copy message
     changed[at] ^= 1
-    expect id_of(layout, 0, Words.new(), changed) != id
+    expect id_of(layout, none, Words.new(), changed) != id
   }
 }
 
