@@ -38,6 +38,7 @@ pub spec fn Arrivals.are_from(self, packets: [Packet]) -> Bool {
 
 pub fn Arrivals.count(self) -> Size { @payloads.size }
 fn Arrivals.is_enough(self) -> Bool { @count() >= @label.first_need }
+fn Arrivals.gives_words(self) -> Bool { @label.words_need is some(need) and @count() >= need }
 
 // Says that these are the arrivals after one more packet with their label.
 spec fn Arrivals.follows(self, before: Arrivals, number: Int, payload: [u8]) -> Bool {
@@ -156,25 +157,8 @@ pub fn Inbox.usable(self, id: u32?) -> List<Label> {
   claim every label: Label { result.has(label) == is_usable(@given, label, id) }
   claim result.all_distinct(label => label) and is_in_id_order(result)
 
-  prove every label: Label {
-    arrival_count(@given, label)
-      == if @transmissions.get(label) is some(arrivals) { arrivals.count() } else { 0 }
-  } by {
-    count_is_right(self, label)
-  }
-
-  var usable = List<Label>()
-  for label, arrivals in @transmissions {
-    invariant every each: Label {
-      usable.has(each) == (is_usable(@given, each, id) and not _rest.has(each))
-    }
-
-    invariant usable.all_distinct(each => each)
-
-    if is_wanted(label, id) and arrivals.is_enough() { usable.push(label) }
-  }
-
-  usable.sorted_by(label => label.id)
+  proof counts_are_right(self)
+  @labels_where(id, arrivals => arrivals.is_enough())
 }
 
 // Lists the photographs that have enough packets for their words but not for a picture, of those
@@ -183,26 +167,8 @@ pub fn Inbox.words_only(self, id: u32?) -> List<Label> {
   claim every label: Label { result.has(label) == has_only_words(@given, label, id) }
   claim result.all_distinct(label => label) and is_in_id_order(result)
 
-  prove every label: Label {
-    arrival_count(@given, label)
-      == if @transmissions.get(label) is some(arrivals) { arrivals.count() } else { 0 }
-  } by {
-    count_is_right(self, label)
-  }
-
-  var labels = List<Label>()
-  for label, arrivals in @transmissions {
-    invariant every each: Label {
-      labels.has(each) == (has_only_words(@given, each, id) and not _rest.has(each))
-    }
-
-    invariant labels.all_distinct(each => each)
-
-    has_words = label.words_need is some(need) and arrivals.count() >= need
-    if is_wanted(label, id) and has_words and not arrivals.is_enough() { labels.push(label) }
-  }
-
-  labels.sorted_by(label => label.id)
+  proof counts_are_right(self)
+  @labels_where(id, arrivals => arrivals.gives_words() and not arrivals.is_enough())
 }
 
 // Lists the photographs that have conflicting packets, of those with this id if there is one.
@@ -215,9 +181,31 @@ pub fn Inbox.conflicting(self, id: u32?) -> List<Label> {
 
   claim result.all_distinct(label => label)
 
+  @labels_where(id, arrivals => not arrivals.disputed.is_empty())
+}
+
+// Lists the photographs whose arrivals pass the test, of those with this id if there is one.
+fn Inbox.labels_where(self, id: u32?, test: fn(Arrivals) -> Bool) -> List<Label> {
+  claim every label: Label {
+    result.has(label)
+      == (is_wanted(label, id) and @transmissions.get(label) is some(arrivals) and test(arrivals))
+  }
+
+  claim result.all_distinct(label => label) and is_in_id_order(result)
+
   var labels = List<Label>()
   for label, arrivals in @transmissions {
-    if is_wanted(label, id) and not arrivals.disputed.is_empty() { labels.push(label) }
+    invariant every each: Label {
+      labels.has(each)
+        == (is_wanted(each, id)
+          and @transmissions.get(each) is some(held)
+          and test(held)
+          and not _rest.has(each))
+    }
+
+    invariant labels.all_distinct(each => each)
+
+    if is_wanted(label, id) and test(arrivals) { labels.push(label) }
   }
 
   labels.sorted_by(label => label.id)

@@ -13,6 +13,15 @@ proof fn count_is_right(inbox: Inbox, label: Label) {
     == if inbox.transmissions.get(label) is some(arrivals) { arrivals.count() } else { 0 }
 }
 
+proof fn counts_are_right(inbox: Inbox) {
+  claim every label: Label {
+    arrival_count(inbox.given, label)
+      == if inbox.transmissions.get(label) is some(arrivals) { arrivals.count() } else { 0 }
+  } by {
+    count_is_right(inbox, label)
+  }
+}
+
 proof fn manifest_is_gathered(
   repaired: Payloads,
   start: Layer,
