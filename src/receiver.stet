@@ -115,17 +115,18 @@ pub fn Inbox.add(edit self, take intact: Packet) {
 pub type Problem =
   | no_packets
   | too_few(arrived: Size, needed: Size)
-  | several(ids: List<u32>)
+  | shared_id(ids: List<u32>)  // It has the id once for each photograph.
   | bad_manifest
+  | bad_words
 
 pub fn Problem.message(self) -> Text {
   match self {
     :no_packets => "no intact packet of the photograph arrived"
     :too_few(arrived, needed) =>
       "the roughest picture needs {needed} packets, and only {arrived} arrived"
-    :several(ids) =>
+    :shared_id(ids) =>
       "several photographs arrived, and --id can't choose: {ids.map(id => id.hex(8)).join(", ")}"
-    :bad_manifest => "the packets are intact, but they don't describe a picture"
+    :bad_manifest | :bad_words => "the packets are intact, but they don't describe a picture"
   }
 }
 
@@ -236,23 +237,24 @@ pub fn Inbox.arrivals_of(self, label: Label) -> read Arrivals {
   @transmissions.get(label) else panic("the label is one of the keys")
 }
 
-// Picks the transmission to draw, from those with this id if there is one. Stray packets are passed
-// over. But it doesn't guess between two photographs, since the wrong one might be published.
-pub fn Inbox.choose(self, id: u32?) -> read Arrivals fails Problem {
-  // It has just the packets that were given with its label, and counts each number once.
-  claim if succeeds {
-    result.are_from(@given) and result.count() == arrival_count(@given, result.label)
+// `several` means that all the usable photographs are wanted, since any might be the editor's.
+pub type Choice = one(Label) | several
+
+// Says what to draw, from the photographs with this id if there is one. Stray packets are passed
+// over. It doesn't guess between two that share that id, since the wrong one might be published.
+pub fn Inbox.choose(self, id: u32?) -> Choice fails Problem {
+  // It chooses one photograph exactly when no other could be drawn.
+  claim if succeeds and result is :one(chosen) {
+    every label: Label { is_usable(@given, label, id) == (label == chosen) }
   }
 
-  // It succeeds exactly when one photograph could be drawn.
-  claim if succeeds {
-    every label: Label { is_usable(@given, label, id) == (label == result.label) }
-  }
-
+  claim (succeeds and result is :several) == (id is none and has_several(@given))
   claim if fails {
     every label: Label {
       if is_usable(@given, label, id) {
-        fails :several(_) and any other: Label { other != label and is_usable(@given, other, id) }
+        fails :shared_id(_) and any other: Label {
+          other != label and other.id == label.id and is_usable(@given, other, id)
+        }
       }
     }
   }
@@ -263,9 +265,10 @@ pub fn Inbox.choose(self, id: u32?) -> read Arrivals fails Problem {
       and is_usable(@given, usable[0], id)
       and is_usable(@given, usable[1], id))
   match usable {
-    [label] => @arrivals_of(label)
     [] => fail @shortfall(id)
-    else => fail :several(usable.map(label => label.id))
+    [label] => :one(label)
+    _ if id is none => :several
+    else => fail :shared_id(usable.map(label => label.id))
   }
 }
 
@@ -345,7 +348,7 @@ pub fn Arrivals.reconstruct(self) -> Reception fails Problem {
   // There's no picture without its own label and words.
   claim if succeeds { result.label == @label and result.words == @words() }
 
-  attached = @words() else fail :bad_manifest
+  attached = @words() else fail :bad_words
   repaired = @repaired()
   described = read_manifest(@label, repaired) else fail :bad_manifest
   shown = described.shown_layer(@count()) else panic("the first layer's packets have arrived")

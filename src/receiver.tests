@@ -4,7 +4,7 @@ import ./packet { Allowance }
 import ./picture { squared_error }
 import ./samples { Sample, painted, words_of }
 import ./sender { Transmission }
-import ./transmissions { layered, prepared, with_worse_layer }
+import ./transmissions { drawn_from, layered, prepared, with_worse_layer }
 
 type Few = Int where 1 <= it <= 14
 type SmallSize = Int where 32 <= it <= 120
@@ -14,11 +14,13 @@ fn sent(transmission: Transmission) -> (Manifest, List<Packet>) {
   (transmission.manifest, transmission.packets().filter_map(bytes => packet.decode(bytes)))
 }
 
-fn received(packets: [Packet], id: u32? = none) -> Reception {
+fn inbox_of(packets: [Packet]) -> Inbox {
   var inbox = Inbox.new()
   for each in packets { inbox.add(each) }
-  inbox.choose(id).reconstruct()
+  inbox
 }
+
+fn received(packets: [Packet], id: u32? = none) -> Reception { drawn_from(inbox_of(packets), id) }
 
 fn picture_from(packets: [Packet]) -> Picture? {
   reception = received(packets) catch e {
@@ -97,8 +99,8 @@ test "another photograph's packets never get in" {
 test "two photographs have to be told apart by id" {
   (ours, theirs) = (noise_packets(1), noise_packets(2))
   ids = [ours[0].label.id, theirs[0].label.id]
-  expect received(each(ours + theirs, theirs + ours)) fails :several(listed)
-    and listed == ids.sorted()
+  both = inbox_of(each(ours + theirs, theirs + ours))
+  expect both.choose(none) == :several and both.usable(none).map(label => label.id) == ids.sorted()
   expect received(ours + theirs, ids[1]) == received(theirs)
   expect received(ours, ids[1]) fails :no_packets
 }
@@ -132,12 +134,12 @@ test "a forged packet with a new number is believed" {
 test "one photograph is only chosen if it has no rival, or an id rules that out" {
   (ours, theirs) = (noise_packets(1), noise_packets(2))
   expect received(ours + theirs[..3]) == received(ours)
-  expect received(ours + theirs) fails :several(_)
+  expect inbox_of(ours + theirs).choose(none) == :several
   expect received(ours + theirs, ours[0].label.id) == received(ours)
 
   // An id can't choose between two labels that share it.
   twins = theirs.map(each => Packet { ..each, label: Label { ..ours[0].label, first_need: 3 } })
-  expect received(ours + twins, ours[0].label.id) fails :several(_)
+  expect received(ours + twins, ours[0].label.id) fails :shared_id(_)
 }
 
 test "intact packets with an impossible manifest are refused" {
@@ -188,7 +190,7 @@ test "the words come whole from as many packets as the label says, and with ever
     if at + 1 >= words_need { expect inbox.arrivals_of(label).words() == attached }
     expect inbox.words_only(none).has(label) == (words_need <= at + 1 < label.first_need)
     layer = described.shown_layer(at + 1) else continue
-    reception = inbox.choose(none).reconstruct()
+    reception = drawn_from(inbox)
     expect reception.words == attached and reception.manifest == described
     expect squared_error(reception.picture, original) == described.errors[layer]
   }
@@ -202,7 +204,7 @@ test "packets with words that send would refuse don't describe a picture" {
 
   (valid, invalid) = each(("m b", "m\nb"), ("Dam", "\u{1b}[H"), ("2028", "2027"))
   forged = Packet { ..honest, payload: honest.payload.replace(valid, invalid) }
-  expect received([forged]) fails :bad_manifest
+  expect received([forged]) fails :bad_words
 }
 
 // A panic here would cost the other photographs their pictures.

@@ -1,7 +1,7 @@
 import random
 import ./receiver { Inbox }
 import ./samples { Sample, painted, words_of }
-import ./transmissions { prepared, with_worse_layer }
+import ./transmissions { drawn_from, prepared, with_worse_layer }
 
 type Few = Int where 1 <= it <= 40
 type SmallSize = Int where 32 <= it <= 120
@@ -76,9 +76,7 @@ fn expect_true_previews(sent: Transmission, seed: u8) {
   rng.shuffle(edit packets)
   for at, bytes in packets {
     inbox.add(packet.decode(bytes) else panic("the packet is intact"))
-    if at + 1 >= sent.label.first_need {
-      expect sent.preview(at + 1) == inbox.choose(none).reconstruct()
-    }
+    if at + 1 >= sent.label.first_need { expect sent.preview(at + 1) == drawn_from(inbox) }
   }
 }
 

@@ -3,6 +3,7 @@ import ./loss { Odds }
 import ./manifest { Manifest }
 import ./packet { Allowance, Count }
 import ./picture { Picture }
+import ./receiver { Inbox, Reception }
 import ./samples { painted }
 import ./sender { Transmission }
 import ./words { Words }
@@ -31,4 +32,10 @@ pub fn with_worse_layer() -> Transmission {
   described = Manifest { ..honest.manifest, errors }
   start = described.encode()
   Transmission { ..honest, manifest: described, message: start + honest.message[start.size..] }
+}
+
+// Returns what the receiver makes of the one photograph that it chooses.
+pub fn drawn_from(inbox: Inbox, id: u32? = none) -> Reception {
+  :one(label) = inbox.choose(id) else panic("only one photograph has enough packets")
+  inbox.arrivals_of(label).reconstruct()
 }

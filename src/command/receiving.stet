@@ -54,10 +54,9 @@ pub fn receive(sources: [cli.File], output: Output) -> Ending {
   // If it exits with 0, it has saved a picture where the editor asked.
   claim if succeeds and result.exit_code == 0 { write_picture(_, output.out.path()) returned _ }
 
-  // Without --id, it never has to choose between two photographs. It hands them all to
-  // `save_several`.
-  claim before Inbox.choose(inbox, id) { id is not none or not has_several(inbox.given) }
-  claim read_packets never called or Inbox.choose called or save_several called
+  // Without --id, several photographs are all handed to `save_several`.
+  claim read_packets never called or Inbox.choose called
+  claim Inbox.choose never returned :several or save_several called
   claim if succeeds {
     every save_several(_, _, _) returned ending { result == ending }
   }
@@ -78,12 +77,10 @@ pub fn receive(sources: [cli.File], output: Output) -> Ending {
   // A picture is saved at --out if it was chosen, and otherwise under its own id.
   claim before write_picture(_, path) {
     last Arrivals.reconstruct(arrivals) returned _
-      and if Inbox.choose never called {
-        identical(path, path_with_id(output.out, arrivals.label.id))
-      } else {
-        identical(path, output.out.path())
-          and last Inbox.choose returned chosen
-          and identical(arrivals, chosen)
+      and last Inbox.choose returned choice
+      and match choice {
+        :one(chosen) => arrivals.label == chosen and identical(path, output.out.path())
+        :several => identical(path, path_with_id(output.out, arrivals.label.id))
       }
   }
 
@@ -144,11 +141,14 @@ fn warn_of_conflicts(inbox: Inbox, id: u32?) {
 }
 
 fn save_one_or_several(inbox: Inbox, id: u32?, out: cli.File, tally: Tally) -> Ending {
-  if id is none and inbox.usable(none).size > 1 { return save_several(inbox, out, tally) }
-
-  arrivals = inbox.choose(id) catch e { fail Failure.no_picture(e.message()) }
-  Console.print(draw_and_save(arrivals, out.path(), tally))
-  :success
+  choice = inbox.choose(id) catch e { fail Failure.no_picture(e.message()) }
+  match choice {
+    :one(label) => {
+      Console.print(draw_and_save(inbox.arrivals_of(label), out.path(), tally))
+      :success
+    }
+    :several => save_several(inbox, out, tally)
+  }
 }
 
 // Saves every photograph that has enough packets, each under its own name. The exit code is never
