@@ -18,20 +18,21 @@ run("send", "one.ppm", "-o", "a", "-n", 2, "-l", 10)
 run("send", "two.ppm", "-o", "b", *send_options(8, 1200, LONGEST_WORDS, None))
 run("send", "three.ppm", "-o", "c", "-n", 20, "-s", 100, "-l", 0, "--credit=A", "--words-in=1")
 
+# Each has its exit code, how many files it saves, and its arguments.
 RUNS = [
-    (0, "--help"),
-    (0, "plan ../one.ppm -n 2 -l 10"),
-    (0, "send ../one.ppm -n 2 -l 10 -o out --preview look"),
-    (0, "receive ../a ../c/00000.pkt -o got"),
-    (1, "receive ../c/00000.pkt -o got"),
-    (1, "receive ../one.ppm -o got"),
-    (2, "plan ../one.ppm"),
-    (2, "plan missing -n 2 -l 10"),
-    (3, "send ../one.ppm -n 2 -l 10 -o out --preview missing/look"),
-    (3, "receive ../a ../c/00000.pkt -o missing/got"),
-    (3, "receive ../a ../b -o missing/got"),
-    (4, "receive ../a ../b -o got"),
-    (4, "receive ../a ../b ../c/00000.pkt -o got"),
+    (0, 0, "--help"),
+    (0, 0, "plan ../one.ppm -n 2 -l 10"),
+    (0, 3, "send ../one.ppm -n 2 -l 10 -o out --preview look"),
+    (0, 1, "receive ../a ../c/00000.pkt -o got"),
+    (1, 0, "receive ../c/00000.pkt -o got"),
+    (1, 0, "receive ../one.ppm -o got"),
+    (2, 0, "plan ../one.ppm"),
+    (2, 0, "plan missing -n 2 -l 10"),
+    (3, 2, "send ../one.ppm -n 2 -l 10 -o out --preview missing/look"),
+    (3, 0, "receive ../a ../c/00000.pkt -o missing/got"),
+    (3, 0, "receive ../a ../b -o missing/got"),
+    (4, 2, "receive ../a ../b -o got"),
+    (4, 2, "receive ../a ../b ../c/00000.pkt -o got"),
 ]
 
 
@@ -45,9 +46,10 @@ def outcome(arguments, redirection="", stdout=subprocess.PIPE):
     return result, files
 
 
-for code, arguments in RUNS:
+for code, file_count, arguments in RUNS:
     usual, saved = outcome(arguments)
     assert usual.returncode == code and LOST not in usual.stderr, arguments
+    assert len(saved) == file_count, arguments
 
     # A run that prints nothing loses nothing.
     if_lost = (101 if code in (0, 4) else code, usual.stderr + LOST)
