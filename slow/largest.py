@@ -5,7 +5,9 @@ import os
 import sys
 
 sys.path.insert(0, os.path.join(os.path.dirname(os.path.abspath(__file__)), "..", "test"))
-from trials import LONGEST_WORDS, paint, preview_trial, trial
+from pictures import paint
+from program import LONGEST_WORDS
+from trials import preview_trial, trial
 
 paint("largest.ppm", 16384, 16384)
 trial("largest.ppm", packets=10000, size=1400)

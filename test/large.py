@@ -1,6 +1,7 @@
 #!/usr/bin/env python3
 # Runs the built program, $PROGRAM, on a 24-megapixel photograph, and at the limit of each option.
-from trials import paint, trial
+from pictures import paint
+from trials import trial
 
 paint("camera.ppm", 6000, 4000)
 assert trial("camera.ppm", packets=500, size=1200) == 3

@@ -7,7 +7,8 @@ import shutil
 import signal
 import subprocess
 
-from trials import LONGEST_WORDS, paint, run, send_options
+from pictures import paint
+from program import LONGEST_WORDS, closed_pipe, run, send_options
 
 LOST = b"The program couldn't write its standard output.\n"
 
@@ -15,7 +16,7 @@ paint("one.ppm", 8, 8)
 paint("two.ppm", 9, 8)
 paint("three.ppm", 100, 100)
 run("send", "one.ppm", "-o", "a", "-n", 2, "-l", 10)
-run("send", "two.ppm", "-o", "b", *send_options(8, 1200, LONGEST_WORDS, None))
+run("send", "two.ppm", "-o", "b", *send_options(8, 1200, LONGEST_WORDS))
 run("send", "three.ppm", "-o", "c", "-n", 20, "-s", 100, "-l", 0, "--credit=A", "--words-in=1")
 
 # Each has its exit code, how many files it saves, and its arguments.
@@ -60,9 +61,7 @@ for code, file_count, arguments in RUNS:
         assert files == saved, result
 
     # A closed pipe ends it quietly.
-    reader, writer = os.pipe()
-    os.close(reader)
-    result, files = outcome(arguments, stdout=writer)
-    os.close(writer)
+    with closed_pipe() as pipe:
+        result, files = outcome(arguments, stdout=pipe)
     assert result.returncode == (-signal.SIGPIPE if usual.stdout else code), result
     assert usual.stderr.startswith(result.stderr) and files == saved, result

@@ -1,6 +1,8 @@
 #!/usr/bin/env python3
 # Runs the built program, $PROGRAM, with previews: at 24 megapixels, and at each option's limit.
-from trials import LONGEST_WORDS, paint, preview_trial
+from pictures import paint
+from program import LONGEST_WORDS
+from trials import preview_trial
 
 paint("camera.ppm", 6000, 4000)
 preview_trial("camera.ppm", packets=500, size=1200)

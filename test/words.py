@@ -1,6 +1,8 @@
 #!/usr/bin/env python3
 # Runs the built program, $PROGRAM, with short words and with the longest.
-from trials import LONGEST_WORDS, paint, trial
+from pictures import paint
+from program import LONGEST_WORDS
+from trials import trial
 
 paint("small.ppm", 640, 480)
 trial("small.ppm", packets=200, size=300, every_layer=True, words={"Credit": "Pool"}, words_in=2)
