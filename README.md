@@ -54,6 +54,8 @@ The date is a real one, as YYYY-MM-DD. Each of the others is 1 to 2,000 bytes of
 characters. They come out of the allowance, and arrive with the first layer. With `--words-in K`, any
 K packets give them, and so does the first layer if it needs fewer. Words that don't fit beside even
 a flat gray picture are refused, with the smallest `--words-in` that would fit if there is one.
+Long words that do fit can leave only that flat gray picture, as a 616-byte caption does in 8 packets
+of 100 bytes. Only the table's 0 picture bytes give that away.
 
     ./onepass plan noise.pgm -n 40 -s 200 -l 0 --caption "Dam breached" --words-in 2
 
@@ -126,7 +128,8 @@ size that the sender does.
 **Packets have to come from a trusted link.** A checksum catches damage, but packets are neither
 encrypted nor signed, so a forged one is believed. One of just 32 bytes can describe the largest
 picture, which costs about 5 GB of memory and an 805 MB file. Two dozen of the largest packets, forged
-to fill that picture with detail, took 15 GB and 45 s. Photographs are drawn one at a time, so their
+to fill that picture with detail, took 15 GB and 45 s. One packet of a small picture, whose header gives
+the largest allowance, took 4.2 GB and 5 s. Photographs are drawn one at a time, so their
 memory doesn't add up, but each takes its own file. If one uses up the memory or the disk, those with
 higher ids are lost too, until `--id` picks them out. Words without a picture are read last, and the
 longest, from one packet of 65,535, take 0.5 s and 535 MB.
@@ -283,4 +286,5 @@ they run, so a slip there is a panic and not a stray read or write.
   3,000 packets at 90% loss, it was six times that of the plan for 95%.
 
 slow/largest.py runs the largest picture, and separately the largest allowance, with the longest words
-and without, and with previews. Each takes up to 20 s and 9 GB. The two haven't been tried together.
+and without, and with previews. Each takes up to 20 s and 9 GB. The two together may not fit in memory.
+Planning them passed 17 GB after 83 s, and was stopped by hand.
