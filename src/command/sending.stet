@@ -187,7 +187,7 @@ fn present(draft: Draft) {
     every kind: Kind { (warn_of_comment(kind) called) == draft.ignored.has(kind) }
   }
 
-  // So is the preview, from the draft's number of packets.
+  // The preview is of this transmission too, from the draft's number of packets.
   claim before write_picture(saved, _) {
     last Transmission.preview(sent, count) returned drawn
       and identical(sent, draft.transmission)
