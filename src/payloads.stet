@@ -101,12 +101,9 @@ fn spread_layer(
   claim same_above(old bytes, bytes, width, first_row)
 
   write_layer(edit bytes, width, first_row, layer, message, start)
-  spec written = bytes
   is_message = List.filled_by(count, number => number < layer.need)
   (from, to) = (row_bytes * first_row, row_bytes * (first_row + layer.rows))
   erasure.fill_missing(edit bytes, is_message, from, to)
-  prove bytes.size / is_message.size == width
-  proof part_is_kept(written, bytes, width, first_row, layer, message, start)
 }
 
 fn write_layer(

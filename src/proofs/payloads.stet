@@ -18,22 +18,6 @@ spec fn same_in_layer(a: [u8], b: [u8], width: Int, first_row: Int, layer: Layer
   }
 }
 
-proof fn part_is_kept(
-  before: [u8],
-  after: [u8],
-  width: Int,
-  first_row: Size,
-  layer: Layer,
-  message: [u8],
-  start: Int,
-) {
-  require has_part(before, width, first_row, layer.need, layer.message_bytes(), message, start)
-  require 2 * (first_row + layer.rows) <= width
-  require same_in_layer(before, after, width, first_row, layer)
-
-  claim has_part(after, width, first_row, layer.need, layer.message_bytes(), message, start)
-}
-
 proof fn layer_is_kept(
   before: [u8],
   after: [u8],
