@@ -1,6 +1,5 @@
 // What a preview has to spare. It's refused at once if it can be seen to harm any of that, and is
 // judged again just before it's saved.
-import cli
 import io
 import /src/files/links { is_inside }
 import /src/files/packet_files { is_packet }
@@ -17,30 +16,33 @@ table Spared | complaint: Str {
   out_folder | "has to be outside --out"
 }
 
-// Where a preview is to be saved, and what's around it. `folder` is --out, which `plan` hasn't got.
-pub data Site { file: cli.File, photo: Origin, folder: Path? }
+// Where a preview is to be saved, and what's around it.
+pub data Site {
+  path: Path,  // not a cli.File, so that `stet needs` can trace it to --preview
+  name: Text,  // the path as it was typed
+  photo: Origin,
+  folder: Path?,  // --out, which `plan` hasn't got
+}
 
 fn Site.harms(self, spared: Spared) -> Bool {
   // It only looks, and only at the preview's file, the photograph and the folder.
   claim never uses files except [io.is_same_file, is_inside, io.stat, io.read]
   claim before io.is_same_file(named, path) {
-    identical(@photo.source.path(), some(named)) and identical(path, @file.path())
+    identical(@photo.source.path(), some(named)) and identical(path, @path)
   }
 
-  claim before is_inside(path, out) {
-    identical(path, @file.path()) and identical(@folder, some(out))
-  }
+  claim before is_inside(path, out) { identical(path, @path) and identical(@folder, some(out)) }
 
   claim before io.stat(path) {
-    identical(path, @file.path()) or identical(@photo.source.path(), some(path))
+    identical(path, @path) or identical(@photo.source.path(), some(path))
   }
 
-  claim before io.read(path, _) { identical(path, @file.path()) }
+  claim before io.read(path, _) { identical(path, @path) }
 
   match spared {
-    :packet => is_packet(@file.path())
-    :photograph => @photo.is_at(@file.path())
-    :out_folder => @folder is some(out) and is_inside(@file.path(), out)
+    :packet => is_packet(@path)
+    :photograph => @photo.is_at(@path)
+    :out_folder => @folder is some(out) and is_inside(@path, out)
   }
 }
 
@@ -48,7 +50,7 @@ fn Site.harms(self, spared: Spared) -> Bool {
 fn Site.refuse_if_harms(self, spared: Spared) {
   is_harmful = @harms(spared) catch _ { false }
   if is_harmful {
-    fail Failure.bad_input("{@file.text()}: --preview {spared.complaint}")
+    fail Failure.bad_input("{@name}: --preview {spared.complaint}")
   }
 }
 
@@ -79,7 +81,7 @@ pub fn Site.save(self, reception: Reception) {
   // It looks only where `harms` does, and writes only the preview's file.
   claim never uses files except [Site.harms, io.save_with]
   claim before Site.harms(site, _) { identical(site, self) }
-  claim before io.save_with(path, _, _) { identical(path, @file.path()) }
+  claim before io.save_with(path, _, _) { identical(path, @path) }
 
   // It never replaces a packet or the photograph.
   claim before io.save_with(path, _, _) {
@@ -103,12 +105,10 @@ pub fn Site.save(self, reception: Reception) {
 
   {
     for spared in Spared.all {
-      if @harms(spared) {
-        fail not_saved("{@file.path().display()} {spared.complaint}")
-      }
+      if @harms(spared) { fail not_saved("{@path.display()} {spared.complaint}") }
     }
 
-    write_picture(reception, @file.path())
+    write_picture(reception, @path)
   } catch io.Error(e) {
     fail not_saved("{e}")
   }

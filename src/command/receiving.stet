@@ -125,7 +125,7 @@ pub fn receive(sources: [cli.File], output: Output) -> Ending {
   tally = Tally { files: files.size, damaged }
   id = output.id.map(digits => u32(digits.parse_digits(16) else panic("an Id is hex digits")))
   warn_of_conflicts(inbox, id)
-  ending = save_one_or_several(inbox, id, output.out, tally) catch failure {
+  ending = save_one_or_several(inbox, id, output, tally) catch failure {
     report_words_only(inbox, id)
     fail failure
   }
@@ -140,14 +140,15 @@ fn warn_of_conflicts(inbox: Inbox, id: u32?) {
   }
 }
 
-fn save_one_or_several(inbox: Inbox, id: u32?, out: cli.File, tally: Tally) -> Ending {
+// This takes the whole of `output`, so that `stet needs` can trace the picture's path to --out.
+fn save_one_or_several(inbox: Inbox, id: u32?, output: Output, tally: Tally) -> Ending {
   choice = inbox.choose(id) catch e { fail Failure.no_picture(e.message()) }
   match choice {
     :one(label) => {
-      Console.print(draw_and_save(inbox.arrivals_of(label), out.path(), tally))
+      Console.print(draw_and_save(inbox.arrivals_of(label), output.out.path(), tally))
       :success
     }
-    :several => save_several(inbox, out, tally)
+    :several => save_several(inbox, output.out, tally)
   }
 }
 

@@ -75,7 +75,8 @@ spec fn is_prepared(draft: Draft) -> Bool {
 
 // Says that the site has the places that the command line named.
 spec fn is_named(site: Site, request: Request, folder: Path?) -> Bool {
-  identical(request.preview.file, some(site.file))
+  request.preview.file is some(file)
+    and identical(site.path, file.path())
     and identical(site.photo.source, request.photo)
     and identical(site.folder, folder)
 }
@@ -151,8 +152,12 @@ fn prepare(request: Request, folder: Path?) -> Draft {
 
   Request { photo, link, wording, preview } = request
   preview.check_arrivals(link.packets)
-  var site = preview.file.map(file => Site { file, photo: Origin { source: photo }, folder })
-  if site is some(asked) { asked.check() }
+  var site: Site? = none
+  if preview.file is some(file) {
+    asked = Site { path: file.path(), name: file.text(), photo: Origin { source: photo }, folder }
+    asked.check()
+    site = asked
+  }
 
   input = photo_file.read(photo) catch e { fail Failure.bad_input("{e}") }
   if input.is_piped and edit site is some(asked) { asked.check_piped(input.bytes) }

@@ -15,6 +15,7 @@ test "a preview at the photograph is refused, by any spelling or link" with scen
   (photo, file) = each(
     ("face.pgm", "face.pgm"),
     ("face.pgm", "./face.pgm"),
+    ("face.pgm", "././face.pgm"),
     ("face.pgm", "link"),
     ("link", "face.pgm"),
   )
